@@ -1,0 +1,54 @@
+// The clatter of a landing, written down so that it can be danced. The crash and the dance run on
+// the same whole ticks, so nothing is rounded between them.
+
+pub const tick_ms = 5
+pub const tick_seconds = F64(tick_ms) / 1000.0
+pub const pair_count = 10
+
+// Her pairs of shoes are numbered from the head to the tail.
+pub type Pair = Int where 0 <= it < pair_count
+pub type Force = Int where 1 <= it <= 100
+
+// One pair of shoes hitting the floor.
+pub data Step { pair: Pair, force: Force }
+
+// A step, and how many ticks after the first step it came.
+pub data Tap { at: Int, step: Step }
+
+pub type Rhythm { pub readonly taps: List<Tap>, pub readonly ticks_heard: Int }
+  claim if @taps.is_empty() { @ticks_heard == 0 } else { @taps[0].at == 0 }
+  claim every tap in @taps { 0 <= tap.at < @ticks_heard }
+  claim every later in 0..@taps.size {
+    every earlier in 0..later { @taps[earlier].at <= @taps[later].at }
+  }
+
+pub fn Rhythm.new() -> Rhythm { Rhythm { taps: [], ticks_heard: 0 } }
+
+// Writes down one tick of a landing. The silence before the first step isn't part of the rhythm.
+pub fn Rhythm.hear(edit self, steps: [Step]) {
+  claim @steps_at(old @ticks_heard) == steps
+  claim every tick: Int {
+    tick == old @ticks_heard or @steps_at(tick) == (old self).steps_at(tick)
+  }
+
+  claim @taps.is_empty() or @ticks_heard == old @ticks_heard + 1
+
+  now = @ticks_heard
+  @taps.append(steps.map(step => Tap { at: now, step }))
+  if not @taps.is_empty() { @ticks_heard += 1 }
+}
+
+pub fn Rhythm.steps_at(self, tick: Int) -> List<Step> {
+  @taps.filter(tap => tap.at == tick).map(tap => tap.step)
+}
+
+// The ticks from the first tap to the last.
+pub fn Rhythm.length(self) -> Int {
+  claim result >= 0
+  claim every tap in @taps { tap.at <= result }
+
+  @taps.last()?.at else 0
+}
+
+// How hard the step was, from 0 to 1.
+pub fn Step.strength(self) -> F64 { F64(@force) / 100.0 }
