@@ -1,0 +1,51 @@
+// Her last few accidents, in the order in which they happened.
+import ./rhythm { Rhythm, pair_count, tick_ms }
+
+pub const max_lessons = 4
+
+pub data Lesson { key id: Int, rhythm: Rhythm }
+
+pub type Routine { pub readonly lessons: List<Lesson>, pub readonly taught: Size }
+  claim @lessons.size <= max_lessons
+
+pub fn Routine.new() -> Routine { Routine { lessons: [], taught: 0 } }
+
+// Adds a lesson at the end. If there's no room for it, she forgets the oldest.
+pub fn Routine.learn(edit self, rhythm: Rhythm) {
+  spec forgotten = if old @lessons.size == max_lessons { 1 } else { 0 }
+  claim @lessons == (old @lessons)[forgotten..] + [Lesson { id: @taught, rhythm }]
+
+  if @lessons.size == max_lessons { _ = @lessons.remove(0) }
+  @taught += 1
+  @lessons.push(Lesson { id: @taught, rhythm })
+}
+
+pub fn Routine.forget(edit self, index: Int) {
+  require 0 <= index < @lessons.size
+  claim @lessons == (old @lessons)[..index] + (old @lessons)[index + 1..]
+
+  _ = @lessons.remove(index)
+}
+
+pub table Style | title: Str {
+  stomp         | "The Huge Stomp"
+  shuffle       | "The Quick Shuffle"
+  roll          | "The Rattling Roll"
+  stagger       | "The Grand Stagger"
+  gallop        | "The Runaway Gallop"
+}
+
+// What she calls a lesson. The name has no effect on how it's danced.
+pub fn Lesson.style(self) -> Style {
+  milliseconds = @rhythm.length() * tick_ms
+  if milliseconds <= 60 { return :stomp }
+  if @rhythm.taps.size >= pair_count + 6 { return :gallop }
+  if milliseconds < 350 { return :shuffle }
+  if runs_end_to_end(@rhythm) { :roll } else { :stagger }
+}
+
+fn runs_end_to_end(rhythm: Rhythm) -> Bool {
+  landing = rhythm.taps[..min(rhythm.taps.size, pair_count)]
+  times = landing.sorted_by(tap => tap.step.pair).map(tap => tap.at)
+  times == times.sorted() or times.reversed() == times.sorted()
+}
