@@ -1,0 +1,180 @@
+// What she's doing now, and what she does next. Neither her body nor your hand appears here, so no
+// amount of tugging can put her off the beat.
+import ./rhythm { Rhythm, Step }
+import ./routine { Lesson, Routine }
+
+// These are all in ticks.
+pub const lead_in = 70
+pub const flourish = 150
+const longest_tumble = 2000
+const daze = 110
+const rise = 90
+const inspiration = 130
+const bow = 250
+
+pub type Act = waiting | tumbling | dazed | rising | inspired | dancing | bowing
+
+pub type Show {
+  pub readonly routine: Routine = Routine(),
+  pub readonly act: Act = :waiting,
+  // The ticks since this act began.
+  pub readonly clock: Size = 0,
+  // What's been heard of the latest crash.
+  pub readonly landing: Rhythm = Rhythm(),
+  // The place in the routine of the lesson that she's on.
+  pub readonly number: Size = 0,
+  // A new lesson is danced once by itself, and gets a bow of its own.
+  pub readonly is_debut: Bool = false,
+  pub readonly bows_taken: Size = 0,
+}
+  claim @act == :waiting or @act == :tumbling or @number < @routine.lessons.size
+  claim if @act == :waiting { @routine.lessons.is_empty() }
+
+pub fn Show.new() -> Show { Show {} }
+
+// The lesson that she's dancing, if she's dancing.
+pub fn Show.lesson(self) -> read Lesson? {
+  if @act == :dancing { @routine.lessons[@number] } else { none }
+}
+
+// While she's dancing, this is the tick of the lesson that she has reached.
+pub fn Show.beat(self) -> Int { @clock - lead_in }
+
+// The steps that she dances at this tick.
+pub fn Show.steps(self) -> List<Step> {
+  claim if @act != :dancing { result.is_empty() }
+  claim if @act == :dancing {
+    result == @routine.lessons[@number].rhythm.steps_at(@clock - lead_in)
+  }
+
+  lesson = @lesson() else return []
+  lesson.rhythm.steps_at(@beat())
+}
+
+pub fn Show.duration(self) -> Int {
+  match @act {
+    :waiting => Int.max_value()
+    :tumbling => longest_tumble
+    :dazed => daze
+    :rising => rise
+    :inspired => inspiration
+    :dancing => lead_in + @routine.lessons[@number].rhythm.length() + flourish
+    :bowing => bow
+  }
+}
+
+// How much of this act is over, from 0 to 1.
+pub fn Show.progress(self) -> F64 { F64(@clock) / F64(@duration()) }
+
+pub fn Show.throw(edit self) {
+  claim @act == :tumbling and @landing.taps.is_empty() and @routine == old @routine
+
+  @landing = Rhythm()
+  @begin(:tumbling)
+}
+
+// The most ticks that she can still spend on an accident, which is under 12 seconds' worth.
+spec fn Show.recovery_left(self) -> Int {
+  claim 0 <= result < 2400
+
+  match @act {
+    :tumbling => max(longest_tumble - @clock, 1) + daze + rise + inspiration
+    :dazed => max(daze - @clock, 1) + rise + inspiration
+    :rising => max(rise - @clock, 1) + inspiration
+    :inspired => max(inspiration - @clock, 1)
+    else => 0
+  }
+}
+
+// Moves on by one tick, in which `footfalls` hit the floor.
+pub fn Show.tick(edit self, footfalls: [Step], has_settled: Bool) {
+  // An accident always comes to an end.
+  claim @recovery_left() == 0 or @recovery_left() < (old self).recovery_left()
+
+  // She hears every footfall of a crash, and when it's over, that's her newest lesson.
+  claim if old @act == :tumbling { @landing.steps_at(old @landing.ticks_heard) == footfalls }
+  claim if old @act == :tumbling and @act != :tumbling and not @landing.taps.is_empty() {
+    @act == :dazed
+      and @number == @routine.lessons.size - 1
+      and @routine.lessons[@number].rhythm == @landing
+  }
+
+  claim old @act == :tumbling or @routine == old @routine
+
+  // She goes on to dance that same lesson, from its start.
+  claim if old @act is :dazed | :rising | :inspired {
+    @number == old @number and (@recovery_left() > 0 or (@act == :dancing and @clock == 0))
+  }
+
+  // A dance never skips a tick or repeats one, and doesn't end while it has a tap to come.
+  claim if old @act == :dancing and old @beat() < old @routine.lessons[@number].rhythm.length() {
+    @act == :dancing and @number == old @number and @clock == old @clock + 1
+  }
+
+  @clock += 1
+  if @act == :tumbling { @landing.hear(footfalls) }
+  if @clock >= @duration() or (@act == :tumbling and has_settled) { @end_act() }
+}
+
+// Catching her cuts a crash short. She learns as much of it as there was.
+pub fn Show.catch_her(edit self) {
+  if @act == :tumbling { @end_tumble() }
+}
+
+pub fn Show.forget(edit self, id: Int) {
+  index = @routine.lessons.find_where(lesson => lesson.id == id) else return
+  var routine = copy @routine
+  routine.forget(index)
+  if @act == :tumbling or index > @number {
+    @routine = routine
+  } else if index < @number {
+    self = Show { ..self, routine, number: @number - 1 }
+  } else {
+    act: Act = if routine.lessons.is_empty() { :waiting } else { :dancing }
+    number = if index < routine.lessons.size { index } else { 0 }
+    self = Show { ..self, routine, act, number, clock: 0, is_debut: false }
+  }
+}
+
+fn Show.end_act(edit self) {
+  match @act {
+    :waiting => return
+    :tumbling => @end_tumble()
+    :dazed => @begin(:rising)
+    :rising => @begin(:inspired)
+    :inspired => @begin(:dancing)
+    :dancing if @is_debut or @number == @routine.lessons.size - 1 => @begin(:bowing)
+    :dancing => {
+      @number += 1
+      @begin(:dancing)
+    }
+    :bowing => {
+      @bows_taken += 1
+      @start_from_the_top()
+    }
+  }
+}
+
+fn Show.end_tumble(edit self) {
+  proved require @act == :tumbling
+
+  if @landing.taps.is_empty() { return @start_from_the_top() }
+  @routine.learn(@landing)
+  @number = @routine.lessons.size - 1
+  @is_debut = true
+  @begin(:dazed)
+}
+
+fn Show.start_from_the_top(edit self) {
+  @number = 0
+  @is_debut = false
+  @begin(if @routine.lessons.is_empty() { :waiting } else { :dancing })
+}
+
+fn Show.begin(edit self, act: Act) {
+  proved require act == :waiting or act == :tumbling or @number < @routine.lessons.size
+  proved require act != :waiting or @routine.lessons.is_empty()
+
+  @act = act
+  @clock = 0
+}

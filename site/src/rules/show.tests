@@ -1,0 +1,76 @@
+import ./helpers { step }
+
+// Throws her, and has her land with these footfalls, a list for each tick.
+fn crash(edit show: Show, ticks: [List<Step>]) {
+  show.throw()
+  for footfalls in ticks { show.tick(footfalls, false) }
+  show.tick([], true)
+}
+
+// A show whose lessons are one tap each, by pair 0, then pair 1, and so on.
+fn show_of(lessons: Int) -> Show {
+  var show = Show()
+  for pair in 0..lessons { crash(edit show, [[step(pair)]]) }
+  show
+}
+
+// The next things that she does, with a number for each tap.
+fn watch(edit show: Show, count: Int) -> Text {
+  var seen = List<Text>()
+  while seen.size < count {
+    show.tick([], true)
+    for danced in show.steps() { seen.push("{danced.pair}") }
+    if show.act == :bowing and show.clock == 0 { seen.push("bow") }
+  }
+
+  seen.join(" ")
+}
+
+test "she dances any crash back tick for tick" (first: Step, rest: List<List<Step>>) {
+  var show = Show(), ticks: List<List<Step>> = [[first]]
+  ticks.extend(rest)
+  crash(edit show, ticks)
+  while show.steps().is_empty() { show.tick([], true) }
+  for footfalls in ticks {
+    expect show.steps() == footfalls
+    show.tick([step(3)], true)
+  }
+}
+
+test "the newest lesson comes by itself, and then the whole routine loops" {
+  var show = show_of(3)
+  expect watch(edit show, 10) == "2 bow 0 1 2 bow 0 1 2 bow"
+}
+
+test "catching her before she lands teaches nothing" {
+  var show = Show()
+  show.throw()
+  show.catch_her()
+  expect show.act == :waiting
+  show = show_of(2)
+  show.throw()
+  show.catch_her()
+  expect watch(edit show, 3) == "0 1 bow"
+}
+
+test "catching her halfway through a landing teaches that half" {
+  var show = Show()
+  show.throw()
+  show.tick([step(7)], false)
+  show.catch_her()
+  expect watch(edit show, 2) == "7 bow"
+}
+
+test "she carries on when a lesson is forgotten in the middle of the routine" {
+  (id, expected) = each((1, "2 bow 1 2"), (2, "2 bow 0 2"), (3, "bow 0 1 bow"), (9, "2 bow 0 1"))
+  var show = show_of(3)
+  expect watch(edit show, 4) == "2 bow 0 1"
+  show.forget(id)
+  expect watch(edit show, 4) == expected
+}
+
+test "forgetting her only lesson leaves her waiting" {
+  var show = show_of(1)
+  show.forget(1)
+  expect show.act == :waiting
+}
