@@ -18,9 +18,9 @@ const clearance = 12.0
 // How she carries herself. `straighten` is how hard she works to lie level while she's off the
 // floor, `friction` is how well her shoes grip it, and `legs` is how stiff they are.
 pub table Stance | straighten: F64 | friction: F64 | legs: F64 {
-  upright        | 260.0           | 14.0          | 900.0
+  upright        | 260.0           | 9.0           | 900.0
   flailing       | 9.0             | 5.0           | 300.0
-  sprawled       | 200.0           | 14.0          | 0.0
+  sprawled       | 200.0           | 7.0           | 0.0
   dangling       | 12.0            | 5.0           | 700.0
   planking       | 900.0           | 5.0           | 700.0
 }

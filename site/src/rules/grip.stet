@@ -1,0 +1,122 @@
+// A hand that has hold of her. Her shoes stick to the clay floor, so pulling stretches her until
+// they peel off, a pair at a time.
+import ./body { Body, Stance, spacing, standing_height }
+import ./geometry { Vector, limited, mix, ramp, xy }
+import ./red_shoe { red_pair }
+import ./rhythm { pair_count, tick_seconds }
+import ./spine { bead_count }
+
+const red_leg_length = 105.0
+const trotting_speed = 190.0
+
+// Anything less than these is a tug, and not a throw.
+const shortest_twang = 130.0
+const slowest_fling = 1300.0
+
+pub type Bead = Int where 0 <= it < bead_count
+pub type Part = bead(Bead) | red_shoe
+
+pub fn Part.index(self) -> Int {
+  if self is :bead(index) { index } else { red_pair + 1 }
+}
+
+pub type Grip {
+  pub readonly part: Part,
+  pub hand: Vector,
+  // From the hand to the middle of the bead.
+  offset: Vector,
+  // Where the bead would go back to, if she were let down gently.
+  home: Vector,
+  // Where on the floor each pair is stuck, if it is.
+  pub readonly anchors: List<F64?>,
+  seconds_aloft: F64 = 0.0,
+}
+
+pub fn Grip.new(body: Body, part: Part, hand: Vector) -> Grip {
+  home = body.bead(part.index())
+  Grip { part, hand, offset: home - hand, home, anchors: footholds(body) }
+}
+
+fn footholds(body: Body) -> List<F64?> {
+  List.filled_by(pair_count, pair => if body.is_down[pair] {
+    some(body.bead(pair + 1).x)
+  } else {
+    none
+  })
+}
+
+pub fn Grip.is_stuck(self) -> Bool { @anchors.any(anchor => anchor is not none) }
+
+// Held by the waist, she goes as flat as a plank. Held by an end, she dangles.
+pub fn Grip.stance(self) -> Stance {
+  if not @is_stuck() and 4 <= @part.index() <= 7 { :planking } else { :dangling }
+}
+
+// How far she has been drawn back, like a catapult.
+pub fn Grip.draw(self, body: Body) -> Vector {
+  if @is_stuck() { body.bead(@part.index()) - @home } else { xy(0.0, 0.0) }
+}
+
+// Pulls on her for a tick, and returns the pairs that came unstuck.
+pub fn Grip.pull(edit self, edit body: Body) -> List<Int> {
+  index = @part.index()
+  reach = @reach(body)
+  if @part != :red_shoe or reach.length() > 0.0 {
+    body.push(index, reach * 45.0 - body.velocities[index])
+  }
+
+  if @hand.y < -3.0 * standing_height { @seconds_aloft += tick_seconds }
+  var peeled = List<Int>()
+  for pair in 0..pair_count {
+    anchor = xy(@anchors[pair] else continue, -standing_height)
+    cling = (anchor - body.bead(pair + 1)) * 2400.0 - body.velocities[pair + 1] * 50.0
+    body.push(pair + 1, cling * tick_seconds)
+    if @peels(pair, body.bead(index) - anchor) {
+      @anchors[pair] = none
+      peeled.push(pair)
+    }
+  }
+
+  peeled
+}
+
+// From the bead to where the hand wants it. The red shoe's leg has some slack.
+fn Grip.reach(self, body: Body) -> Vector {
+  to_hand = @hand - body.bead(@part.index())
+  if @part == :red_shoe { to_hand - limited(to_hand, red_leg_length) } else { to_hand + @offset }
+}
+
+// Shoes peel upward more easily than they slide, and give way if she's held up for long.
+fn Grip.peels(self, pair: Int, span: Vector) -> Bool {
+  at_rest = F64((pair + 1 - @part.index()).abs()) * spacing
+  give = mix(2.3, 1.0, ramp(@seconds_aloft, 0.8, 3.5))
+  xy(span.x, min(span.y, 0.0) * 1.6).length() > at_rest * give + 24.0
+}
+
+// While she's dancing she follows a tug, in place of digging her heels in.
+pub fn Grip.trot_along(edit self, body: Body) {
+  stride = (@draw(body).x * 6.0).clamp(-trotting_speed, trotting_speed) * tick_seconds
+  @home.x += stride
+  @anchors = @anchors.map(anchor => anchor.map(x => x + stride))
+}
+
+// Lets go of her, and returns whether that was a throw.
+pub fn Grip.release(self, edit body: Body) -> Bool {
+  if not @is_stuck() and not body.is_on_her_feet() { return true }
+  draw = @draw(body)
+  if draw.length() < shortest_twang { return is_out_of_control(body) }
+
+  // A hand that's still moving fast takes her with it. One that has stopped fires her backward.
+  fling = body.velocities[@part.index()]
+  across = if fling.length() >= slowest_fling { fling.x * 0.6 } else { -draw.x * 4.0 }
+  upward = min(480.0 + draw.length() * 1.3, 1100.0)
+  for i in 0..bead_count { body.push(i, xy(across, -upward)) }
+  true
+}
+
+// She may have been caught in the middle of a crash, and let go again at once.
+fn is_out_of_control(body: Body) -> Bool {
+  airborne = body.is_down.count(is_down => not is_down)
+  hurtling = body.velocities.count(velocity => velocity.length() > 3.0 * trotting_speed)
+  max(airborne, hurtling) > pair_count * 2 / 3
+}

@@ -1,0 +1,107 @@
+// Everything on the stage: her body, the hand that holds it, the show and the marks that it leaves.
+import ./body { Body, Stance }
+import ./geometry { Vector }
+import ./grip { Grip, Part }
+import ./red_shoe { RedShoe, red_pair }
+import ./rhythm { Step, Tap, pair_count, tick_seconds }
+import ./show { Show }
+import ./spine { Room }
+
+const max_dents = 90
+
+// A crash is over once she has had every shoe on the floor for this many ticks.
+const settling_time = 50
+
+// Something that can be heard.
+pub type Cue = step(Step) | extra_beat | peel(Int) | twang | idea | applause
+
+pub data Dent { x: F64, strength: F64, made_at: Int }
+
+pub type World {
+  pub room: Room,
+  pub readonly now: Int = 0,
+  pub readonly body: Body,
+  pub readonly grip: Grip? = none,
+  pub readonly show: Show = Show(),
+  pub readonly red_shoe: RedShoe = RedShoe(),
+  // The latest tap of each pair, by the world's clock.
+  pub readonly latest_taps: List<Tap?> = List.filled(pair_count, none),
+  pub readonly dents: List<Dent> = [],
+  ticks_on_feet: Int = 0,
+}
+
+pub fn World.new(room: Room) -> World { World { room, body: Body(room) } }
+
+pub fn World.seconds(self) -> F64 { F64(@now) * tick_seconds }
+
+pub fn World.is_red_shoe_held(self) -> Bool { @grip?.part == Part.red_shoe }
+
+pub fn World.grab(edit self, part: Part, hand: Vector) {
+  @show.catch_her()
+  @grip = Grip(@body, part, @room.nearest(hand))
+}
+
+pub fn World.move_hand(edit self, hand: Vector) {
+  claim @show == old @show
+
+  if edit @grip is some(grip) { grip.hand = @room.nearest(hand) }
+}
+
+pub fn World.release(edit self) -> List<Cue> {
+  grip = @grip.take() else return []
+  if not grip.release(edit @body) { return [] }
+  @show.throw()
+  @ticks_on_feet = 0
+  if grip.is_stuck() { [:twang] } else { [] }
+}
+
+pub fn World.forget(edit self, lesson_id: Int) { @show.forget(lesson_id) }
+
+// Moves on by one tick, and returns what's heard in it.
+pub fn World.tick(edit self) -> List<Cue> {
+  @now += 1
+  var cues = @pull()
+  footfalls = @body.tick(@room, @stance())
+  @ticks_on_feet = if @body.is_on_her_feet() { @ticks_on_feet + 1 } else { 0 }
+
+  // Outside a crash, a shoe that's tugged off the floor is put back quietly, to spare the dance.
+  was_tumbling = @show.act == :tumbling
+  @show.tick(footfalls, @ticks_on_feet >= settling_time)
+  steps = if was_tumbling { footfalls } else { @show.steps() }
+  for step in steps {
+    @latest_taps[step.pair] = Tap { at: @now, step }
+    @dent_floor(step.pair, step.strength())
+    cues.push(:step(step))
+  }
+
+  @red_shoe.tick(@is_red_shoe_held())
+  if @red_shoe.countdown(@show) == 0 {
+    @dent_floor(red_pair, 0.3)
+    cues.push(:extra_beat)
+  }
+
+  if @show.clock == 0 and @show.act == :inspired { cues.push(:idea) }
+  if @show.clock == 0 and @show.act == :bowing and @show.is_debut { cues.push(:applause) }
+  cues
+}
+
+fn World.pull(edit self) -> List<Cue> {
+  edit grip = @grip else return []
+  if @show.act is :dancing | :bowing { grip.trot_along(@body) }
+  grip.pull(edit @body).map(pair => Cue.peel(pair))
+}
+
+fn World.stance(self) -> Stance {
+  if @grip is some(grip) { return grip.stance() }
+  match @show.act {
+    :tumbling => :flailing
+    :dazed => :sprawled
+    else => :upright
+  }
+}
+
+fn World.dent_floor(edit self, pair: Int, strength: F64) {
+  if not @body.is_down[pair] { return }
+  if @dents.size == max_dents { _ = @dents.remove(0) }
+  @dents.push(Dent { x: @body.bead(pair + 1).x, strength, made_at: @now })
+}

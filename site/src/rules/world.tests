@@ -1,0 +1,141 @@
+import ./body { rest_height, spacing }
+import ./geometry { xy }
+import ./spine { bead_count }
+
+const wide = Room { half_width: 640.0, height: 580.0 }
+const narrow = Room { half_width: 340.0, height: 1400.0 }
+
+// Returns the taps of the next ticks, timed from the first tap.
+fn listen(edit world: World, is_over: fn(World) -> Bool) -> List<Tap> {
+  var taps = List<Tap>()
+  while not is_over(world) {
+    for cue in world.tick() {
+      if cue is :step(step) { taps.push(Tap { at: world.now, step }) }
+    }
+  }
+
+  taps.map(tap => Tap { ..tap, at: tap.at - taps[0].at })
+}
+
+fn next_crash(edit world: World) -> List<Tap> { listen(edit world, it => it.show.act != :tumbling) }
+
+fn next_dance(edit world: World) -> List<Tap> { listen(edit world, it => it.show.act == :bowing) }
+
+fn idle(edit world: World, ticks: Int) {
+  for _ in 0..ticks { _ = world.tick() }
+}
+
+fn pull(edit world: World, part: Part, by: Vector, ticks: Int) {
+  start = world.body.bead(part.index())
+  world.grab(part, start)
+  world.move_hand(start + by)
+  idle(edit world, ticks)
+}
+
+// Every shoe is down, and her beads are in order, evenly spaced and at their usual height.
+fn is_standing(body: Body) -> Bool {
+  for i in 1..bead_count {
+    if not ((body.bead(i - 1).x - body.bead(i).x) * body.facing).is_near(spacing, 8.0) {
+      return false
+    }
+
+    if not body.bead(i).y.is_near(-rest_height(i), 8.0) { return false }
+  }
+
+  body.is_on_her_feet() and body.bead(0).y < body.bead(1).y
+}
+
+// The hand jumps to a place, which may be far off the stage, and stays there for a while.
+data Yank { x: i8, y: i8, ticks: u8 }
+data Throw { part: Part, yanks: List<Yank>, ticks_after: u8 }
+
+fn manhandle(edit world: World, throw: Throw) {
+  world.grab(throw.part, world.body.bead(throw.part.index()))
+  for yank in throw.yanks {
+    world.move_hand(xy(F64(yank.x) * 12.0, F64(yank.y) * 12.0 - 300.0))
+    idle(edit world, yank.ticks)
+  }
+
+  _ = world.release()
+}
+
+test "however she's thrown, she finds her feet and dances the crash" (
+  earlier: Throw,
+  last: Throw,
+  is_wide: Bool,
+) {
+  set_time_limit(120s)
+  var world = World(if is_wide { wide } else { narrow })
+  manhandle(edit world, earlier)
+  idle(edit world, earlier.ticks_after)
+  manhandle(edit world, last)
+  crash = next_crash(edit world)
+  if crash.is_empty() {
+    idle(edit world, 400)
+    expect is_standing(world.body)
+    return
+  }
+
+  expect world.body.is_on_her_feet()
+  expect listen(edit world, it => it.show.act == :dancing).is_empty()
+  expect is_standing(world.body)
+  expect next_dance(edit world) == crash
+}
+
+test "a pull stretches her thin, and letting go fires her the other way" {
+  var world = World(wide)
+  pull(edit world, :bead(10), xy(-350.0, -60.0), 100)
+  expect (world.body.bead(10) - world.body.bead(9)).length() > 1.7 * spacing
+  expect world.body.bead(0).x.is_near(230.0, 40.0)
+  expect world.release() == [:twang]
+  idle(edit world, 50)
+  expect world.body.bead(5).x > 100.0 and not world.body.is_down.has(true)
+}
+
+test "a little tug teaches nothing" {
+  var world = World(wide)
+  pull(edit world, :bead(3), xy(40.0, -60.0), 100)
+  expect world.release().is_empty()
+  expect listen(edit world, it => it.now > 600).is_empty()
+  expect world.show.act == :waiting
+}
+
+test "a crash goes on being heard if she's caught for only an instant" {
+  var world = World(narrow)
+  manhandle(edit world, Throw {
+    part: :red_shoe,
+    yanks: [Yank { x: 0, y: 0, ticks: 13 }],
+    ticks_after: 0,
+  })
+
+  manhandle(edit world, Throw {
+    part: :red_shoe,
+    yanks: [Yank { x: 0, y: 0, ticks: 1 }],
+    ticks_after: 0,
+  })
+
+  expect next_crash(edit world).size >= 10
+}
+
+test "she keeps the beat while she's towed along or held in the air" {
+  by = each(xy(-250.0, 0.0), xy(-250.0, -450.0))
+  var world = World(wide)
+  pull(edit world, :bead(10), xy(0.0, -300.0), 100)
+  _ = world.release()
+  crash = next_crash(edit world)
+  start = world.body.bead(0).x
+  pull(edit world, :bead(5), by, 0)
+  expect next_dance(edit world) == crash
+  expect world.body.bead(0).x < start - 150.0
+}
+
+test "each tap dents the floor under its own pair" {
+  var world = World(wide)
+  pull(edit world, :bead(5), xy(100.0, -450.0), 400)
+  _ = world.release()
+  crash = next_crash(edit world)
+  expect world.dents.size == 10
+  for i, tap in crash {
+    expect world.dents[i].x.is_near(284.0 - 46.0 * F64(tap.step.pair), 5.0)
+  }
+}
