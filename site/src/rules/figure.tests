@@ -1,0 +1,51 @@
+import ./spine { Room }
+
+const room = Room { half_width: 640.0, height: 580.0 }
+
+test "she can be grabbed by any bead or shoe, and not by the air" {
+  figure = Figure(World(room))
+  expect figure.part_at(xy(230.0, -122.0), 10.0) == Part.bead(0)
+  for bead in 1..=10 {
+    x = 230.0 - 46.0 * F64(bead)
+    expect figure.part_at(xy(x, -80.0), 10.0) == Part.bead(bead)
+    shoe: Part = if bead == 9 { :red_shoe } else { :bead(bead) }
+    expect figure.part_at(xy(x - 7.0, 0.0), 10.0) == shoe
+  }
+
+  expect figure.part_at(xy(0.0, -200.0), 10.0) is none
+}
+
+test "each tap that's heard is seen, in the crash and in the dance" {
+  var world = World(room), taps = 0
+  world.grab(:bead(10), world.body.bead(10))
+  world.move_hand(each(xy(-230.0, -400.0), xy(-600.0, -100.0)))
+  for _ in 0..100 { _ = world.tick() }
+  _ = world.release()
+  while world.show.act != :bowing {
+    before = Figure(world)
+    for cue in world.tick() {
+      :step(step) = cue else continue
+      taps += 1
+      expect before.segments[step.pair].far.sole.y < -track
+      segment = Figure(world).segments[step.pair]
+      expect segment.far.sole.y == -track
+      if step.pair != red_pair {
+        expect before.segments[step.pair].near.sole.y < track <= segment.near.sole.y
+      }
+    }
+  }
+
+  expect taps >= 20
+}
+
+test "a tap squashes its own bead first" {
+  var world = World(room)
+  world.grab(:bead(10), world.body.bead(10))
+  world.move_hand(xy(0.0, -570.0))
+  for _ in 0..800 { _ = world.tick() }
+  _ = world.release()
+  while world.show.landing.ticks_heard < 6 { _ = world.tick() }
+  segments = Figure(world).segments
+  expect segments[world.show.landing.taps[0].step.pair].squash > 0.4
+  expect segments[9].squash == 0.0
+}
