@@ -8,3 +8,6 @@ main { display: grid; grid-template: minmax(0, 1fr) 140px / minmax(0, 1fr); heig
 
 .stage { position: relative }
 .stage canvas { position: absolute; inset: 0; width: 100%; height: 100% }
+#show { touch-action: none; user-select: none; -webkit-user-select: none }
+#show.within-reach { cursor: grab }
+#show.held { cursor: grabbing }

@@ -1,18 +1,39 @@
 // Puts the picture together, on two canvases: the scenery behind, and all that moves in front.
 import browser
-import ../rules/camera { Camera }
+import ../rules/camera { Camera, apron }
+import ../rules/figure { Figure }
 import ../rules/geometry { xy }
+import ../rules/world { World }
+import ./centipede { draw_centipede }
 import ./clay { Clay, prepare }
+import ./pen { Pen }
+import ./props { Props, Workbench }
 import ./scenery { paint_scenery }
 
-pub fn set_scene(
-  backdrop: HTMLCanvasElement,
-  camera: Camera,
-  pixel_ratio: F64,
-  tile: HTMLCanvasElement,
-) {
+pub data Canvases { back: HTMLCanvasElement, front: HTMLCanvasElement, tile: HTMLCanvasElement }
+
+pub type Picture { camera: Camera, pixel_ratio: F64, pen: Pen, props: Props }
+
+// Paints the scenery and models the props, for one size of window.
+pub fn Picture.new(canvases: Canvases, camera: Camera, pixel_ratio: F64) -> Picture {
   density = camera.zoom() * pixel_ratio
   corner = camera.to_stage(0.0, 0.0)
   size = xy(camera.width, camera.height) / camera.zoom()
-  paint_scenery(Clay(prepare(backdrop, corner, size, density), density, tile), camera)
+  back = prepare(canvases.back, corner, size, density)
+  paint_scenery(Clay(back, density, canvases.tile), camera)
+
+  // Props get extra pixels, since they're stretched and turned.
+  props = Props(Workbench { tile: canvases.tile, density: density * 1.5 })
+  Picture { camera, pixel_ratio, pen: prepare(canvases.front, corner, size, density), props }
+}
+
+pub fn Picture.fits(self, camera: Camera, pixel_ratio: F64) -> Bool {
+  @camera == camera and @pixel_ratio == pixel_ratio
+}
+
+pub fn Picture.draw(self, world: World) {
+  (right, top) = (@camera.right(), @camera.top())
+  @pen.clear_rect(-right, top, 2.0 * right + 2.0, apron - top + 2.0)
+  figure = Figure(world)
+  draw_centipede(@pen, @props, figure, world.body.facing)
 }

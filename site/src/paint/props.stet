@@ -1,0 +1,100 @@
+// The pieces that move. Each is modeled once, on a small canvas, and then stamped in every frame.
+import browser
+import ../rules/body { bead_radius, head_radius }
+import ../rules/geometry { Vector, xy }
+import ../rules/rhythm { pair_count }
+import ./clay { Clay, lump, prepare, wobble }
+import ./pen { Color, Pen, cream, fill_oval, glow, gold, hsl, ink }
+
+pub const skin = hsl(76.0, 62.0, 60.0)
+pub const red = hsl(358.0, 92.0, 51.0)
+
+// Each pair has its own color, so that the order of a landing can be seen. None of them is red.
+pub fn pair_color(pair: Int) -> Color {
+  hues = [44.0, 58.0, 96.0, 142.0, 170.0, 192.0, 214.0, 246.0, 276.0, 312.0]
+  hsl(hues[pair], if pair < 2 { 82.0 } else { 60.0 }, 56.0 + F64(pair * pair) / 5.5)
+}
+
+// A picture that reaches `reach` units each way from its origin.
+pub type Sprite { canvas: HTMLCanvasElement, reach: F64 }
+
+pub fn Sprite.stamp(self, pen: Pen) {
+  pen.draw_image(@canvas, -@reach, -@reach, 2.0 * @reach, 2.0 * @reach)
+}
+
+pub data Workbench { tile: HTMLCanvasElement, density: F64 }
+
+fn Workbench.model(self, reach: F64, shape: fn(Clay)) -> Sprite {
+  canvas = document.create_element("canvas")
+  pen = prepare(canvas, xy(-reach, -reach), xy(reach, reach) * 2.0, @density)
+  shape(Clay(pen, @density, @tile))
+  Sprite { canvas, reach }
+}
+
+pub data Props {
+  beads: List<Sprite>,
+  head: Sprite,
+  hat: Sprite,
+  shoe: Sprite,
+  red_shoe: Sprite,
+  shadow: Sprite,
+}
+
+pub fn Props.new(bench: Workbench) -> Props {
+  Props {
+    beads: List.filled_by(pair_count, pair => bench.model(40.0, clay => model_bead(clay, pair))),
+    head: bench.model(56.0, model_head),
+    hat: bench.model(56.0, model_hat),
+    shoe: bench.model(34.0, clay => model_shoe(clay, hsl(250.0, 16.0, 22.0), cream)),
+    red_shoe: bench.model(34.0, clay => model_shoe(clay, red, red)),
+    shadow: bench.model(60.0, clay => glow(clay.pen, xy(0.0, 0.0), 60.0, 27.0, ink, 0.22)),
+  }
+}
+
+fn model_bead(clay: Clay, pair: Int) {
+  seed = F64(pair) * 17.0
+  outline = lump(xy(0.0, 0.0), bead_radius, bead_radius + 2.0, seed: seed)
+  clay.slab(outline, pair_color(pair), 12.0, casts_shadow: false)
+  press_thumb(clay.pen, xy(3.0 * wobble(seed), 6.0 * wobble(seed + 1.0) - 2.0), pair_color(pair))
+}
+
+// A thumbprint is rings of broken grooves, each with a lit edge.
+fn press_thumb(pen: Pen, center: Vector, color: Color) {
+  pen.line_width = 1.0
+  for ring in 1..=7 {
+    radius = F64(ring) * 2.9
+    start = 3.0 * wobble(color.hue + radius)
+    for (shift, lighter) in [(0.8, 22.0), (0.0, -22.0)] {
+      pen.stroke_style = color.css(lighter: lighter, alpha: 0.62 - 0.05 * F64(ring))
+      pen.begin_path()
+      at = center + shift
+      pen.ellipse(at.x, at.y, radius, radius * 0.78, color.hue, start, start + 5.2)
+      pen.stroke()
+    }
+  }
+}
+
+fn model_head(clay: Clay) {
+  clay.slab(lump(xy(0.0, 0.0), head_radius + 2.0, head_radius), skin, 15.0, casts_shadow: false)
+}
+
+fn model_hat(clay: Clay) {
+  felt = Color { ..ink, lightness: 24.0 }
+  clay.slab(Path2D("M-14 0 L-18 -32 Q0 -40 18 -32 L14 0 Z"), felt, 5.0, casts_shadow: false)
+  clay.snake(Path2D("M-12 -9 Q0 -6 12 -9"), gold, 8.0)
+  clay.snake(Path2D("M-23 -3 Q0 4 23 -3"), felt, 8.0)
+}
+
+// A shoe points right, with its origin under the middle of its sole.
+fn model_shoe(clay: Clay, leather: Color, spat: Color) {
+  upper = "M-15 -3 Q-19 -14 -14 -22 L-1 -22 Q1 -17 8 -17 C22 -17 23 -3 17 -3 Z"
+  clay.slab(Path2D(upper), leather, 4.0, casts_shadow: false)
+  clay.slab(
+    Path2D("M-15 -13 Q-17 -26 -7 -25 Q1 -26 4 -14 Q-4 -7 -15 -13"),
+    spat,
+    2.5,
+    casts_shadow: false,
+  )
+  clay.snake(Path2D("M-14 -2 h7 M3 -2 h14"), hsl(210.0, 12.0, 76.0), 4.0)
+  fill_oval(clay.pen, xy(11.0, -13.0), 4.0, 1.7, cream.css(alpha: 0.6))
+}

@@ -1,0 +1,72 @@
+// The page's state: the world, the clock that drives it, and whose hand is on her.
+import ./rules/camera { Camera }
+import ./rules/figure { Figure }
+import ./rules/geometry { Vector }
+import ./rules/grip { Part }
+import ./rules/rhythm { tick_ms }
+import ./rules/world { World }
+
+// A hidden tab gets no frames, so a longer gap than this counts as a pause.
+const longest_frame_ms = 120.0
+
+// A press this many pixels away from her still gets hold of her.
+const slack_pixels = 20.0
+
+const first_camera = Camera { width: 1280.0, height: 660.0 }
+
+pub var world = World(first_camera.room())
+var camera = first_camera
+var unspent_ms = 0.0
+
+// The id of the pointer that's holding her.
+var holder: Int? = none
+var pointer: Vector? = none
+
+pub live is_held = @holder is not none
+pub live is_within_reach = @pointer is some(pointer) and part_at(pointer) is not none
+
+pub fn look_through(camera: Camera) {
+  @camera = camera
+  @world.room = camera.room()
+}
+
+pub fn advance(elapsed_ms: F64) {
+  @unspent_ms += elapsed_ms.clamp(0.0, longest_frame_ms)
+  while @unspent_ms >= F64(tick_ms) {
+    @unspent_ms -= F64(tick_ms)
+    _ = @world.tick()
+  }
+}
+
+fn part_at(point: Vector) -> Part? { Figure(@world).part_at(point, slack_pixels / @camera.zoom()) }
+
+pub fn press(event: PointerEvent) {
+  if @is_held or event.button != 0 { return }
+  point = @camera.to_stage(event.x, event.y)
+  part = part_at(point) else return
+  @holder = event.id
+  @world.grab(part, point)
+}
+
+pub fn move(event: PointerEvent) {
+  point = @camera.to_stage(event.x, event.y)
+  @pointer = point
+  if @holder == event.id { @world.move_hand(point) }
+}
+
+pub fn lift(event: PointerEvent) {
+  if @holder == event.id { let_go() }
+}
+
+fn let_go() {
+  @holder = none
+  _ = @world.release()
+}
+
+// A button that's released in another window may never be reported.
+task let_go_on_leaving {
+  loop {
+    await Window.wait_for(["blur"])
+    if @is_held { let_go() }
+  }
+}
