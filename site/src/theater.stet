@@ -20,7 +20,7 @@ var unspent_ms = 0.0
 
 // The id of the pointer that's holding her.
 var holder: Int? = none
-var pointer: Vector? = none
+pub var pointer: Vector? = none
 
 pub live is_held = @holder is not none
 pub live is_within_reach = @pointer is some(pointer) and part_at(pointer) is not none

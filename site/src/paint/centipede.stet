@@ -1,4 +1,4 @@
-// Draws her, from the far legs to the near ones.
+// Draws her body, from the far legs to the near ones.
 import browser
 import ../rules/body { bead_radius }
 import ../rules/figure { Figure, Segment, Shoe }
@@ -31,7 +31,6 @@ pub fn draw_centipede(pen: Pen, props: Props, figure: Figure, facing: F64) {
 
   rascal = segments[red_pair]
   draw_leg(pen, hip(rascal), rascal.near, pair_color(red_pair), props.red_shoe, facing * 1.25)
-  placed(pen, figure.head, 0.0, () => props.head.stamp(pen))
 }
 
 fn hip(segment: Segment) -> Vector {

@@ -133,3 +133,10 @@ pub fn hand_cut(corners: [Vector]) -> Path2D {
 pub fn plank(left: F64, top: F64, right: F64, bottom: F64) -> Path2D {
   hand_cut([xy(left, top), xy(right, top), xy(right, bottom), xy(left, bottom)])
 }
+
+pub fn star(center: Vector, radius: F64) -> Path2D {
+  hand_cut(List.filled_by(10, i => {
+    center
+      + heading(F64(i) * tau / 10.0 + center.x) * radius * (if i % 2 == 0 { 1.15 } else { 0.52 })
+  }))
+}

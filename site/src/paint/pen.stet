@@ -1,7 +1,7 @@
 // Colors, and short ways to draw plain shapes.
 import browser
 import math { tau }
-import ../rules/geometry { Vector }
+import ../rules/geometry { Vector, xy }
 
 pub type Pen = CanvasRenderingContext2D
 
@@ -54,4 +54,19 @@ pub fn placed(pen: Pen, origin: Vector, angle: F64, draw: fn()) {
   pen.rotate(angle)
   draw()
   pen.restore()
+}
+
+// `path` is written as in SVG.
+pub fn stroke_path(pen: Pen, path: Str, width: F64, color: Str) {
+  pen.stroke_style = color
+  pen.line_width = width
+  pen.stroke(Path2D(path))
+}
+
+// A small ball of clay that's quick enough to draw in every frame.
+pub fn pellet(pen: Pen, center: Vector, radius: F64, color: Color) {
+  for (size, lighter) in [(1.0, -17.0), (0.86, -3.0), (0.5, 4.0)] {
+    middle = center - xy(0.4, 0.6) * radius * (1.0 - size)
+    fill_oval(pen, middle, radius * size, radius * size, color.css(lighter: lighter))
+  }
 }

@@ -3,7 +3,7 @@ import browser
 import ../rules/body { bead_radius, head_radius }
 import ../rules/geometry { Vector, xy }
 import ../rules/rhythm { pair_count }
-import ./clay { Clay, lump, prepare, wobble }
+import ./clay { Clay, lump, prepare, star, wobble }
 import ./pen { Color, Pen, cream, fill_oval, glow, gold, hsl, ink }
 
 pub const skin = hsl(76.0, 62.0, 60.0)
@@ -38,6 +38,8 @@ pub data Props {
   shoe: Sprite,
   red_shoe: Sprite,
   shadow: Sprite,
+  dent: Sprite,
+  star: Sprite,
 }
 
 pub fn Props.new(bench: Workbench) -> Props {
@@ -48,6 +50,8 @@ pub fn Props.new(bench: Workbench) -> Props {
     shoe: bench.model(34.0, clay => model_shoe(clay, hsl(250.0, 16.0, 22.0), cream)),
     red_shoe: bench.model(34.0, clay => model_shoe(clay, red, red)),
     shadow: bench.model(60.0, clay => glow(clay.pen, xy(0.0, 0.0), 60.0, 27.0, ink, 0.22)),
+    dent: bench.model(28.0, model_dent),
+    star: bench.model(20.0, clay => clay.slab(star(xy(0.0, 0.0), 13.0), gold, 3.0)),
   }
 }
 
@@ -83,6 +87,14 @@ fn model_hat(clay: Clay) {
   clay.slab(Path2D("M-14 0 L-18 -32 Q0 -40 18 -32 L14 0 Z"), felt, 5.0, casts_shadow: false)
   clay.snake(Path2D("M-12 -9 Q0 -6 12 -9"), gold, 8.0)
   clay.snake(Path2D("M-23 -3 Q0 4 23 -3"), felt, 8.0)
+}
+
+// A hollow is dark where a bump would be lit. It's opaque, so that dents don't darken each other.
+fn model_dent(clay: Clay) {
+  floor = hsl(31.0, 52.0, 60.0)
+  glow(clay.pen, xy(0.0, 3.0), 28.0, 11.0, cream, 0.8)
+  fill_oval(clay.pen, xy(0.0, 0.0), 21.0, 7.5, floor.css(lighter: -15.0))
+  glow(clay.pen, xy(2.0, 3.5), 23.0, 9.0, floor, 1.0)
 }
 
 // A shoe points right, with its origin under the middle of its sole.

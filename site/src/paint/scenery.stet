@@ -1,9 +1,8 @@
 // The little clay theater. It's painted once for each size of window.
 import browser
-import math { tau }
 import ../rules/camera { Camera, apron }
-import ../rules/geometry { Vector, heading, xy }
-import ./clay { Clay, hand_cut, lump, plank, wobble }
+import ../rules/geometry { xy }
+import ./clay { Clay, hand_cut, lump, plank, star, wobble }
 import ./lettering { paint_title }
 import ./pen { cream, glow, gold, hsl, ink }
 
@@ -43,13 +42,6 @@ fn paint_sky(clay: Clay, right: F64, top: F64) {
       clay.ball(center + xy(66.0, 50.0 * wobble(seed + 3.0)), 3.0, hsl(190.0, 35.0, 58.0))
     }
   }
-}
-
-pub fn star(center: Vector, radius: F64) -> Path2D {
-  hand_cut(List.filled_by(10, i => {
-    center
-      + heading(F64(i) * tau / 10.0 + center.x) * radius * (if i % 2 == 0 { 1.15 } else { 0.52 })
-  }))
 }
 
 fn paint_hills(clay: Clay, right: F64) {
