@@ -35,3 +35,14 @@ test "a second finger can't steal her, and an interrupted touch lets go" {
   wait(300ms)
   expect not is_solid(tab, -500.0, 78.0) and tab.count(css(".held")) == 0
 }
+
+test "the glove lifts her, and gives way to a real hand" {
+  tab = take_seat()
+  tab.click("Drop her flat")
+  wait(1800ms)
+  expect is_solid(tab, -184.0, 430.0) and not is_solid(tab, 0.0, 80.0)
+  expect tab.is_disabled("Twang her")
+  grab(tab, 0.0, 430.0)
+  wait(2s)
+  expect is_solid(tab, -184.0, 430.0) and tab.is_enabled("Twang her")
+}

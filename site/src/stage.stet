@@ -30,7 +30,7 @@ fn perform(front: HTMLCanvasElement) {
   var last_frame = await Window.next_frame()
   loop {
     if not picture.fits(camera_for(front), pixel_ratio()) { picture = set_scene(canvases) }
-    picture.draw(theater.world, theater.pointer)
+    picture.draw(theater.world, theater.pointer, theater.stunt)
     now = await Window.next_frame()
     theater.advance(now - last_frame)
     last_frame = now

@@ -4,6 +4,7 @@ import ./rules/figure { Figure }
 import ./rules/geometry { Vector }
 import ./rules/grip { Part }
 import ./rules/rhythm { tick_ms }
+import ./rules/stunt { Stunt, Trick }
 import ./rules/world { World }
 
 // A hidden tab gets no frames, so a longer gap than this counts as a pause.
@@ -21,6 +22,7 @@ var unspent_ms = 0.0
 // The id of the pointer that's holding her.
 var holder: Int? = none
 pub var pointer: Vector? = none
+pub var stunt: Stunt? = none
 
 pub live is_held = @holder is not none
 pub live is_within_reach = @pointer is some(pointer) and part_at(pointer) is not none
@@ -34,8 +36,14 @@ pub fn advance(elapsed_ms: F64) {
   @unspent_ms += elapsed_ms.clamp(0.0, longest_frame_ms)
   while @unspent_ms >= F64(tick_ms) {
     @unspent_ms -= F64(tick_ms)
+    if edit @stunt is some(stunt) { _ = stunt.tick(edit @world) }
+    if @stunt?.is_over() == true { @stunt = none }
     _ = @world.tick()
   }
+}
+
+pub fn call_stagehand(trick: Trick) {
+  if not @is_held and @stunt is none { @stunt = Stunt(trick, @world) }
 }
 
 fn part_at(point: Vector) -> Part? { Figure(@world).part_at(point, slack_pixels / @camera.zoom()) }
@@ -45,6 +53,7 @@ pub fn press(event: PointerEvent) {
   point = @camera.to_stage(event.x, event.y)
   part = part_at(point) else return
   @holder = event.id
+  @stunt = none
   @world.grab(part, point)
 }
 

@@ -3,12 +3,13 @@ import browser
 import ../rules/camera { Camera, apron }
 import ../rules/figure { Figure }
 import ../rules/geometry { Vector, xy }
+import ../rules/stunt { Stunt }
 import ../rules/world { World }
 import ./centipede { draw_centipede }
 import ./clay { Clay, prepare }
 import ./effects { draw_dents, draw_effects }
 import ./face { draw_head }
-import ./pen { Pen }
+import ./pen { Pen, placed }
 import ./props { Props, Workbench }
 import ./scenery { paint_scenery }
 
@@ -33,12 +34,14 @@ pub fn Picture.fits(self, camera: Camera, pixel_ratio: F64) -> Bool {
   @camera == camera and @pixel_ratio == pixel_ratio
 }
 
-pub fn Picture.draw(self, world: World, pointer: Vector?) {
+pub fn Picture.draw(self, world: World, pointer: Vector?, stunt: Stunt?) {
   (right, top) = (@camera.right(), @camera.top())
   @pen.clear_rect(-right, top, 2.0 * right + 2.0, apron - top + 2.0)
   figure = Figure(world)
+  glove = stunt?.glove(world)
   draw_dents(@pen, @props, world)
   draw_centipede(@pen, @props, figure, world.body.facing)
-  draw_head(@pen, @props, world, figure, pointer)
+  draw_head(@pen, @props, world, figure, if glove is none { pointer } else { glove })
   draw_effects(@pen, @props, world, figure)
+  if glove is some(place) { placed(@pen, place, 0.0, () => @props.glove.stamp(@pen)) }
 }

@@ -40,6 +40,7 @@ pub data Props {
   shadow: Sprite,
   dent: Sprite,
   star: Sprite,
+  glove: Sprite,
 }
 
 pub fn Props.new(bench: Workbench) -> Props {
@@ -52,6 +53,7 @@ pub fn Props.new(bench: Workbench) -> Props {
     shadow: bench.model(60.0, clay => glow(clay.pen, xy(0.0, 0.0), 60.0, 27.0, ink, 0.22)),
     dent: bench.model(28.0, model_dent),
     star: bench.model(20.0, clay => clay.slab(star(xy(0.0, 0.0), 13.0), gold, 3.0)),
+    glove: bench.model(130.0, model_glove),
   }
 }
 
@@ -87,6 +89,17 @@ fn model_hat(clay: Clay) {
   clay.slab(Path2D("M-14 0 L-18 -32 Q0 -40 18 -32 L14 0 Z"), felt, 5.0, casts_shadow: false)
   clay.snake(Path2D("M-12 -9 Q0 -6 12 -9"), gold, 8.0)
   clay.snake(Path2D("M-23 -3 Q0 4 23 -3"), felt, 8.0)
+}
+
+// The origin is between the finger and the thumb.
+fn model_glove(clay: Clay) {
+  for finger in ["M24 -70 Q58 -70 62 -50", "M20 -60 Q44 -52 42 -30", "M8 -58 Q28 -32 13 -8"] {
+    clay.snake(Path2D(finger), cream, 19.0)
+  }
+
+  clay.snake(Path2D("M-10 -60 Q-32 -34 -14 -10"), cream, 21.0)
+  clay.slab(lump(xy(4.0, -68.0), 30.0, 27.0), cream, 6.0, casts_shadow: false)
+  clay.snake(Path2D("M-17 -96 Q3 -93 22 -98"), gold, 17.0)
 }
 
 // A hollow is dark where a bump would be lit. It's opaque, so that dents don't darken each other.

@@ -60,7 +60,7 @@ pub fn Body.tick(edit self, room: Room, stance: Stance) -> List<Step> {
   @turn_if_reversed()
   for i, force in @forces(stance) { @push(i, force * tick_seconds) }
   var proposed = List<Vector>()
-  for i in 0..bead_count { proposed.push(@travel(i, room)) }
+  for i in 0..bead_count { proposed.push(@travel(i, room, stance)) }
   @spine = Spine(room, proposed)
   @touch_down(stance)
 }
@@ -99,9 +99,13 @@ fn Body.link_force(self, bead: Int, stance: Stance) -> Vector {
   stiffness = if stretch > 0.0 { 1300.0 } else if link.x * @facing > 0.0 { 700.0 } else { 0.0 }
   spring = along * (stiffness * stretch + 11.0 * parting.dot(along))
 
+  // Plasticine soaks up a squeeze, so her recoil doesn't carry her tail through her head.
+  is_crumpling = link.x * @facing < spacing and parting.x * @facing < 0.0
+  cushion = xy(if is_crumpling { 45.0 * parting.x } else { 0.0 }, 0.0)
+
   is_braced = bead == 1 or (@is_down[bead - 1] and @is_down[bead - 2])
   muscle = if is_braced { max(stance.straighten, 240.0) } else { stance.straighten }
-  spring + (link - at_rest) * muscle + parting * (1.0 + muscle * 0.07)
+  spring + cushion + (link - at_rest) * muscle + parting * min(1.0 + muscle * 0.07, 25.0)
 }
 
 // The force that smooths out a kink at this bead.
@@ -134,13 +138,16 @@ fn Body.outside_force(self, bead: Int, stance: Stance) -> Vector {
 }
 
 // Returns where a bead goes next. It bounces off the curtains, and splats on the floor.
-fn Body.travel(edit self, bead: Int, room: Room) -> Vector {
+fn Body.travel(edit self, bead: Int, room: Room, stance: Stance) -> Vector {
   radius = radius_of(bead)
   free = @bead(bead) + @velocities[bead] * tick_seconds
   side = room.half_width - radius
   next = xy(free.x.clamp(-side, side), free.y.clamp(radius - room.height, -0.8 * radius))
   edit velocity = @velocities[bead]
-  if (free.x - next.x) * velocity.x > 0.0 { velocity.x *= -0.7 }
+  if (free.x - next.x) * velocity.x > 0.0 {
+    velocity.x *= if stance == :flailing { -0.8 } else { 0.0 }
+  }
+
   if (free.y - next.y) * velocity.y > 0.0 { velocity.y = 0.0 }
   next
 }
@@ -152,7 +159,7 @@ fn Body.touch_down(edit self, stance: Stance) -> List<Step> {
     if gap > clearance { @is_down[pair] = false }
     if gap > 0.0 or @is_down[pair] { continue }
     @is_down[pair] = true
-    force = (@velocities[pair + 1].length() / 12.0).to_int_clamped(20, 100)
+    force = (20.0 + @velocities[pair + 1].length() / 13.0).to_int_clamped(20, 100)
     footfalls.push(Step { pair, force })
     if stance == :flailing { @skim(pair + 1) }
   }
@@ -163,7 +170,7 @@ fn Body.touch_down(edit self, stance: Stance) -> List<Step> {
 // A pair that lands at a run skips like a stone. One that drops straight down stays down.
 fn Body.skim(edit self, bead: Int) {
   edit velocity = @velocities[bead]
-  if velocity.x.abs() > 520.0 {
-    velocity = xy(velocity.x * 0.7, -min(velocity.x.abs() * 0.7, 650.0))
+  if velocity.x.abs() > 380.0 {
+    velocity = xy(velocity.x * 0.7, -min(velocity.x.abs(), 650.0))
   }
 }

@@ -104,13 +104,19 @@ pub fn Grip.trot_along(edit self, body: Body) {
 pub fn Grip.release(self, edit body: Body) -> Bool {
   if not @is_stuck() and not body.is_on_her_feet() { return true }
   draw = @draw(body)
-  if draw.length() < shortest_twang { return is_out_of_control(body) }
+  fling = body.velocities[@part.index()]
+  is_flung = fling.length() >= slowest_fling and draw.length() >= shortest_twang / 2.0
+  if draw.length() < shortest_twang and not is_flung { return is_out_of_control(body) }
 
   // A hand that's still moving fast takes her with it. One that has stopped fires her backward.
-  fling = body.velocities[@part.index()]
-  across = if fling.length() >= slowest_fling { fling.x * 0.6 } else { -draw.x * 4.0 }
-  upward = min(480.0 + draw.length() * 1.3, 1100.0)
-  for i in 0..bead_count { body.push(i, xy(across, -upward)) }
+  across = if is_flung { fling.x * 0.6 } else { -draw.x * 4.0 }
+  for i in 0..bead_count {
+    // The part that was lifted flies highest, like the end of a whip.
+    nearness = 1.0 - F64((i - @part.index()).abs()) / F64(pair_count)
+    upward = min(400.0 + across.abs() * 0.4, 1000.0) + min(-draw.y * 2.6, 800.0) * nearness
+    body.push(i, xy(across, -upward))
+  }
+
   true
 }
 

@@ -44,8 +44,13 @@ pub fn Lesson.style(self) -> Style {
   if runs_end_to_end(@rhythm) { :roll } else { :stagger }
 }
 
+// Whether the taps travel along her in one direction, give or take a straggler.
 fn runs_end_to_end(rhythm: Rhythm) -> Bool {
-  landing = rhythm.taps[..min(rhythm.taps.size, pair_count)]
-  times = landing.sorted_by(tap => tap.step.pair).map(tap => tap.at)
-  times == times.sorted() or times.reversed() == times.sorted()
+  var tailward = 0, headward = 0
+  for i, tap in rhythm.taps {
+    tailward += rhythm.taps[..i].count(earlier => earlier.step.pair < tap.step.pair)
+    headward += rhythm.taps[..i].count(earlier => earlier.step.pair > tap.step.pair)
+  }
+
+  max(tailward, headward) >= 4 * min(tailward, headward)
 }

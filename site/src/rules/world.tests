@@ -139,3 +139,22 @@ test "each tap dents the floor under its own pair" {
     expect world.dents[i].x.is_near(284.0 - 46.0 * F64(tap.step.pair), 5.0)
   }
 }
+
+// Sweeps a hand through `by` in `ticks`.
+fn sweep(edit world: World, part: Part, by: Vector, ticks: Int) {
+  start = world.body.bead(part.index())
+  world.grab(part, start)
+  for tick in 1..=ticks {
+    world.move_hand(start + by * F64(tick) / F64(ticks))
+    _ = world.tick()
+  }
+}
+
+test "a whip of the tail teaches a long roll, whether it's low or high, quick or slow" {
+  var world = World(wide)
+  sweep(edit world, :bead(10), xy(0.0, each(-180.0, -300.0, -450.0)), each(30, 100))
+  _ = world.release()
+  _ = next_crash(edit world)
+  lesson = world.show.routine.lessons[0]
+  expect lesson.style() == :roll and lesson.rhythm.length() > 100
+}

@@ -1,0 +1,31 @@
+import ./routine { Lesson }
+import ./spine { Room }
+
+fn teach(edit world: World, trick: Trick) -> Lesson {
+  var stunt = Stunt(trick, world)
+  while not stunt.is_over() {
+    _ = stunt.tick(edit world)
+    _ = world.tick()
+  }
+
+  expect world.show.act == :tumbling
+  while world.show.act != :dancing { _ = world.tick() }
+  world.show.routine.lessons[world.show.number]
+}
+
+const wide = Room { half_width: 590.0, height: 556.0 }
+const narrow = Room { half_width: 340.0, height: 1000.0 }
+
+test "a drop teaches a stomp and a whip a roll, whatever came before" {
+  var world = World(each(wide, narrow))
+  _ = teach(edit world, each(Trick.drop, Trick.whip, Trick.twang))
+  _ = teach(edit world, each(Trick.drop, Trick.whip, Trick.twang))
+  if each(true, false) {
+    stomp = teach(edit world, :drop).rhythm
+    expect stomp.taps.size == 10 and stomp.length() <= 4
+    expect stomp.taps.all(tap => tap.step.force > 80)
+  } else {
+    roll = teach(edit world, :whip)
+    expect roll.style() == :roll and roll.rhythm.length() > 120
+  }
+}
