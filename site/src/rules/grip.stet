@@ -7,7 +7,9 @@ import ./rhythm { pair_count, tick_seconds }
 import ./spine { bead_count }
 
 const red_leg_length = 105.0
-const trotting_speed = 190.0
+const trotting_speed = 260.0
+const hurtling_speed = 570.0
+const longest_tow = 170.0
 
 // Anything less than these is a tug, and not a throw.
 const shortest_twang = 130.0
@@ -93,8 +95,9 @@ fn Grip.peels(self, pair: Int, span: Vector) -> Bool {
   xy(span.x, min(span.y, 0.0) * 1.6).length() > at_rest * give + 24.0
 }
 
-// While she's dancing she follows a tug, in place of digging her heels in.
+// While she's dancing she follows a gentle tug, but digs her heels in against a yank.
 pub fn Grip.trot_along(edit self, body: Body) {
+  if @draw(body).length() > longest_tow { return }
   stride = (@draw(body).x * 6.0).clamp(-trotting_speed, trotting_speed) * tick_seconds
   @home.x += stride
   @anchors = @anchors.map(anchor => anchor.map(x => x + stride))
@@ -123,6 +126,6 @@ pub fn Grip.release(self, edit body: Body) -> Bool {
 // She may have been caught in the middle of a crash, and let go again at once.
 fn is_out_of_control(body: Body) -> Bool {
   airborne = body.is_down.count(is_down => not is_down)
-  hurtling = body.velocities.count(velocity => velocity.length() > 3.0 * trotting_speed)
+  hurtling = body.velocities.count(velocity => velocity.length() > hurtling_speed)
   max(airborne, hurtling) > pair_count * 2 / 3
 }

@@ -1,6 +1,6 @@
 // Everything on the stage: her body, the hand that holds it, the show and the marks that it leaves.
 import ./body { Body, Stance }
-import ./geometry { Vector }
+import ./geometry { Vector, xy }
 import ./grip { Grip, Part }
 import ./red_shoe { RedShoe, red_pair }
 import ./rhythm { Step, Tap, pair_count, tick_seconds }
@@ -71,6 +71,7 @@ pub fn World.tick(edit self) -> List<Cue> {
   for step in steps {
     @latest_taps[step.pair] = Tap { at: @now, step }
     @dent_floor(step.pair, step.strength())
+    if not was_tumbling { @step_toward_center(step.pair) }
     cues.push(:step(step))
   }
 
@@ -98,6 +99,11 @@ fn World.stance(self) -> Stance {
     :dazed => :sprawled
     else => :upright
   }
+}
+
+// Her steps travel, so that she dances her way back into the spotlight.
+fn World.step_toward_center(edit self, pair: Int) {
+  @body.push(pair + 1, xy((-1.5 * @body.bead(5).x).clamp(-350.0, 350.0), 0.0))
 }
 
 fn World.dent_floor(edit self, pair: Int, strength: F64) {

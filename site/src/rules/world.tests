@@ -118,7 +118,7 @@ test "a crash goes on being heard if she's caught for only an instant" {
 }
 
 test "she keeps the beat while she's towed along or held in the air" {
-  by = each(xy(-250.0, 0.0), xy(-250.0, -450.0))
+  by = each(xy(-160.0, 0.0), xy(-250.0, -450.0))
   var world = World(wide)
   pull(edit world, :bead(10), xy(0.0, -300.0), 100)
   _ = world.release()
@@ -126,7 +126,28 @@ test "she keeps the beat while she's towed along or held in the air" {
   start = world.body.bead(0).x
   pull(edit world, :bead(5), by, 0)
   expect next_dance(edit world) == crash
-  expect world.body.bead(0).x < start - 150.0
+  expect world.body.bead(0).x.is_near(start + by.x, 30.0)
+}
+
+test "in the middle of a dance, a slow tug tows her and a yank stretches her" {
+  (ticks, is_thrown) = each((300, false), (40, true))
+  var world = World(wide)
+  pull(edit world, :bead(5), xy(0.0, -450.0), 400)
+  _ = world.release()
+  _ = listen(edit world, it => it.show.act == :dancing)
+  sweep(edit world, :bead(10), xy(-300.0, 0.0), ticks)
+  idle(edit world, 400)
+  expect (world.body.bead(0).x > 100.0) == is_thrown
+  _ = world.release()
+  expect (world.show.act == :tumbling) == is_thrown
+}
+
+test "she dances her way back to center stage" {
+  var world = World(wide)
+  pull(edit world, :bead(5), xy(330.0, -450.0), 400)
+  _ = world.release()
+  idle(edit world, 6000)
+  expect world.body.bead(5).x.abs() < 100.0
 }
 
 test "each tap dents the floor under its own pair" {
