@@ -2,12 +2,122 @@
 
 @palette { color: #f3bd3f }
 
-body { margin: 0; background: #26152b }
+:root {
+  --font-sans: ui-rounded, "Arial Rounded MT Bold", "Trebuchet MS", system-ui, sans-serif;
+  --font-heading: var(--font-sans);
+  --stalls: #24142a;
+  --plum: #432649;
+  --gold: #f3bd3f;
+  --cream: #faeed1;
+  --lilac: #cdb3d2;
+  --clay-edge: inset 2px 3px 4px #ffffff30, inset -2px -4px 5px #00000055, 1px 4px 6px #00000066;
+}
 
-main { display: grid; grid-template: minmax(0, 1fr) 140px / minmax(0, 1fr); height: 100dvh }
+main {
+  display: grid;
+  grid-template: minmax(200px, 1fr) auto / minmax(0, 1fr);
+  height: 100dvh;
+  background: var(--stalls);
+  color: var(--cream);
+}
 
 .stage { position: relative }
 .stage canvas { position: absolute; inset: 0; width: 100%; height: 100% }
 #show { touch-action: none; user-select: none; -webkit-user-select: none }
 #show.within-reach { cursor: grab }
 #show.held { cursor: grabbing }
+
+/* Every row has a fixed height, so that the stage never changes size under a hand. */
+footer {
+  display: grid;
+  grid-template: 2.6rem 6.6rem / minmax(0, 1fr) auto;
+  align-items: center;
+  gap: 0.6rem 1rem;
+  width: min(100%, 72rem);
+  margin-inline: auto;
+  padding: 0.6rem 0.9rem 0.8rem;
+}
+
+.caption { margin: 0; font-size: 1rem; line-height: 1.25 }
+
+.controls { display: flex; gap: 0.5rem }
+
+.controls button {
+  min-height: 2.5rem;
+  border: 0;
+  border-radius: 1.1rem 0.9rem 1.2rem 0.8rem;
+  background: var(--gold);
+  box-shadow: var(--clay-edge);
+  color: var(--stalls);
+  font-weight: 700;
+  white-space: nowrap;
+}
+
+.controls button:hover { background: #ffd262 }
+.controls button:active { scale: 1.04 0.92 }
+
+.playbill {
+  grid-column: 1 / -1;
+  display: grid;
+  grid-template-columns: repeat(4, minmax(0, 1fr));
+  grid-auto-rows: minmax(0, 1fr);
+  gap: 0.6rem;
+  height: 100%;
+  margin: 0;
+  padding: 0;
+  outline: 0;
+  list-style: none;
+}
+
+.playbill li { margin: 0; padding: 0.4rem 0.75rem; border-radius: 1rem 1.3rem 0.9rem 1.2rem }
+
+.vacant {
+  display: grid;
+  place-items: center;
+  border: 2px dashed var(--plum);
+  color: var(--lilac);
+  font-size: 0.85rem;
+  text-align: center;
+}
+
+.lesson {
+  position: relative;
+  display: grid;
+  grid-template: auto auto minmax(0, 1fr) / minmax(0, 1fr);
+  background: var(--plum);
+  box-shadow: var(--clay-edge);
+  white-space: nowrap;
+}
+
+.lesson[aria-current="true"] { box-shadow: 0 0 0 2px var(--gold), var(--clay-edge) }
+.lesson h2 { margin: 0; font-size: 0.9rem; line-height: 1.25 }
+.lesson small { color: var(--lilac); font-size: 0.72rem; line-height: 1.2 }
+.lesson button { position: absolute; top: 0.15rem; right: 0.15rem; border-radius: 50%; color: var(--lilac) }
+.lesson > svg { width: 100%; height: 100% }
+.lesson line { stroke: var(--gold); stroke-width: 2; stroke-linecap: round }
+.staff { stroke: #ffffff18 }
+.tap { stroke: var(--stalls); stroke-width: 0.7 }
+.tap.to-come { opacity: 0.4 }
+.extra { fill: #f5202a; stroke: var(--cream); stroke-width: 1.2 }
+
+@media (max-width: 900px) {
+  .caption { font-size: 0.85rem }
+  .playbill li { padding-inline: 0.55rem }
+  .lesson h2 { font-size: 0.72rem }
+  .controls button { padding-inline: 0.55rem; font-size: 0.75rem }
+}
+
+@media (max-width: 720px) and (orientation: portrait) {
+  footer { grid-template: 2.2rem 2.6rem 11rem / minmax(0, 1fr); padding-inline: 0.6rem }
+  .caption { text-align: center }
+  .controls { gap: 0.35rem }
+  .controls button { flex: auto; min-width: 0; padding-inline: 0.3rem; line-height: 1; white-space: normal }
+  .playbill { grid-template-columns: repeat(2, minmax(0, 1fr)) }
+}
+
+@media (max-height: 520px) and (orientation: landscape) {
+  footer { grid-template-rows: 2.2rem 3.4rem; gap: 0.3rem 0.6rem; padding-block: 0.3rem }
+  .caption { font-size: 0.75rem }
+  .controls button { min-height: 0; height: 2.1rem }
+  .lesson small { visibility: hidden; height: 0 }
+}

@@ -1,3 +1,5 @@
+import ./playbill { Playbill }
+import ./rules/program { caption }
 import ./rules/stunt { Trick }
 import ./stage { Stage }
 import ./theater
@@ -6,7 +8,11 @@ view Page() {
   <main class="dark">
     <h1 class="sr-only">"Tap Lessons for a Centipede"</h1>
     <Stage/>
-    <footer><Controls/></footer>
+    <footer>
+      <p class="caption" role="status">{caption(theater.world)}</p>
+      <Controls/>
+      <Playbill/>
+    </footer>
   </main>
 }
 

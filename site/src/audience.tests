@@ -1,10 +1,12 @@
 // Helpers for the page tests. In their window, a stage unit is one pixel.
-import test_tabs { BrowserTab, TestColor, css, open_tab, wait }
+import test_tabs { BrowserTab, TestColor, becomes_true, css, open_tab, wait }
 
 pub fn canvas() -> Text { css("#show") }
 
 pub fn take_seat() -> BrowserTab {
   tab = open_tab("/")
+  footer = tab.bounding_box(css("footer")).height
+  tab.resize(1280, 660 + footer.round().to_int_clamped())
   tab.set_frame_rate(10)
   wait(300ms)
   tab
@@ -24,4 +26,11 @@ pub fn is_solid(tab: BrowserTab, x: F64, height: F64) -> Bool { color(tab, x, he
 pub fn grab(tab: BrowserTab, x: F64, height: F64) {
   point(tab, x, height)
   tab.pointer_down()
+}
+
+// Presses one of the stagehand's buttons, and waits for the crash to be over.
+pub fn teach(tab: BrowserTab, button: Str) {
+  tab.click(button)
+  expect becomes_true(5s, () => tab.is_visible("Listen to her land…"))
+  expect becomes_true(10s, () => tab.is_visible("She has decided that this was choreography."))
 }

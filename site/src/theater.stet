@@ -46,6 +46,8 @@ pub fn call_stagehand(trick: Trick) {
   if not @is_held and @stunt is none { @stunt = Stunt(trick, @world) }
 }
 
+pub fn forget(lesson_id: Int) { @world.forget(lesson_id) }
+
 fn part_at(point: Vector) -> Part? { Figure(@world).part_at(point, slack_pixels / @camera.zoom()) }
 
 pub fn press(event: PointerEvent) {

@@ -87,9 +87,7 @@ fn draw_rascal(pen: Pen, world: World, figure: Figure) {
     }
   })
 
-  if world.red_shoe.countdown(world.show) is some(ticks) {
-    draw_sparks(pen, shoe.sole, -ticks, red)
-  }
+  if world.latest_extra_beat is some(at) { draw_sparks(pen, shoe.sole, world.now - at, red) }
 
   if is_innocent {
     draw_whistling(pen, shoe.sole, world)

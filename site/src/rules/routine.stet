@@ -28,11 +28,11 @@ pub fn Routine.forget(edit self, index: Int) {
 }
 
 pub table Style | title: Str {
-  stomp         | "The Huge Stomp"
-  shuffle       | "The Quick Shuffle"
-  roll          | "The Rattling Roll"
-  stagger       | "The Grand Stagger"
-  gallop        | "The Runaway Gallop"
+  stomp         | "Huge Stomp"
+  shuffle       | "Quick Shuffle"
+  roll          | "Rattling Roll"
+  stagger       | "Grand Stagger"
+  gallop        | "Runaway Gallop"
 }
 
 // What she calls a lesson. The name has no effect on how it's danced.

@@ -10,7 +10,7 @@ const approach = 0.4
 
 pub table Trick | label: Str      | bead: Bead | seconds: F64 {
   drop          | "Drop her flat" | 5          | 1.7
-  whip          | "Whip her tail" | pair_count | 0.65
+  whip          | "Whip her tail" | pair_count | 0.55
   twang         | "Twang her"     | pair_count | 1.0
 }
 

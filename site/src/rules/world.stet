@@ -24,8 +24,9 @@ pub type World {
   pub readonly grip: Grip? = none,
   pub readonly show: Show = Show(),
   pub readonly red_shoe: RedShoe = RedShoe(),
-  // The latest tap of each pair, by the world's clock.
+  // These two go by the world's clock. There's a tap for each pair.
   pub readonly latest_taps: List<Tap?> = List.filled(pair_count, none),
+  pub readonly latest_extra_beat: Int? = none,
   pub readonly dents: List<Dent> = [],
   ticks_on_feet: Int = 0,
 }
@@ -77,6 +78,7 @@ pub fn World.tick(edit self) -> List<Cue> {
 
   @red_shoe.tick(@is_red_shoe_held())
   if @red_shoe.countdown(@show) == 0 {
+    @latest_extra_beat = @now
     @dent_floor(red_pair, 0.3)
     cues.push(:extra_beat)
   }

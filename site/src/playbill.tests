@@ -1,0 +1,48 @@
+import test_tabs { BrowserTab, becomes_true, css, wait }
+import ./audience { take_seat, teach }
+
+with test_tabs
+
+fn note(tab: BrowserTab, index: Int, attribute: Str) -> F64 {
+  text = tab.attribute(css(".tap:nth-of-type({index + 1})"), attribute)
+  text?.to_float() else panic("the note has no {attribute}")
+}
+
+test "a flat drop is scored as one column of ten taps" {
+  tab = take_seat()
+  expect tab.count(css(".lesson")) == 0
+  teach(tab, "Drop her flat")
+  expect tab.texts(css(".lesson h2, .lesson small")) == ["Huge Stomp", "10 taps at once"]
+  for i in 0..10 { expect note(tab, i, "cx") == 10.0 }
+}
+
+test "a whip is scored as a slope, which lights up as she dances it" {
+  tab = take_seat()
+  teach(tab, "Whip her tail")
+  expect tab.texts(css("h2")) == ["Rattling Roll"]
+  for i in 1..10 {
+    expect note(tab, i, "cx") > note(tab, i - 1, "cx")
+    expect note(tab, i, "cy") == note(tab, i - 1, "cy") + 5.0
+  }
+
+  expect becomes_true(3s, () => tab.count(css(".to-come")) == 10)
+  expect tab.count(css(".extra")) == 0
+  expect becomes_true(3s, () => tab.count(css(".to-come")) is 1..=9)
+  expect becomes_true(3s, () => tab.count(css(".extra")) == 1)
+  expect tab.count(css(".to-come")) == 0
+}
+
+test "she keeps four lessons, and any of them can be forgotten" {
+  set_time_limit(120s)
+  tab = take_seat()
+  teach(tab, "Whip her tail")
+  for _ in 0..3 { teach(tab, "Drop her flat") }
+  teach(tab, "Whip her tail")
+  stomp = "Huge Stomp"
+  expect tab.texts(css("h2")) == [stomp, stomp, stomp, "Rattling Roll"]
+  for id in [3, 2, 4] { tab.click("Forget {stomp}, lesson {id}") }
+  expect tab.texts(css("h2")) == ["Rattling Roll"]
+  tab.click("Forget Rattling Roll, lesson 5")
+  wait(300ms)
+  expect tab.is_visible("Grab her anywhere, pull until she goes thin, and let fly.")
+}

@@ -1,0 +1,57 @@
+// What the program under the stage says: a score for each lesson, and a caption for the moment.
+import ./red_shoe { extra_beat }
+import ./rhythm { Rhythm, tick_seconds }
+import ./show { flourish }
+import ./world { World }
+
+// Scores up to this many ticks long share a scale, so that a quick lesson looks quick.
+const shortest_score = 340
+
+pub data Score { key id: Int, title: Text, rhythm: Rhythm, is_learned: Bool }
+
+// A crash gets its score as soon as its first shoe lands, and it's filled in as the rest do.
+pub fn scores(world: World) -> List<Score> {
+  var routine = copy world.show.routine
+  if world.show.act == :tumbling and not world.show.landing.taps.is_empty() {
+    routine.learn(world.show.landing)
+  }
+
+  routine.lessons.map(lesson => {
+    is_learned = lesson.id <= world.show.routine.taught
+    title = if is_learned { lesson.style().title } else { "Crash!" }
+    Score { id: lesson.id, title, rhythm: lesson.rhythm, is_learned }
+  })
+}
+
+// How far across the score a tick is, from 0 to 1.
+pub fn Score.place_of(self, tick: Int) -> F64 {
+  F64(tick) / F64(max(@rhythm.length() + flourish, shortest_score))
+}
+
+pub fn Score.summary(self) -> Text {
+  taps = @rhythm.taps.size.with_noun("tap", "taps")
+  seconds = F64(@rhythm.length()) * tick_seconds
+  if seconds < 0.05 { "{taps} at once" } else { "{taps} in {seconds.to_fixed(1)} s" }
+}
+
+// `extra_beat` is the tick of the red shoe's beat, once it has been heard.
+pub data Playhead { score_id: Int, beat: Int, extra_beat: Int? }
+
+pub fn playhead(world: World) -> Playhead? {
+  lesson = try world.show.lesson()
+  beat = world.show.beat()
+  extra = extra_beat(lesson.rhythm, world.show.bows_taken)
+  has_struck = world.latest_extra_beat == world.now - (beat - extra)
+  Playhead { score_id: lesson.id, beat, extra_beat: if has_struck { extra } else { none } }
+}
+
+pub fn caption(world: World) -> Str {
+  if world.is_red_shoe_held() { return "The red shoe has no idea what you mean." }
+  match world.show.act {
+    :waiting => "Grab her anywhere, pull until she goes thin, and let fly."
+    :tumbling | :dazed => "Listen to her land…"
+    :rising | :inspired => "She has decided that this was choreography."
+    :dancing | :bowing if world.show.is_debut => "Her crash, danced back to you tap for tap."
+    :dancing | :bowing => "Tug gently to tow her, yank for a new lesson, or catch that red shoe."
+  }
+}
