@@ -54,6 +54,7 @@ footer {
 }
 
 .controls button:hover { background: #ffd262 }
+.controls .sound { flex: none; width: 2.6rem; padding: 0; background: var(--plum); color: var(--cream) }
 .controls button:active { scale: 1.04 0.92 }
 
 .playbill {

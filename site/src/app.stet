@@ -1,11 +1,20 @@
+import icons { Icon }
 import ./playbill { Playbill }
 import ./rules/program { caption }
 import ./rules/stunt { Trick }
+import ./sound { Speaker, WebAudio }
 import ./stage { Stage }
 import ./theater
 
+with Speaker = WebAudio {}
+
 view Page() {
-  <main class="dark">
+  <main
+    class="dark"
+    on.pointerdown={if not event.touch { sound.wake() }}
+    on.pointerup={sound.wake()}
+    on.click={sound.wake()}
+  >
     <h1 class="sr-only">"Tap Lessons for a Centipede"</h1>
     <Stage/>
     <footer>
@@ -24,5 +33,8 @@ view Controls() {
         {trick.label}
       </button>
     }
+    <button class="sound" aria-label="Sound" aria-pressed={sound.is_on} on.click={sound.toggle()}>
+      <Icon name={if sound.is_on { icons.volume_2 } else { icons.volume_x }}/>
+    </button>
   </div>
 }

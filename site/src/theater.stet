@@ -6,6 +6,7 @@ import ./rules/grip { Part }
 import ./rules/rhythm { tick_ms }
 import ./rules/stunt { Stunt, Trick }
 import ./rules/world { World }
+import ./sound
 
 // A hidden tab gets no frames, so a longer gap than this counts as a pause.
 const longest_frame_ms = 120.0
@@ -36,10 +37,15 @@ pub fn advance(elapsed_ms: F64) {
   @unspent_ms += elapsed_ms.clamp(0.0, longest_frame_ms)
   while @unspent_ms >= F64(tick_ms) {
     @unspent_ms -= F64(tick_ms)
-    if edit @stunt is some(stunt) { _ = stunt.tick(edit @world) }
-    if @stunt?.is_over() == true { @stunt = none }
-    _ = @world.tick()
+    tick()
   }
+}
+
+fn tick() {
+  var cues = if edit @stunt is some(stunt) { stunt.tick(edit @world) } else { [] }
+  if @stunt?.is_over() == true { @stunt = none }
+  cues.append(@world.tick())
+  sound.play(cues, @world.now)
 }
 
 pub fn call_stagehand(trick: Trick) {
@@ -57,6 +63,7 @@ pub fn press(event: PointerEvent) {
   @holder = event.id
   @stunt = none
   @world.grab(part, point)
+  if part == :red_shoe { sound.play([:whistle], @world.now) }
 }
 
 pub fn move(event: PointerEvent) {
@@ -71,7 +78,8 @@ pub fn lift(event: PointerEvent) {
 
 fn let_go() {
   @holder = none
-  _ = @world.release()
+  cues = @world.release()
+  sound.play(cues, @world.now)
 }
 
 // A button that's released in another window may never be reported.

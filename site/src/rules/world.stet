@@ -13,7 +13,7 @@ const max_dents = 90
 const settling_time = 50
 
 // Something that can be heard.
-pub type Cue = step(Step) | extra_beat | peel(Int) | twang | idea | applause
+pub type Cue = step(Step) | extra_beat | peel(Int) | twang | whistle | idea | applause
 
 pub data Dent { x: F64, strength: F64, made_at: Int }
 
