@@ -27,6 +27,15 @@ main {
 #show.within-reach { cursor: grab }
 #show.held { cursor: grabbing }
 
+@keyframes shake {
+  20% { translate: 0 7px }
+  60% { translate: 0 -3px }
+}
+
+@media (prefers-reduced-motion: no-preference) {
+  .shaking { animation: shake 180ms ease-out }
+}
+
 /* Every row has a fixed height, so that the stage never changes size under a hand. */
 footer {
   display: grid;

@@ -1,5 +1,5 @@
 import test_tabs { css, wait }
-import ./audience { canvas, grab, is_solid, point, take_seat }
+import ./audience { canvas, color, grab, is_solid, point, happens_soon, take_seat, teach }
 
 with test_tabs
 
@@ -45,4 +45,66 @@ test "the glove lifts her, and gives way to a real hand" {
   grab(tab, 0.0, 430.0)
   wait(2s)
   expect is_solid(tab, -184.0, 430.0) and tab.is_enabled("Twang her")
+}
+
+test "the one red shoe is near the back" {
+  tab = take_seat()
+  for pair in 0..10 {
+    heel = color(tab, 167.0 - 46.0 * F64(pair), 2.0)
+    expect (heel.r > 150 and heel.g < 70) == (pair == 8)
+  }
+}
+
+test "she leaps for a stomp, which shakes the stage and leaves dents" {
+  tab = take_seat()
+  teach(tab, "Drop her flat")
+  expect tab.count(css(".shaking")) == 0 and not is_solid(tab, -184.0, 170.0)
+  expect happens_soon(() => is_solid(tab, -184.0, 170.0) and is_solid(tab, 92.0, 170.0))
+  expect happens_soon(() => tab.count(css(".shaking")) == 1)
+  tab.click("Drop her flat")
+  wait(1800ms)
+  expect is_solid(tab, 0.0, -12.0) and not is_solid(tab, 400.0, -12.0)
+}
+
+test "a button that's pressed twice, or while she's held, doesn't throw her again" {
+  tab = take_seat()
+  grab(tab, 0.0, 80.0)
+  tab.press_in("Twang her", "enter")
+  wait(2s)
+  tab.pointer_up()
+  expect is_solid(tab, -230.0, 80.0)
+  tab.press_in("Drop her flat", "enter")
+  wait(1s)
+  tab.press_in("Whip her tail", "enter")
+  wait(6s)
+  expect tab.texts(css("h2")) == ["Huge Stomp"]
+}
+
+test "a crash waits while the tab is hidden" {
+  tab = take_seat()
+  tab.click("Drop her flat")
+  wait(2300ms)
+  tab.hide()
+  wait(1m)
+  tab.show()
+  wait(100ms)
+  expect tab.is_visible("Listen to her land…")
+  wait(2s)
+  expect tab.texts(css("h2")) == ["Huge Stomp"]
+}
+
+test "the page fits a small phone, either way up, and the stage keeps its size" {
+  tab = take_seat()
+  (width, height) = each((320, 568), (667, 375))
+  tab.resize(width, height)
+  stage = tab.bounding_box(canvas())
+  teach(tab, "Twang her")
+  expect not tab.overflows_horizontally(css("html, .controls, .lesson"))
+  expect tab.bounding_box(canvas()) == stage
+  expect stage.height + tab.bounding_box(css("footer")).height <= F64(height)
+}
+
+test "random use doesn't break the page" {
+  set_time_limit(120s)
+  take_seat().run_random_steps(25)
 }

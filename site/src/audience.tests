@@ -34,3 +34,13 @@ pub fn teach(tab: BrowserTab, button: Str) {
   expect becomes_true(5s, () => tab.is_visible("Listen to her land…"))
   expect becomes_true(10s, () => tab.is_visible("She has decided that this was choreography."))
 }
+
+// This looks at every frame for three seconds, since `becomes_true` can miss something brief.
+pub fn happens_soon(condition: fn() -> Bool) -> Bool {
+  for _ in 0..30 {
+    if condition() { return true }
+    wait(100ms)
+  }
+
+  false
+}

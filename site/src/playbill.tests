@@ -1,5 +1,5 @@
-import test_tabs { BrowserTab, becomes_true, css, wait }
-import ./audience { take_seat, teach }
+import test_tabs { BrowserTab, css, wait }
+import ./audience { happens_soon, take_seat, teach }
 
 with test_tabs
 
@@ -25,10 +25,10 @@ test "a whip is scored as a slope, which lights up as she dances it" {
     expect note(tab, i, "cy") == note(tab, i - 1, "cy") + 5.0
   }
 
-  expect becomes_true(3s, () => tab.count(css(".to-come")) == 10)
+  expect happens_soon(() => tab.count(css(".to-come")) == 10)
   expect tab.count(css(".extra")) == 0
-  expect becomes_true(3s, () => tab.count(css(".to-come")) is 1..=9)
-  expect becomes_true(3s, () => tab.count(css(".extra")) == 1)
+  expect happens_soon(() => tab.count(css(".to-come")) is 1..=9)
+  expect happens_soon(() => tab.count(css(".extra")) == 1)
   expect tab.count(css(".to-come")) == 0
 }
 

@@ -6,7 +6,7 @@ import ./rules/camera { Camera }
 import ./theater
 
 pub view Stage() {
-  <div class="stage">
+  <div class="stage" class.shaking={theater.world.is_shaking()}>
     <canvas id="scenery" aria-hidden="true"></canvas>
     <canvas
       id="show"

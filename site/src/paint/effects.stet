@@ -15,10 +15,10 @@ import ./props { Props, pair_color, red }
 pub fn draw_dents(pen: Pen, props: Props, world: World) {
   for dent in world.dents {
     depth = ramp(F64(world.now - dent.made_at), 5000.0, 1000.0)
-    if depth == 0.0 { continue }
+    if depth == 0.0 or dent.x.abs() > world.room.half_width { continue }
     size = 0.7 + 0.5 * dent.strength
     for side in [-1.0, 1.0] {
-      placed(pen, xy(dent.x, side * (track + 2.0) + 4.0 * wobble(dent.x)), 0.0, () => {
+      placed(pen, xy(dent.x, side * (track + 2.0) + 7.0 * wobble(dent.x)), 0.0, () => {
         pen.global_alpha = depth
         pen.scale(size, size)
         props.dent.stamp(pen)
@@ -43,13 +43,7 @@ pub fn draw_effects(pen: Pen, props: Props, world: World, figure: Figure) {
   }
 
   if her_line(world) is some(line) {
-    draw_speech(
-      pen,
-      world.room,
-      line,
-      world.body.bead(0) - xy(figure.turn * 70.0, 52.0),
-      -figure.turn,
-    )
+    draw_speech(pen, world.room, line, figure.head - xy(figure.turn * 70.0, 52.0), -figure.turn)
   }
 }
 

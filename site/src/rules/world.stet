@@ -37,6 +37,12 @@ pub fn World.seconds(self) -> F64 { F64(@now) * tick_seconds }
 
 pub fn World.is_red_shoe_held(self) -> Bool { @grip?.part == Part.red_shoe }
 
+// Whether most of her weight has just come down at once.
+pub fn World.is_shaking(self) -> Bool {
+  @latest_taps.count(latest => latest is some(tap) and @now - tap.at < 40 and tap.step.force > 70)
+    >= 8
+}
+
 pub fn World.grab(edit self, part: Part, hand: Vector) {
   @show.catch_her()
   @grip = Grip(@body, part, @room.nearest(hand))
