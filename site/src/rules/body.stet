@@ -22,7 +22,7 @@ pub table Stance | straighten: F64 | friction: F64 | legs: F64 {
   flailing       | 9.0             | 5.0           | 300.0
   sprawled       | 200.0           | 7.0           | 0.0
   dangling       | 12.0            | 5.0           | 700.0
-  planking       | 900.0           | 5.0           | 700.0
+  planking       | 300.0           | 5.0           | 700.0
 }
 
 pub type Body {
@@ -121,11 +121,7 @@ fn Body.outside_force(self, bead: Int, stance: Stance) -> Vector {
   crouch = @bead(bead).y + standing_height
 
   // When she's lifted like a ballerina, the hand takes all of her weight.
-  var force = if stance == :planking {
-    velocity * -14.0
-  } else {
-    xy(0.0, gravity) - velocity * 0.25
-  }
+  var force = if stance == :planking { velocity * -2.0 } else { xy(0.0, gravity) - velocity * 0.25 }
 
   if bead > 0 and crouch > 0.0 {
     force -= xy(velocity.x * stance.friction, crouch * stance.legs + velocity.y * 30.0)

@@ -1,6 +1,6 @@
 // A hand that has hold of her. Her shoes stick to the clay floor, so pulling stretches her until
 // they peel off, a pair at a time.
-import ./body { Body, Stance, spacing, standing_height }
+import ./body { Body, Stance, rest_height, spacing, standing_height }
 import ./geometry { Vector, limited, mix, ramp, xy }
 import ./red_shoe { red_pair }
 import ./rhythm { pair_count, tick_seconds }
@@ -49,9 +49,11 @@ fn footholds(body: Body) -> List<F64?> {
 
 pub fn Grip.is_stuck(self) -> Bool { @anchors.any(anchor => anchor is not none) }
 
+fn Grip.is_by_the_waist(self) -> Bool { 4 <= @part.index() <= 7 }
+
 // Held by the waist, she goes as flat as a plank. Held by an end, she dangles.
 pub fn Grip.stance(self) -> Stance {
-  if not @is_stuck() and 4 <= @part.index() <= 7 { :planking } else { :dangling }
+  if not @is_stuck() and @is_by_the_waist() { :planking } else { :dangling }
 }
 
 // How far she has been drawn back, like a catapult.
@@ -67,6 +69,7 @@ pub fn Grip.pull(edit self, edit body: Body) -> List<Int> {
     body.push(index, reach * 45.0 - body.velocities[index])
   }
 
+  if @stance() == :planking { hold_level(edit body, index) }
   if @hand.y < -3.0 * standing_height { @seconds_aloft += tick_seconds }
   var peeled = List<Int>()
   for pair in 0..pair_count {
@@ -82,6 +85,14 @@ pub fn Grip.pull(edit self, edit body: Body) -> List<Int> {
   peeled
 }
 
+fn hold_level(edit body: Body, waist: Int) {
+  for i in 0..bead_count {
+    sag = body.bead(i).y + rest_height(i) - body.bead(waist).y - rest_height(waist)
+    sinking = body.velocities[i].y - body.velocities[waist].y
+    body.push(i, xy(0.0, -(sag * 800.0 + sinking * 40.0) * tick_seconds))
+  }
+}
+
 // From the bead to where the hand wants it. The red shoe's leg has some slack.
 fn Grip.reach(self, body: Body) -> Vector {
   to_hand = @hand - body.bead(@part.index())
@@ -92,7 +103,8 @@ fn Grip.reach(self, body: Body) -> Vector {
 fn Grip.peels(self, pair: Int, span: Vector) -> Bool {
   at_rest = F64((pair + 1 - @part.index()).abs()) * spacing
   give = mix(2.3, 1.0, ramp(@seconds_aloft, 0.8, 3.5))
-  xy(span.x, min(span.y, 0.0) * 1.6).length() > at_rest * give + 24.0
+  leverage = if @is_by_the_waist() { 3.4 } else { 1.6 }
+  xy(span.x, min(span.y, 0.0) * leverage).length() > at_rest * give + 24.0
 }
 
 // While she's dancing she follows a gentle tug, but digs her heels in against a yank.

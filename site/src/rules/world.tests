@@ -179,3 +179,12 @@ test "a whip of the tail teaches a long roll, whether it's low or high, quick or
   lesson = world.show.routine.lessons[0]
   expect lesson.style() == :roll and lesson.rhythm.length() > 100
 }
+
+test "lifting her by the waist and dropping her teaches a stomp, even after the briefest pause" {
+  var world = World(wide)
+  sweep(edit world, :bead(each(4, 5, 6, 7)), xy(40.0, each(-220.0, -400.0)), each(50, 150))
+  idle(edit world, each(30, 200))
+  _ = world.release()
+  expect next_crash(edit world).size == 10
+  expect world.show.routine.lessons[0].style() == :stomp
+}
