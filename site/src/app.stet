@@ -13,7 +13,6 @@ view Page() {
     class="dark"
     on.pointerdown={if not event.touch { sound.wake() }}
     on.pointerup={sound.wake()}
-    on.click={sound.wake()}
   >
     <h1 class="sr-only">"Tap Lessons for a Centipede"</h1>
     <Stage/>

@@ -49,6 +49,7 @@ fn tick() {
 }
 
 pub fn call_stagehand(trick: Trick) {
+  sound.wake()
   if not @is_held and @stunt is none { @stunt = Stunt(trick, @world) }
 }
 

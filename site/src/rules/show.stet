@@ -93,6 +93,10 @@ pub fn Show.tick(edit self, footfalls: [Step], has_settled: Bool) {
 
   // She hears every footfall of a crash, and when it's over, that's her newest lesson.
   claim if old @act == :tumbling { @landing.steps_at(old @landing.ticks_heard) == footfalls }
+  claim every tick in 0..old @landing.ticks_heard {
+    @landing.steps_at(tick) == (old @landing).steps_at(tick)
+  }
+
   claim if old @act == :tumbling and @act != :tumbling and not @landing.taps.is_empty() {
     @act == :dazed
       and @number == @routine.lessons.size - 1

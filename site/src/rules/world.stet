@@ -70,28 +70,44 @@ pub fn World.tick(edit self) -> List<Cue> {
   var cues = @pull()
   footfalls = @body.tick(@room, @stance())
   @ticks_on_feet = if @body.is_on_her_feet() { @ticks_on_feet + 1 } else { 0 }
+  for step in @perform(footfalls) { cues.push(:step(step)) }
+  if @misbehave() { cues.push(:extra_beat) }
+  if @show.clock == 0 and @show.act == :inspired { cues.push(:idea) }
+  if @show.clock == 0 and @show.act == :bowing and @show.is_debut { cues.push(:applause) }
+  cues
+}
 
-  // Outside a crash, a shoe that's tugged off the floor is put back quietly, to spare the dance.
+// Moves the show on, and returns its taps. Outside a crash, a shoe that was tugged off the floor is
+// put back quietly, to spare the dance.
+fn World.perform(edit self, footfalls: [Step]) -> List<Step> {
+  claim if old @show.act == :tumbling {
+    result == footfalls and result == @show.landing.steps_at(old @show.landing.ticks_heard)
+  } else {
+    result == @show.steps()
+  }
+
   was_tumbling = @show.act == :tumbling
   @show.tick(footfalls, @ticks_on_feet >= settling_time)
-  steps = if was_tumbling { footfalls } else { @show.steps() }
+  steps: List<Step> = if was_tumbling { footfalls } else { @show.steps() }
   for step in steps {
     @latest_taps[step.pair] = Tap { at: @now, step }
     @dent_floor(step.pair, step.strength())
     if not was_tumbling { @step_toward_center(step.pair) }
-    cues.push(:step(step))
   }
+
+  steps
+}
+
+// Gives the red shoe its chance, and returns whether it took it.
+fn World.misbehave(edit self) -> Bool {
+  claim @show == old @show
+  claim if @is_red_shoe_held() { not result }
 
   @red_shoe.tick(@is_red_shoe_held())
-  if @red_shoe.countdown(@show) == 0 {
-    @latest_extra_beat = @now
-    @dent_floor(red_pair, 0.3)
-    cues.push(:extra_beat)
-  }
-
-  if @show.clock == 0 and @show.act == :inspired { cues.push(:idea) }
-  if @show.clock == 0 and @show.act == :bowing and @show.is_debut { cues.push(:applause) }
-  cues
+  if @red_shoe.countdown(@show) != 0 { return false }
+  @latest_extra_beat = @now
+  @dent_floor(red_pair, 0.3)
+  true
 }
 
 fn World.pull(edit self) -> List<Cue> {
