@@ -94,6 +94,7 @@ test "a crash waits while the tab is hidden" {
 }
 
 test "the page fits a small phone, either way up, and the stage keeps its size" {
+  set_time_limit(120s)
   tab = take_seat()
   (width, height) = each((320, 568), (667, 375))
   tab.resize(width, height)

@@ -44,3 +44,9 @@ pub fn happens_soon(condition: fn() -> Bool) -> Bool {
 
   false
 }
+
+// An attribute of one of the notes in the only score.
+pub fn note(tab: BrowserTab, index: Int, attribute: Str) -> F64 {
+  text = tab.attribute(css(".tap:nth-of-type({index + 1})"), attribute)
+  text?.to_float() else panic("the note has no {attribute}")
+}

@@ -1,12 +1,7 @@
-import test_tabs { BrowserTab, css, wait }
-import ./audience { happens_soon, take_seat, teach }
+import test_tabs { css, wait }
+import ./audience { happens_soon, note, take_seat, teach }
 
 with test_tabs
-
-fn note(tab: BrowserTab, index: Int, attribute: Str) -> F64 {
-  text = tab.attribute(css(".tap:nth-of-type({index + 1})"), attribute)
-  text?.to_float() else panic("the note has no {attribute}")
-}
 
 test "a flat drop is scored as one column of ten taps" {
   tab = take_seat()
@@ -45,4 +40,15 @@ test "she keeps four lessons, and any of them can be forgotten" {
   tab.click("Forget Rattling Roll, lesson 5")
   wait(300ms)
   expect tab.is_visible("Grab her anywhere, pull until she goes thin, and let fly.")
+}
+
+test "the card that's lit is the one that she's dancing" {
+  set_time_limit(120s)
+  tab = take_seat()
+  teach(tab, "Drop her flat")
+  teach(tab, "Whip her tail")
+  for title in ["Rattling Roll", "Huge Stomp", "Rattling Roll"] {
+    expect happens_soon(() => tab.texts(css("[aria-current=true] h2")) == [title])
+    expect happens_soon(() => tab.texts(css("[aria-current=true] h2")) != [title])
+  }
 }

@@ -1,5 +1,5 @@
-import test_tabs { becomes_true, wait }
-import ./audience { grab, point, take_seat, teach }
+import test_tabs { becomes_true, css, wait }
+import ./audience { grab, note, point, take_seat, teach }
 import ./rules/rhythm { Tap }
 
 type Ear {}
@@ -38,6 +38,20 @@ test "the dance sounds just like the crash, with one beat more from the red shoe
   expect becomes_true(10s, () => times_heard(:applause) == 1)
   expect crash.size >= 10 and taps_since(so_far) == crash
   expect times_heard(:twang) == 1 and times_heard(:extra_beat) == 1
+}
+
+test "a score shows what was heard" {
+  tab = take_seat()
+  teach(tab, "Twang her")
+  crash = taps_since(0)
+  ticks = F64(crash[crash.size - 1].at)
+  expect tab.texts(css(".lesson small")) == ["{crash.size} taps in {(ticks / 200.0).to_fixed(1)} s"]
+  (left, right) = (note(tab, 0, "cx"), note(tab, crash.size - 1, "cx"))
+  expect 0.0 < left < right < 220.0
+  for i, tap in crash {
+    expect note(tab, i, "cx").is_near(left + (right - left) * F64(tap.at) / ticks, 0.01)
+    expect note(tab, i, "cy") == F64(8 + 5 * tap.step.pair)
+  }
 }
 
 test "the red shoe whistles and behaves while it's held, and then starts again" {
