@@ -43,7 +43,7 @@ pub fn draw_effects(pen: Pen, props: Props, world: World, figure: Figure) {
   }
 
   if her_line(world) is some(line) {
-    draw_speech(pen, world.room, line, figure.head - xy(figure.turn * 70.0, 52.0), -figure.turn)
+    draw_speech(pen, world.room, line, figure.head - xy(figure.turn * 92.0, 36.0), -figure.turn)
   }
 }
 

@@ -1,5 +1,5 @@
 // The one disobedient foot. It can add a beat to a lesson, but can't move one or take one away.
-import ./rhythm { Rhythm }
+import ./rhythm { Rhythm, tick_ms }
 import ./show { Show }
 
 // The red shoe is the nearer one of the last pair but one.
@@ -48,6 +48,9 @@ pub fn RedShoe.is_acting_innocent(self) -> Bool { @innocence > 0 }
 // The ticks until the beat that the shoe has in mind. It's 0 at the beat, and negative after it.
 pub fn RedShoe.countdown(self, show: Show) -> Int? {
   claim if @is_acting_innocent() or show.act == :tumbling { result is none }
+  claim if result == 0 and show.lesson() is some(lesson) {
+    every tap in lesson.rhythm.taps { (tap.at - show.beat()).abs() * tick_ms >= 120 }
+  }
 
   if @is_acting_innocent() { return none }
   if show.act == :waiting { return fidget_period / 2 - show.clock % fidget_period }

@@ -110,6 +110,9 @@ pub fn Show.tick(edit self, footfalls: [Step], has_settled: Bool) {
     @number == old @number and (@recovery_left() > 0 or (@act == :dancing and @clock == 0))
   }
 
+  // Each time round, a dance begins before its first tap.
+  claim if @act == :dancing and (old @act != :dancing or @number != old @number) { @beat() < 0 }
+
   // A dance never skips a tick or repeats one, and doesn't end while it has a tap to come.
   claim if old @act == :dancing and old @beat() < old @routine.lessons[@number].rhythm.length() {
     @act == :dancing and @number == old @number and @clock == old @clock + 1
@@ -122,6 +125,13 @@ pub fn Show.tick(edit self, footfalls: [Step], has_settled: Bool) {
 
 // Catching her cuts a crash short. She learns as much of it as there was.
 pub fn Show.catch_her(edit self) {
+  claim if old @act != :tumbling { self == old self }
+  claim if old @act == :tumbling and not (old @landing).taps.is_empty() {
+    @act == :dazed
+      and @number == @routine.lessons.size - 1
+      and @routine.lessons[@number].rhythm == old @landing
+  }
+
   if @act == :tumbling { @end_tumble() }
 }
 
