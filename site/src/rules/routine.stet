@@ -6,14 +6,20 @@ pub const max_lessons = 4
 pub data Lesson { key id: Int, rhythm: Rhythm }
 
 pub type Routine { pub readonly lessons: List<Lesson>, pub readonly taught: Size }
-  claim @lessons.size <= max_lessons
+  claim @lessons.size <= 4
 
 pub fn Routine.new() -> Routine { Routine { lessons: [], taught: 0 } }
 
+// This is `before` with one more lesson at the end, and without its oldest if it already had four.
+pub spec fn Routine.has_added(self, rhythm: Rhythm, before: Routine) -> Bool {
+  forgotten = if before.lessons.size == 4 { 1 } else { 0 }
+  @taught == before.taught + 1
+    and @lessons == before.lessons[forgotten..] + [Lesson { id: @taught, rhythm }]
+}
+
 // Adds a lesson at the end. If there's no room for it, she forgets the oldest.
 pub fn Routine.learn(edit self, rhythm: Rhythm) {
-  spec forgotten = if old @lessons.size == max_lessons { 1 } else { 0 }
-  claim @lessons == (old @lessons)[forgotten..] + [Lesson { id: @taught, rhythm }]
+  claim @has_added(rhythm, old self)
 
   if @lessons.size == max_lessons { _ = @lessons.remove(0) }
   @taught += 1

@@ -1,6 +1,6 @@
 // What she's doing now, and what she does next. Neither her body nor your hand appears here, so no
 // amount of tugging can put her off the beat.
-import ./rhythm { Rhythm, Step }
+import ./rhythm { Rhythm, Step, tick_ms }
 import ./routine { Lesson, Routine }
 
 // These are all in ticks.
@@ -67,7 +67,7 @@ pub fn Show.duration(self) -> Int {
 pub fn Show.progress(self) -> F64 { F64(@clock) / F64(@duration()) }
 
 pub fn Show.throw(edit self) {
-  claim @act == :tumbling and @landing.taps.is_empty() and @routine == old @routine
+  claim @act == :tumbling and @clock == 0 and @landing.taps.is_empty() and @routine == old @routine
 
   @landing = Rhythm()
   @begin(:tumbling)
@@ -75,7 +75,7 @@ pub fn Show.throw(edit self) {
 
 // The most ticks that she can still spend on an accident, which is under 12 seconds' worth.
 spec fn Show.recovery_left(self) -> Int {
-  claim 0 <= result < 2400
+  claim 0 <= result * tick_ms < 12_000
 
   match @act {
     :tumbling => max(longest_tumble - @clock, 1) + daze + rise + inspiration
@@ -86,24 +86,46 @@ spec fn Show.recovery_left(self) -> Int {
   }
 }
 
+// Her landing has been added to this routine once, and is the lesson that she's about to dance. If
+// no shoe landed, there was nothing to add.
+spec fn Show.has_learned_her_landing(self, before: Routine) -> Bool {
+  if @landing.taps.is_empty() { return @routine == before }
+  @routine.has_added(@landing, before)
+    and @act == :dazed
+    and @is_debut
+    and @number == @routine.lessons.size - 1
+    and @routine.lessons[@number].rhythm == @landing
+}
+
 // Moves on by one tick, in which `footfalls` hit the floor.
 pub fn Show.tick(edit self, footfalls: [Step], has_settled: Bool) {
   // An accident always comes to an end.
   claim @recovery_left() == 0 or @recovery_left() < (old self).recovery_left()
 
-  // She hears every footfall of a crash, and when it's over, that's her newest lesson.
+  // She hears every footfall of a crash, and what she has heard stays as it was.
   claim if old @act == :tumbling { @landing.steps_at(old @landing.ticks_heard) == footfalls }
   claim every tick in 0..old @landing.ticks_heard {
     @landing.steps_at(tick) == (old @landing).steps_at(tick)
   }
 
-  claim if old @act == :tumbling and @act != :tumbling and not @landing.taps.is_empty() {
-    @act == :dazed
-      and @number == @routine.lessons.size - 1
-      and @routine.lessons[@number].rhythm == @landing
+  // From the first footfall on, every tick counts, so she hears the silences too.
+  claim if old @act == :tumbling and not (footfalls.is_empty() and (old @landing).taps.is_empty()) {
+    @landing.ticks_heard == old @landing.ticks_heard + 1
+  } else {
+    @landing == old @landing
   }
 
-  claim old @act == :tumbling or @routine == old @routine
+  // She listens until she has settled, or for ten seconds. Only a throw starts a crash.
+  claim (@act == :tumbling)
+    == (old @act == :tumbling and not has_settled and (old @clock + 1) * tick_ms < 10_000)
+  claim if @act == :tumbling { @clock == old @clock + 1 }
+
+  // The end of a crash teaches one lesson, and no other tick changes her routine.
+  claim if old @act == :tumbling and @act != :tumbling {
+    @has_learned_her_landing(old @routine)
+  } else {
+    @routine == old @routine
+  }
 
   // She goes on to dance that same lesson, from its start.
   claim if old @act is :dazed | :rising | :inspired {
@@ -126,11 +148,8 @@ pub fn Show.tick(edit self, footfalls: [Step], has_settled: Bool) {
 // Catching her cuts a crash short. She learns as much of it as there was.
 pub fn Show.catch_her(edit self) {
   claim if old @act != :tumbling { self == old self }
-  claim if old @act == :tumbling and not (old @landing).taps.is_empty() {
-    @act == :dazed
-      and @number == @routine.lessons.size - 1
-      and @routine.lessons[@number].rhythm == old @landing
-  }
+  claim @act != :tumbling and @landing == old @landing
+  claim if old @act == :tumbling { @clock == 0 and @has_learned_her_landing(old @routine) }
 
   if @act == :tumbling { @end_tumble() }
 }
