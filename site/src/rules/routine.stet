@@ -7,6 +7,11 @@ pub data Lesson { key id: Int, rhythm: Rhythm }
 
 pub type Routine { pub readonly lessons: List<Lesson>, pub readonly taught: Size }
   claim @lessons.size <= 4
+  // No two have the same id, so forgetting one can't take another.
+  claim every lesson in @lessons { lesson.id <= @taught }
+  claim every later in 0..@lessons.size {
+    every earlier in 0..later { @lessons[earlier].id < @lessons[later].id }
+  }
 
 pub fn Routine.new() -> Routine { Routine { lessons: [], taught: 0 } }
 

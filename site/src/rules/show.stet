@@ -97,6 +97,16 @@ spec fn Show.has_learned_her_landing(self, before: Routine) -> Bool {
     and @routine.lessons[@number].rhythm == @landing
 }
 
+// A tick has passed, and nothing else has changed.
+spec fn Show.carries_on_from(self, before: Show) -> Bool {
+  @clock == before.clock + 1 and self == Show { ..before, clock: @clock }
+}
+
+// She's at the start of this lesson, in a run through the whole routine.
+spec fn Show.is_starting(self, number: Int) -> Bool {
+  @act == :dancing and @number == number and @clock == 0 and not @is_debut
+}
+
 // Moves on by one tick, in which `footfalls` hit the floor.
 pub fn Show.tick(edit self, footfalls: [Step], has_settled: Bool) {
   // An accident always comes to an end.
@@ -129,7 +139,8 @@ pub fn Show.tick(edit self, footfalls: [Step], has_settled: Bool) {
 
   // She goes on to dance that same lesson, from its start.
   claim if old @act is :dazed | :rising | :inspired {
-    @number == old @number and (@recovery_left() > 0 or (@act == :dancing and @clock == 0))
+    (@number, @is_debut) == old (@number, @is_debut)
+      and (@recovery_left() > 0 or (@act == :dancing and @clock == 0))
   }
 
   // Each time round, a dance begins before its first tap.
@@ -138,6 +149,23 @@ pub fn Show.tick(edit self, footfalls: [Step], has_settled: Bool) {
   // A dance never skips a tick or repeats one, and doesn't end while it has a tap to come.
   claim if old @act == :dancing and old @beat() < old @routine.lessons[@number].rhythm.length() {
     @act == :dancing and @number == old @number and @clock == old @clock + 1
+  }
+
+  // She dances a lesson to its end. Then she bows, if it's new or the last, or else dances the
+  // next.
+  claim if old @act == :dancing {
+    if old @clock + 1 < lead_in + old @routine.lessons[@number].rhythm.length() + flourish {
+      @carries_on_from(old self)
+    } else if old @is_debut or old @number == @routine.lessons.size - 1 {
+      @act == :bowing and @clock == 0
+    } else {
+      @is_starting(old @number + 1)
+    }
+  }
+
+  // After a bow, she starts the whole routine from the top.
+  claim if old @act == :bowing {
+    if old @clock + 1 < bow { @carries_on_from(old self) } else { @is_starting(0) }
   }
 
   @clock += 1
@@ -155,6 +183,16 @@ pub fn Show.catch_her(edit self) {
 }
 
 pub fn Show.forget(edit self, id: Int) {
+  claim @routine.lessons == (old @routine.lessons).filter(lesson => lesson.id != id)
+
+  // That doesn't disturb a crash, or any other lesson.
+  claim @landing == old @landing and (@act == :tumbling) == (old @act == :tumbling)
+  claim if old @act == :tumbling { @clock == old @clock }
+  claim if old @act is not :waiting | :tumbling and old @routine.lessons[@number].id != id {
+    @routine.lessons[@number] == old @routine.lessons[@number]
+      and (@act, @clock, @is_debut, @bows_taken) == old (@act, @clock, @is_debut, @bows_taken)
+  }
+
   index = @routine.lessons.find_where(lesson => lesson.id == id) else return
   var routine = copy @routine
   routine.forget(index)
