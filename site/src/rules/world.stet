@@ -3,7 +3,7 @@ import ./body { Body, Stance }
 import ./geometry { Vector, xy }
 import ./grip { Grip, Part }
 import ./red_shoe { RedShoe, red_pair }
-import ./rhythm { Step, Tap, pair_count, tick_seconds }
+import ./rhythm { Step, Tap, pair_count, tick_ms, tick_seconds }
 import ./show { Show }
 import ./spine { Room }
 
@@ -64,13 +64,46 @@ pub fn World.release(edit self) -> List<Cue> {
 
 pub fn World.forget(edit self, lesson_id: Int) { @show.forget(lesson_id) }
 
+spec fn steps_in(cues: [Cue]) -> [Step] {
+  cues.filter_map(cue => if cue is :step(step) { some(step) } else { none })
+}
+
+// A claim can't edit a show, so it edits a copy through this.
+fn ticked(show: Show, footfalls: [Step], has_settled: Bool) -> Show {
+  var next = copy show
+  next.tick(footfalls, has_settled)
+  next
+}
+
 // Moves on by one tick, and returns what's heard in it.
 pub fn World.tick(edit self) -> List<Cue> {
+  // The show moves on by just one tick, and is told of every footfall that the physics reports.
+  claim @now == old @now + 1 and Body.tick.calls.size == 1
+  claim every Body.tick returned footfalls {
+    @show == ticked(old @show, footfalls, @ticks_on_feet >= settling_time)
+  }
+
+  // The taps that are heard are those footfalls in a crash, and otherwise the steps of her dance.
+  claim every Body.tick returned footfalls {
+    steps_in(result) == if old @show.act == :tumbling { footfalls } else { @show.steps() }
+  }
+
+  // Unless its ten seconds are up, a crash ends only when every shoe is down.
+  claim if old @show.act == :tumbling and @show.act != :tumbling {
+    @body.is_on_her_feet() or (old @show.clock + 1) * tick_ms >= 10_000
+  }
+
   @now += 1
   var cues = @pull()
   footfalls = @body.tick(@room, @stance())
   @ticks_on_feet = if @body.is_on_her_feet() { @ticks_on_feet + 1 } else { 0 }
-  for step in @perform(footfalls) { cues.push(:step(step)) }
+  steps = @perform(footfalls)
+  for at, step in steps {
+    invariant steps_in(cues) == steps[..at]
+
+    cues.push(:step(step))
+  }
+
   if @misbehave() { cues.push(:extra_beat) }
   if @show.clock == 0 and @show.act == :inspired { cues.push(:idea) }
   if @show.clock == 0 and @show.act == :bowing and @show.is_debut { cues.push(:applause) }
@@ -84,6 +117,12 @@ fn World.perform(edit self, footfalls: [Step]) -> List<Step> {
     result == footfalls and result == @show.landing.steps_at(old @show.landing.ticks_heard)
   } else {
     result == @show.steps()
+  }
+
+  claim @show == ticked(old @show, footfalls, @ticks_on_feet >= settling_time)
+  claim (@now, @ticks_on_feet) == old (@now, @ticks_on_feet) and @body.is_down == old @body.is_down
+  claim if old @show.act == :tumbling and @show.act != :tumbling {
+    @ticks_on_feet > 0 or (old @show.clock + 1) * tick_ms >= 10_000
   }
 
   was_tumbling = @show.act == :tumbling
@@ -111,6 +150,9 @@ fn World.misbehave(edit self) -> Bool {
 }
 
 fn World.pull(edit self) -> List<Cue> {
+  claim every cue in result { cue is :peel(_) }
+  claim steps_in(result).is_empty()
+
   edit grip = @grip else return []
   if @show.act is :dancing | :bowing { grip.trot_along(@body) }
   grip.pull(edit @body).map(pair => Cue.peel(pair))
