@@ -36,6 +36,31 @@ test "a second finger can't steal her, and an interrupted touch lets go" {
   expect not is_solid(tab, -500.0, 78.0) and tab.count(css(".held")) == 0
 }
 
+test "leaving the window lets go of her, every time" {
+  tab = take_seat()
+  for _ in 0..2 {
+    grab(tab, -230.0, 80.0)
+    point(tab, -330.0, 80.0)
+    wait(500ms)
+    expect is_solid(tab, -320.0, 78.0) and tab.count(css(".held")) == 1
+    tab.hide()
+    tab.show()
+    wait(500ms)
+    expect not is_solid(tab, -320.0, 78.0) and tab.count(css(".held")) == 0
+    tab.pointer_up()
+  }
+}
+
+test "leaving the window doesn't make the glove let go" {
+  tab = take_seat()
+  tab.click("Drop her flat")
+  wait(700ms)
+  tab.hide()
+  tab.show()
+  wait(1100ms)
+  expect is_solid(tab, -184.0, 430.0)
+}
+
 test "the glove lifts her, and gives way to a real hand" {
   tab = take_seat()
   tab.click("Drop her flat")

@@ -88,7 +88,7 @@ spec fn Show.recovery_left(self) -> Int {
 
 // Her landing has been added to this routine once, and is the lesson that she's about to dance. If
 // no shoe landed, there was nothing to add.
-spec fn Show.has_learned_her_landing(self, before: Routine) -> Bool {
+pub spec fn Show.has_learned_her_landing(self, before: Routine) -> Bool {
   if @landing.taps.is_empty() { return @routine == before }
   @routine.has_added(@landing, before)
     and @act == :dazed
@@ -182,16 +182,19 @@ pub fn Show.catch_her(edit self) {
   if @act == :tumbling { @end_tumble() }
 }
 
-pub fn Show.forget(edit self, id: Int) {
-  claim @routine.lessons == (old @routine.lessons).filter(lesson => lesson.id != id)
+// Just that lesson has gone, which hasn't disturbed a crash or any other lesson.
+pub spec fn Show.has_forgotten(self, id: Int, before: Show) -> Bool {
+  if @routine.lessons != before.routine.lessons.filter(lesson => lesson.id != id) { return false }
+  is_undisturbed = (@act, @clock, @landing) == (before.act, before.clock, before.landing)
+    and (@is_debut, @bows_taken) == (before.is_debut, before.bows_taken)
+  if before.act is :waiting | :tumbling { return is_undisturbed }
+  current = before.routine.lessons[before.number]
+  if current.id == id { return @act is :waiting | :dancing and @clock == 0 }
+  is_undisturbed and @routine.lessons[@number] == current
+}
 
-  // That doesn't disturb a crash, or any other lesson.
-  claim @landing == old @landing and (@act == :tumbling) == (old @act == :tumbling)
-  claim if old @act == :tumbling { @clock == old @clock }
-  claim if old @act is not :waiting | :tumbling and old @routine.lessons[@number].id != id {
-    @routine.lessons[@number] == old @routine.lessons[@number]
-      and (@act, @clock, @is_debut, @bows_taken) == old (@act, @clock, @is_debut, @bows_taken)
-  }
+pub fn Show.forget(edit self, id: Int) {
+  claim @has_forgotten(id, old self)
 
   index = @routine.lessons.find_where(lesson => lesson.id == id) else return
   var routine = copy @routine

@@ -30,6 +30,8 @@ pub type World {
   pub readonly dents: List<Dent> = [],
   ticks_on_feet: Int = 0,
 }
+  // She's never crashing while she's held, so a throw can't wipe out a landing before it's learned.
+  claim @grip is none or @show.act != :tumbling
 
 pub fn World.new(room: Room) -> World { World { room, body: Body(room) } }
 
@@ -44,6 +46,13 @@ pub fn World.is_shaking(self) -> Bool {
 }
 
 pub fn World.grab(edit self, part: Part, hand: Vector) {
+  claim @grip?.part == part and @show.landing == old @show.landing
+  claim if old @show.act == :tumbling {
+    @show.has_learned_her_landing(old @show.routine)
+  } else {
+    @show == old @show
+  }
+
   @show.catch_her()
   @grip = Grip(@body, part, @room.nearest(hand))
 }
@@ -55,6 +64,16 @@ pub fn World.move_hand(edit self, hand: Vector) {
 }
 
 pub fn World.release(edit self) -> List<Cue> {
+  // Letting go starts a new crash if it's a throw, and otherwise leaves the show alone.
+  claim @grip is none and @show.routine == old @show.routine
+  claim if Grip.release returned true {
+    @show.act == :tumbling and @show.clock == 0 and @show.landing.taps.is_empty()
+  } else {
+    @show == old @show
+  }
+
+  claim every cue in result { cue == :twang }
+
   grip = @grip.take() else return []
   if not grip.release(edit @body) { return [] }
   @show.throw()
@@ -62,7 +81,11 @@ pub fn World.release(edit self) -> List<Cue> {
   if grip.is_stuck() { [:twang] } else { [] }
 }
 
-pub fn World.forget(edit self, lesson_id: Int) { @show.forget(lesson_id) }
+pub fn World.forget(edit self, lesson_id: Int) {
+  claim @show.has_forgotten(lesson_id, old @show)
+
+  @show.forget(lesson_id)
+}
 
 spec fn steps_in(cues: [Cue]) -> [Step] {
   cues.filter_map(cue => if cue is :step(step) { some(step) } else { none })

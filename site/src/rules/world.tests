@@ -117,6 +117,16 @@ test "a crash goes on being heard if she's caught for only an instant" {
   expect next_crash(edit world).size >= 10
 }
 
+test "catching her halfway through a landing teaches that half, and no more" {
+  var world = World(wide)
+  sweep(edit world, :bead(10), xy(0.0, -300.0), 100)
+  _ = world.release()
+  half = listen(edit world, it => it.show.landing.taps.size >= 5)
+  world.grab(:bead(5), world.body.bead(5))
+  expect half.size == 5 and next_dance(edit world) == half
+  expect world.show.routine.lessons.size == 1
+}
+
 test "she keeps the beat while she's towed along or held in the air" {
   by = each(xy(-160.0, 0.0), xy(-250.0, -450.0))
   var world = World(wide)
