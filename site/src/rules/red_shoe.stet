@@ -1,6 +1,6 @@
 // The one disobedient foot. It can add a beat to a lesson, but can't move one or take one away.
 import ./rhythm { Rhythm, tick_ms }
-import ./show { Show }
+import ./show { Show, flourish }
 
 // The red shoe is the nearer one of the last pair but one.
 pub const red_pair = 8
@@ -13,7 +13,7 @@ const good_behavior = 500
 
 // The tick of a lesson at which the shoe strikes. It picks another opening each time round.
 pub fn extra_beat(rhythm: Rhythm, round: Size) -> Int {
-  claim 0 < result <= rhythm.length() + latest_afterthought
+  claim 0 < result <= rhythm.length() + latest_afterthought < rhythm.length() + flourish
   claim every tap in rhythm.taps { (tap.at - result).abs() >= elbow_room }
 
   afterthoughts: List<Int> = [rhythm.length() + 64, rhythm.length() + latest_afterthought]
@@ -45,11 +45,22 @@ pub fn RedShoe.tick(edit self, is_held: Bool) {
 
 pub fn RedShoe.is_acting_innocent(self) -> Bool { @innocence > 0 }
 
+// If she's dancing, she's at least 120 ms from every real tap of the lesson.
+pub spec fn has_elbow_room(show: Show) -> Bool {
+  if show.act != :dancing { return true }
+  taps = show.routine.lessons[show.number].rhythm.taps
+  every tap in taps { (tap.at - show.beat()).abs() * tick_ms >= 120 }
+}
+
 // The ticks until the beat that the shoe has in mind. It's 0 at the beat, and negative after it.
 pub fn RedShoe.countdown(self, show: Show) -> Int? {
   claim if @is_acting_innocent() or show.act == :tumbling { result is none }
-  claim if result == 0 and show.lesson() is some(lesson) {
-    every tap in lesson.rhythm.taps { (tap.at - show.beat()).abs() * tick_ms >= 120 }
+  claim if result == 0 { has_elbow_room(show) }
+
+  // Left to itself, it strikes at just one tick of each lesson.
+  claim if not @is_acting_innocent() and show.act == :dancing {
+    (result == 0)
+      == (show.beat() == extra_beat(show.routine.lessons[show.number].rhythm, show.bows_taken))
   }
 
   if @is_acting_innocent() { return none }

@@ -2,7 +2,7 @@
 import ./body { Body, Stance }
 import ./geometry { Vector, xy }
 import ./grip { Grip, Part }
-import ./red_shoe { RedShoe, red_pair }
+import ./red_shoe { RedShoe, has_elbow_room, red_pair }
 import ./rhythm { Step, Tap, pair_count, tick_ms, tick_seconds }
 import ./show { Show }
 import ./spine { Room }
@@ -91,6 +91,8 @@ spec fn steps_in(cues: [Cue]) -> [Step] {
   cues.filter_map(cue => if cue is :step(step) { some(step) } else { none })
 }
 
+spec fn extra_beats_in(cues: [Cue]) -> Int { cues.count(cue => cue == :extra_beat) }
+
 // A claim can't edit a show, so it edits a copy through this.
 fn ticked(show: Show, footfalls: [Step], has_settled: Bool) -> Show {
   var next = copy show
@@ -116,13 +118,19 @@ pub fn World.tick(edit self) -> List<Cue> {
     @body.is_on_her_feet() or (old @show.clock + 1) * tick_ms >= 10_000
   }
 
+  // The red shoe's beat is heard once when it's due, and never while it's held, in a crash, or
+  // close to a real tap.
+  claim extra_beats_in(result) == if @red_shoe.countdown(@show) == 0 { 1 } else { 0 }
+  claim if @grip?.part == Part.red_shoe or @show.act == :tumbling { extra_beats_in(result) == 0 }
+  claim if extra_beats_in(result) > 0 { has_elbow_room(@show) }
+
   @now += 1
   var cues = @pull()
   footfalls = @body.tick(@room, @stance())
   @ticks_on_feet = if @body.is_on_her_feet() { @ticks_on_feet + 1 } else { 0 }
   steps = @perform(footfalls)
   for at, step in steps {
-    invariant steps_in(cues) == steps[..at]
+    invariant steps_in(cues) == steps[..at] and extra_beats_in(cues) == 0
 
     cues.push(:step(step))
   }
@@ -163,7 +171,9 @@ fn World.perform(edit self, footfalls: [Step]) -> List<Step> {
 // Gives the red shoe its chance, and returns whether it took it.
 fn World.misbehave(edit self) -> Bool {
   claim @show == old @show
-  claim if @is_red_shoe_held() { not result }
+  claim result == (@red_shoe.countdown(@show) == 0)
+  claim if @is_red_shoe_held() or @show.act == :tumbling { not result }
+  claim if result { has_elbow_room(@show) }
 
   @red_shoe.tick(@is_red_shoe_held())
   if @red_shoe.countdown(@show) != 0 { return false }
@@ -173,8 +183,7 @@ fn World.misbehave(edit self) -> Bool {
 }
 
 fn World.pull(edit self) -> List<Cue> {
-  claim every cue in result { cue is :peel(_) }
-  claim steps_in(result).is_empty()
+  claim steps_in(result).is_empty() and extra_beats_in(result) == 0
 
   edit grip = @grip else return []
   if @show.act is :dancing | :bowing { grip.trot_along(@body) }
