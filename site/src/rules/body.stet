@@ -1,6 +1,6 @@
 // The physics of a string of plasticine beads on springy legs. Each bead has a mass of 1.
 import ./geometry { Vector, limited, xy }
-import ./rhythm { Step, pair_count, tick_seconds }
+import ./rhythm { Pair, Step, pair_count, tick_seconds }
 import ./spine { Room, Spine, bead_count }
 
 pub const bead_radius = 31.0
@@ -33,6 +33,7 @@ pub type Body {
   // This is 1 if her head is to the right, and -1 if it's to the left.
   pub readonly facing: F64 = 1.0,
 }
+  claim @is_down.size == pair_count
 
 pub fn Body.new(room: Room) -> Body {
   beads = List.filled_by(bead_count, i => xy(F64(pair_count / 2 - i) * spacing, -rest_height(i)))
@@ -55,8 +56,20 @@ pub fn Body.push(edit self, bead: Int, change: Vector) {
   @velocities[bead] = limited(@velocities[bead] + change, top_speed)
 }
 
+// A pair is down from when it reaches the floor until it has risen clear of it. It has one footfall
+// if it has just come down, and otherwise none.
+spec fn Body.accounts_for(self, pair: Pair, was_down: [Bool], footfalls: [Step]) -> Bool {
+  gap = -@spine.beads[pair + 1].y - standing_height
+  was_up = was_down.get(pair) == false
+  @is_down[pair] == (gap <= if was_up { 0.0 } else { clearance })
+    and footfalls.count(step => step.pair == pair) == if was_up and @is_down[pair] { 1 } else { 0 }
+}
+
 // Moves on by one tick, and returns the footfalls in it.
 pub fn Body.tick(edit self, room: Room, stance: Stance) -> List<Step> {
+  claim identical(@spine.room, room)
+  claim every pair in 0..pair_count { @accounts_for(pair, old @is_down, result) }
+
   @turn_if_reversed()
   for i, force in @forces(stance) { @push(i, force * tick_seconds) }
   var proposed = List<Vector>()
@@ -149,8 +162,15 @@ fn Body.travel(edit self, bead: Int, room: Room, stance: Stance) -> Vector {
 }
 
 fn Body.touch_down(edit self, stance: Stance) -> List<Step> {
+  claim identical(@spine, old @spine)
+  claim every pair in 0..pair_count { @accounts_for(pair, old @is_down, result) }
+
   var footfalls = List<Step>()
   for pair in 0..pair_count {
+    invariant every done in 0..pair { @accounts_for(done, old @is_down, footfalls) }
+    invariant every rest in pair..pair_count { @is_down[rest] == old @is_down[rest] }
+    invariant every step in footfalls { step.pair < pair }
+
     gap = -@bead(pair + 1).y - standing_height
     if gap > clearance { @is_down[pair] = false }
     if gap > 0.0 or @is_down[pair] { continue }

@@ -16,12 +16,11 @@ pub fn Room.holds(self, point: Vector) -> Bool {
 }
 
 spec fn are_joined(a: Vector, b: Vector) -> Bool {
-  a.x - longest_link <= b.x <= a.x + longest_link
-    and a.y - longest_link <= b.y <= a.y + longest_link
+  a.x - 190.0 <= b.x <= a.x + 190.0 and a.y - 190.0 <= b.y <= a.y + 190.0
 }
 
 pub type Spine { pub readonly room: Room, pub readonly beads: List<Vector> }
-  claim @beads.size == bead_count
+  claim @beads.size == 11
   claim every bead in @beads { @room.holds(bead) }
   claim every i in 1..@beads.size { are_joined(@beads[i - 1], @beads[i]) }
 
@@ -31,6 +30,7 @@ pub fn Spine.new(room: Room, proposed: [Vector]) -> Spine {
   spec is_sound = (every bead in proposed { room.holds(bead) })
     and (every i in 1..proposed.size { are_joined(proposed[i - 1], proposed[i]) })
   claim if is_sound { identical(result.beads[..], proposed) }
+  claim identical(result.room, room)
 
   var beads = List<Vector>()
   for at, point in proposed {

@@ -124,6 +124,9 @@ pub fn World.tick(edit self) -> List<Cue> {
   claim if @grip?.part == Part.red_shoe or @show.act == :tumbling { extra_beats_in(result) == 0 }
   claim if extra_beats_in(result) > 0 { has_elbow_room(@show) }
 
+  // The stage that she stays on is the present one, even if the window has just shrunk.
+  claim every bead in @body.spine.beads { @room.holds(bead) }
+
   @now += 1
   var cues = @pull()
   footfalls = @body.tick(@room, @stance())
