@@ -1,12 +1,15 @@
 // Sound goes through a port, so that a test can listen to it.
 import browser
 import storage
-import ./rules/timing { Timing }
+import ./rules/timing { Frame, Timing }
 import ./rules/world { Cue }
 import ./synth { Synth }
 
+// Times are in milliseconds, on the audio clock.
 pub port Speaker {
-  play(cue: Cue, tick: Int)
+  // This is none while the browser allows no sound.
+  now() -> Int?
+  play(cue: Cue, at: Int)
 }
 
 live setting = storage.slot("sound", true)
@@ -17,9 +20,21 @@ var timing = Timing()
 
 pub fn toggle() { @setting.set(not @is_on) }
 
-pub fn play(cues: [Cue], tick: Int) {
+pub fn begin_frame(frame: Frame) {
+  if Speaker.now() is some(now) { @timing.begin_frame(frame, now) }
+}
+
+// Plays the cues of one of this frame's ticks.
+pub fn play(cues: [Cue], tick: Int) { play_at(cues, @timing.time_of(tick)) }
+
+// Plays the cues of a press or a release, which come between frames and are no part of a rhythm.
+pub fn play_now(cues: [Cue]) {
+  if Speaker.now() is some(now) { play_at(cues, now) }
+}
+
+fn play_at(cues: [Cue], at: Int) {
   if not @is_on { return }
-  for cue in cues { Speaker.play(cue, tick) }
+  for cue in cues { Speaker.play(cue, at) }
 }
 
 // A browser allows sound only after a press, and for a finger, only when it lifts.
@@ -38,11 +53,19 @@ pub action wake() {
 pub data WebAudio {}
 
 pub WebAudio is Speaker {
-  fn play(self, cue: Cue, tick: Int) { synthesize(cue, tick) }
+  fn now(self) -> Int? {
+    running_synth().map(synth => (synth.context.current_time * 1000.0).ceil().to_int_clamped())
+  }
+
+  fn play(self, cue: Cue, at: Int) { synthesize(cue, at) }
 }
 
-fn synthesize(cue: Cue, tick: Int) {
-  if @synth is some(synth) and synth.context.state == :running {
-    synth.play(cue, @timing.schedule(tick, synth.context.current_time))
-  }
+fn running_synth() -> Synth? {
+  if @synth is some(synth) and synth.context.state == :running { synth } else { none }
+}
+
+fn synthesize(cue: Cue, at: Int) {
+  claim before Synth.play(_, played, seconds) { played == cue and seconds == F64(at) / 1000.0 }
+
+  if running_synth() is some(running) { running.play(cue, F64(at) / 1000.0) }
 }

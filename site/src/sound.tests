@@ -2,19 +2,29 @@ import test_tabs { becomes_true, css, wait }
 import ./audience { grab, note, point, take_seat, teach }
 import ./rules/rhythm { Tap }
 
-type Ear {}
+// The test's clock stands in for the sound card's. It only moves once a wait is over, so `ahead` is
+// the length of the wait that's under way. `delay` is how long the latest sound was held back.
+shared type Ear { ahead: Duration = 0ms, delay: Int = 0 }
+
+fn Ear.clock(self) -> Int { (Clock.now() + @ahead).ms() }
 
 Ear is Speaker {
-  fn play(self, _cue: Cue, _tick: Int) {}
+  fn now(self) -> Int? { @clock() }
+
+  // No sound may be due in the past, or long after its picture.
+  fn play(edit self, _cue: Cue, at: Int) {
+    @delay = at - @clock()
+    expect 0 <= @delay <= 180
+  }
 }
 
 with test_tabs, Speaker = Ear {}
 
-// The taps since this many sounds had been played, timed from the first of them.
+// The taps since this many sounds had been played, in milliseconds from the first of them.
 fn taps_since(sounds: Int) -> List<Tap> {
   var taps = List<Tap>()
   for call in Speaker.play.calls[sounds..] {
-    if call.args.cue is :step(step) { taps.push(Tap { at: call.args.tick, step }) }
+    if call.args.cue is :step(step) { taps.push(Tap { at: call.args.at, step }) }
   }
 
   taps.map(tap => Tap { ..tap, at: tap.at - taps[0].at })
@@ -22,34 +32,84 @@ fn taps_since(sounds: Int) -> List<Tap> {
 
 fn times_heard(cue: Cue) -> Int { Speaker.play.calls.count(call => call.args.cue == cue) }
 
+// Waits in steps that keep the audio clock up with the page, as a rhythm needs. Each step ends with
+// a frame, so no frame is longer than `step`, whatever the frame rate.
+fn listen_until(step: Duration, condition: fn() -> Bool) {
+  Speaker.ahead = step
+  for _ in 0..150 {
+    if condition() { break }
+    wait(step)
+  }
+
+  Speaker.ahead = 0ms
+  expect condition()
+}
+
+fn listen_to_the_crash() { listen_until(100ms, () => times_heard(:idea) == 1) }
+
 test "the dance sounds just like the crash, with one beat more from the red shoe" {
+  set_time_limit(120s)
   tab = take_seat()
   grab(tab, 230.0, 122.0)
   point(tab, 560.0, 200.0)
   wait(500ms)
   tab.pointer_up()
-  expect becomes_true(10s, () => times_heard(:idea) == 1)
+  listen_to_the_crash()
   crash = taps_since(0)
   so_far = Speaker.play.calls.size
 
   // Neither a new frame rate nor a new size of window may change the rhythm.
   tab.set_frame_rate(23)
   tab.resize(390, 800)
+  wait(700ms)
+  listen_until(20ms, () => taps_since(so_far).size >= crash.size)
   expect becomes_true(10s, () => times_heard(:applause) == 1)
   expect crash.size >= 10 and taps_since(so_far) == crash
   expect times_heard(:twang) == 1 and times_heard(:extra_beat) == 1
 }
 
-test "a score shows what was heard" {
+test "a roll keeps its time when frames lengthen from 20 ms to 50 ms halfway through it" {
+  set_time_limit(120s)
   tab = take_seat()
-  teach(tab, "Twang her")
+
+  // A small window makes so many frames quicker to draw.
+  tab.resize(320, 400)
+  tab.click("Whip her tail")
+  listen_to_the_crash()
   crash = taps_since(0)
-  ticks = F64(crash[crash.size - 1].at)
-  expect tab.texts(css(".lesson small")) == ["{crash.size} taps in {(ticks / 200.0).to_fixed(1)} s"]
+
+  // By her second time through, the sound has forgotten that frames were ever slow.
+  listen_until(100ms, () => times_heard(:extra_beat) == 1)
+  tab.set_frame_rate(50)
+  listen_until(100ms, () => times_heard(:applause) == 1)
+  so_far = Speaker.play.calls.size
+  wait(1300ms)
+
+  // The rate changes at a whole tenth of a second, where both rates have a frame.
+  start = Clock.now()
+  listen_until(
+    20ms,
+    () => taps_since(so_far).size is 3..=5 and (Clock.now() - start).ms() % 100 == 0,
+  )
+  tab.set_frame_rate(20)
+  listen_until(50ms, () => taps_since(so_far).size >= crash.size)
+  expect crash.size == 10 and taps_since(so_far) == crash
+  expect Speaker.delay <= 70
+}
+
+test "a score shows what was heard" {
+  set_time_limit(120s)
+  tab = take_seat()
+  tab.click("Twang her")
+  listen_to_the_crash()
+  crash = taps_since(0)
+  length = F64(crash[crash.size - 1].at)
+  expect tab.texts(css(".lesson small"))
+    == ["{crash.size} taps in {(length / 1000.0).to_fixed(1)} s"]
   (left, right) = (note(tab, 0, "cx"), note(tab, crash.size - 1, "cx"))
   expect 0.0 < left < right < 220.0
   for i, tap in crash {
-    expect note(tab, i, "cx").is_near(left + (right - left) * F64(tap.at) / ticks, 0.01)
+    expect note(tab, i, "cx").is_near(left + (right - left) * F64(tap.at) / length, 0.01)
     expect note(tab, i, "cy") == F64(8 + 5 * tap.step.pair)
   }
 }

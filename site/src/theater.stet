@@ -5,11 +5,9 @@ import ./rules/geometry { Vector }
 import ./rules/grip { Part }
 import ./rules/rhythm { tick_ms }
 import ./rules/stunt { Stunt, Trick }
+import ./rules/timing { Frame, longest_frame }
 import ./rules/world { World }
 import ./sound
-
-// A hidden tab gets no frames, so a longer gap than this counts as a pause.
-const longest_frame_ms = 120.0
 
 // A press this many pixels away from her still gets hold of her.
 const slack_pixels = 20.0
@@ -34,11 +32,11 @@ pub fn look_through(camera: Camera) {
 }
 
 pub fn advance(elapsed_ms: F64) {
-  @unspent_ms += elapsed_ms.clamp(0.0, longest_frame_ms)
-  while @unspent_ms >= F64(tick_ms) {
-    @unspent_ms -= F64(tick_ms)
-    tick()
-  }
+  @unspent_ms += elapsed_ms.clamp(0.0, F64(longest_frame))
+  ticks = (@unspent_ms / F64(tick_ms)).floor().to_int_clamped(0, longest_frame / tick_ms)
+  @unspent_ms -= F64(ticks * tick_ms)
+  sound.begin_frame(Frame { start: @world.now, ticks, is_mid_rhythm: @world.show.is_mid_rhythm() })
+  for _ in 0..ticks { tick() }
 }
 
 fn tick() {
@@ -64,7 +62,7 @@ pub fn press(event: PointerEvent) {
   @holder = event.id
   @stunt = none
   @world.grab(part, point)
-  if part == :red_shoe { sound.play([:whistle], @world.now) }
+  if part == :red_shoe { sound.play_now([:whistle]) }
 }
 
 pub fn move(event: PointerEvent) {
@@ -80,7 +78,7 @@ pub fn lift(event: PointerEvent) {
 fn let_go() {
   @holder = none
   cues = @world.release()
-  sound.play(cues, @world.now)
+  sound.play_now(cues)
 }
 
 // A button that's released in another window may never be reported.

@@ -51,6 +51,14 @@ pub fn Show.steps(self) -> List<Step> {
   lesson.rhythm.steps_at(@beat())
 }
 
+// Whether a crash or a lesson has had its first tap, so that the next has to come just on time.
+pub fn Show.is_mid_rhythm(self) -> Bool {
+  claim if @act == :tumbling { result == (@landing.ticks_heard > 0) }
+  claim if @act == :dancing { result == (@clock >= lead_in) }
+
+  (@act == :tumbling and not @landing.taps.is_empty()) or (@act == :dancing and @beat() >= 0)
+}
+
 pub fn Show.duration(self) -> Int {
   match @act {
     :waiting => Int.max_value()
