@@ -1,7 +1,7 @@
-// Makes every sound from a few tones and bursts of noise.
+// Plays a cue's voices with Web Audio.
 import browser
 import random
-import ./rules/rhythm { Step }
+import ./rules/voice { voices_of }
 import ./rules/world { Cue }
 
 pub type Synth { pub readonly context: AudioContext, output: AudioNode, noise: AudioBuffer }
@@ -20,45 +20,13 @@ pub fn Synth.new() -> Synth {
 
 // Times are in seconds, on the audio context's clock.
 pub fn Synth.play(self, cue: Cue, at: F64) {
-  match cue {
-    :step(step) => @tap(step, at)
-    :extra_beat => {
-      @hiss(5200.0, at, @fade(0.5, at, 0.04))
-      @tone(1500.0, 2500.0, at, @fade(0.3, at, 0.16))
+  for voice in voices_of(cue) {
+    start = at + voice.after
+    fade = @fade(voice.volume, start, voice.seconds)
+    match voice.source {
+      :tone(from, to) => @tone(from, to, start, fade)
+      :hiss(pitch) => @hiss(pitch, start, fade)
     }
-    :peel(pair) => @tone(180.0 + 20.0 * F64(pair), 900.0, at, @fade(0.1, at, 0.06))
-    :twang => {
-      for detune in [1.0, 1.09] {
-        @tone(90.0 * detune, 260.0 * detune, at, @fade(0.25, at, 0.5))
-      }
-    }
-    :idea => @tune([1047.0, 1568.0], at, 0.09)
-    :whistle => @tune([1319.0, 1568.0, 1319.0, 1047.0, 1175.0], at, 0.17)
-    :applause => @applaud(at)
-  }
-}
-
-// Each pair has its own note of a pentatonic scale, so that the order of a landing can be heard.
-fn Synth.tap(self, step: Step, at: F64) {
-  note = [262.0, 294.0, 330.0, 392.0, 440.0, 523.0, 587.0, 659.0, 784.0, 880.0][step.pair]
-  strength = step.strength()
-  @hiss(2200.0 + 2.5 * note, at, @fade(0.9 * strength, at, 0.05))
-  @tone(note, note, at, @fade(0.3 * strength, at, 0.15))
-  @tone(140.0, 48.0, at, @fade(0.22 * strength * strength, at, 0.32))
-}
-
-fn Synth.tune(self, notes: [F64], start: F64, gap: F64) {
-  for i, note in notes {
-    at = start + F64(i) * gap
-    @tone(note * 0.98, note, at, @fade(0.08, at, 0.35))
-  }
-}
-
-fn Synth.applaud(self, start: F64) {
-  var rng = random.new(2)
-  for clap in 0..44 {
-    at = start + 0.1 + F64(clap) * 0.022 + rng.float() * 0.08
-    @hiss(900.0 + 1100.0 * rng.float(), at, @fade(0.2 - 0.004 * F64(clap), at, 0.08))
   }
 }
 
