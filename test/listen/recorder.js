@@ -1,0 +1,44 @@
+// Runs before the page's own script. It has the page whip her tail, and sends listen.py what Web
+// Audio makes of that. Time is counted in frames, so a slow machine records the same samples.
+const sampleRate = 48000;
+const seconds = 10;
+const tape = new OfflineAudioContext(1, seconds * sampleRate, sampleRate);
+let now = 0;
+let frameLength = 20;
+
+// Like a sound card's clock, this one moves in jumps, which don't line up with the frames.
+Object.defineProperties(tape, {
+  state: { value: "running" },
+  currentTime: { get: () => (Math.floor(now / 12) * 12) / 1000 },
+});
+window.AudioContext = function () {
+  return tape;
+};
+
+const requestRealFrame = window.requestAnimationFrame.bind(window);
+window.requestAnimationFrame = (callback) => requestRealFrame(() => callback(now));
+
+async function record() {
+  const whip = () =>
+    [...document.querySelectorAll("button")].find((button) => button.innerText === "Whip her tail");
+  while (!whip()) await new Promise(requestRealFrame);
+
+  // The stage takes a frame or two to fit itself to the window.
+  for (let i = 0; i < 5; i++) await new Promise(requestRealFrame);
+  whip().click();
+  while (!document.querySelector(".caption").innerText.startsWith("Tug gently")) {
+    await new Promise(requestRealFrame);
+
+    // Frames lengthen once she has danced three of her ten taps.
+    if (document.querySelectorAll(".to-come").length === 7) frameLength = 50;
+    now += frameLength;
+  }
+
+  if (frameLength !== 50) throw new Error("the frames never lengthened");
+  return (await tape.startRendering()).getChannelData(0);
+}
+
+record().then(
+  (samples) => fetch("/samples", { method: "POST", body: samples }),
+  (error) => fetch("/error", { method: "POST", body: String(error) }),
+);
