@@ -130,6 +130,21 @@ test "the page fits a small phone, either way up, and the stage keeps its size" 
   expect stage.height + tab.bounding_box(css("footer")).height <= F64(height)
 }
 
+test "on a phone, she can't be dragged out of sight" {
+  tab = take_seat()
+  tab.resize(390, 800)
+  wait(300ms)
+
+  // A stage unit is now half a pixel, so the curtain is 365 pixels from the left.
+  floor = tab.bounding_box(canvas()).height - 52.0
+  tab.point_at(canvas(), 310.0, floor - 61.0)
+  tab.pointer_down()
+  tab.point_at(canvas(), 389.0, floor - 61.0)
+  wait(1s)
+  expect tab.color_at(canvas(), 350.0, floor - 61.0).a == 255
+  expect tab.color_at(canvas(), 385.0, floor - 61.0).a == 0
+}
+
 test "random use doesn't break the page" {
   set_time_limit(120s)
   take_seat().run_random_steps(25)

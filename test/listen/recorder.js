@@ -5,10 +5,13 @@ const seconds = 10;
 const tape = new OfflineAudioContext(1, seconds * sampleRate, sampleRate);
 let now = 0;
 let frameLength = 20;
+let timesWoken = 0;
 
-// Like a sound card's clock, this one moves in jumps, which don't line up with the frames.
 Object.defineProperties(tape, {
-  state: { value: "running" },
+  // The sound starts only once a mouse, a finger and a button have each asked for it.
+  resume: { value: async () => void timesWoken++ },
+  state: { get: () => (timesWoken >= 3 ? "running" : "suspended") },
+  // Like a sound card's clock, this one moves in jumps, which don't line up with the frames.
   currentTime: { get: () => (Math.floor(now / 12) * 12) / 1000 },
 });
 window.AudioContext = function () {
@@ -25,6 +28,12 @@ async function record() {
 
   // The stage takes a frame or two to fit itself to the window.
   for (let i = 0; i < 5; i++) await new Promise(requestRealFrame);
+  for (const [type, pointerType] of [["pointerdown", "mouse"], ["pointerup", "touch"]]) {
+    const press = new PointerEvent(type, { pointerType, bubbles: true });
+    document.querySelector(".stage").dispatchEvent(press);
+    await new Promise(requestRealFrame);
+  }
+
   whip().click();
   while (!document.querySelector(".caption").innerText.startsWith("Tug gently")) {
     await new Promise(requestRealFrame);
@@ -34,6 +43,7 @@ async function record() {
     now += frameLength;
   }
 
+  if (timesWoken < 3) throw new Error("a press didn't wake the sound");
   if (frameLength !== 50) throw new Error("the frames never lengthened");
   return (await tape.startRendering()).getChannelData(0);
 }

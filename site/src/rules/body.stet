@@ -50,7 +50,11 @@ pub fn radius_of(bead: Int) -> F64 {
 
 pub fn Body.bead(self, index: Int) -> Vector { @spine.beads[index] }
 
-pub fn Body.is_on_her_feet(self) -> Bool { @is_down.all(is_down => is_down) }
+pub fn Body.is_on_her_feet(self) -> Bool {
+  claim result == not @is_down.has(false)
+
+  @is_down.all(is_down => is_down)
+}
 
 pub fn Body.push(edit self, bead: Int, change: Vector) {
   @velocities[bead] = limited(@velocities[bead] + change, top_speed)

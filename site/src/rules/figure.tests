@@ -49,3 +49,13 @@ test "a tap squashes its own bead first" {
   expect segments[world.show.landing.taps[0].step.pair].squash > 0.4
   expect segments[9].squash == 0.0
 }
+
+test "the red shoe kicks out of line, and comes down at its beat" {
+  var world = World(room), soles = List<F64>()
+  while world.latest_extra_beat is none {
+    _ = world.tick()
+    soles.push(Figure(world).segments[red_pair].near.sole.y)
+  }
+
+  expect soles.any(y => y < 0.0) and soles.last() == soles.max()
+}

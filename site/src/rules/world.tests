@@ -171,6 +171,47 @@ test "each tap dents the floor under its own pair" {
   }
 }
 
+// Drops her flat from this height, and returns the crash.
+fn drop_from(edit world: World, height: F64) -> List<Tap> {
+  pull(edit world, :bead(5), xy(0.0, -height), 800)
+  _ = world.release()
+  next_crash(edit world)
+}
+
+test "a higher drop lands harder" {
+  var low = World(wide), high = World(wide)
+  (soft, hard) = (drop_from(edit low, 220.0), drop_from(edit high, 420.0))
+  for i in 0..10 { expect soft[i].step.force < hard[i].step.force }
+}
+
+test "a crash is over a quarter of a second after her last shoe comes down" {
+  var world = World(wide)
+  crash = drop_from(edit world, 420.0)
+  expect world.show.landing.ticks_heard - crash[9].at == 50
+}
+
+test "her dance dents the floor too, and so does the red shoe" {
+  var world = World(wide)
+  _ = drop_from(edit world, 420.0)
+  _ = next_dance(edit world)
+  expect world.dents.size == 10 + 10 + 1
+}
+
+test "each time round, the red shoe adds just one beat, and not where it did last time" {
+  var world = World(wide), beats = List<Int>()
+  _ = drop_from(edit world, 420.0)
+  for round in 1..=4 {
+    while world.show.act != :dancing { expect not world.tick().has(:extra_beat) }
+    while world.show.act == :dancing {
+      if world.tick().has(:extra_beat) { beats.push(world.show.beat()) }
+    }
+
+    expect beats.size == round
+  }
+
+  for i in 1..4 { expect beats[i] != beats[i - 1] }
+}
+
 // Sweeps a hand through `by` in `ticks`.
 fn sweep(edit world: World, part: Part, by: Vector, ticks: Int) {
   start = world.body.bead(part.index())
