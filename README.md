@@ -12,35 +12,42 @@ Stretch and fling a plasticine centipede. She lands a pair of shoes at a time, d
 
 The three buttons have a glove throw her for you, and work from the keyboard. The × on a score forgets that lesson. A reload forgets them all, and keeps only whether the sound is on.
 
-It's written in Stet, whose pages are experimental. It needs Node 22.15 or later, and its tests need Chromium, which is the only browser that it has been tried in.
+It's written in Stet, whose pages are experimental. It needs Node 22.15 or later, and its tests need Chromium, which is the only browser that it has been tried in. The script in test/ also needs Python 3.10 or later.
 
-    stet run --watch    # serves it at http://127.0.0.1:8080
-    stet test
+    stet run --watch       # serves it at http://127.0.0.1:8080
+    stet test --scripts    # without --scripts, nothing tests what Web Audio plays
     stet prove
 
 ## The rules that it keeps
 
+Nearly all the proofs are about site/src/rules, and stop at the functions that the page calls. That the page calls them when it should, and draws and plays what they return, is only tested. The proofs say nothing of a call that panics: any index or sum that isn't proved safe is checked at run time.
+
 **Her dance matches her landing.** Both run on the same ticks of 5 ms.
-- Proved: each footfall that the physics reports in a crash is written down at its tick, in order and with its force. When the crash ends, that's her newest lesson, and she goes on to dance it from the start. At each tick she dances just the steps that were written for it, and she skips and repeats none, unless you throw her again or forget that lesson. Moving your hand doesn't change the show.
-- Only tested: that the physics reports a footfall when a shoe is seen to land, that her pose, the sound and the scores follow those steps, and that a flat drop gives a stomp and a whip of the tail a roll. A wild whip can give some other rhythm.
+- Proved: a pair that has risen clear of the floor makes one footfall when it comes down, and no other pair does. In a crash, each footfall is given to the page to play, and is written down at its tick, in order and with its force. The silences between them are kept too.
+- Proved: when the crash ends or she's caught, that's her newest lesson, and she goes on to dance it from the start. At each tick the page is given just the steps that were written for it, and she skips and repeats none, unless you throw her again or forget that lesson. Grabbing her as she dances, moving your hand and letting go without a throw don't change the show.
+- Only tested: that a shoe is drawn landing at its footfall, that a higher drop lands harder, and that her pose, the dents and the scores follow the steps. So is what counts as a throw, and that a flat drop gives a stomp and a whip of the tail a roll. A wild whip can give some other rhythm.
+
+**The sound keeps her time.** Ticks are run a frame at a time, so each tap is played 70 ms after its tick, or up to 140 ms after if frames have been slow.
+- Proved: no tap is scheduled in the past, or more than 180 ms ahead. Within a crash or a lesson, taps are scheduled exactly as far apart as their ticks, as long as no frame is longer than both 50 ms and the frame of the first tap, and the audio clock stays within 20 ms of the page's.
+- The limit: a longer frame than that can put off the rest of that crash or lesson, by less than the frame's length, and so can split a stomp. Frames of over 120 ms slow the whole show. Neither changes what she learns.
+- Only tested: that the page plays each tap at its scheduled time, and that each pair has its own note. test/listen.py records the built page's sound for one whip, and finds the same notes at the same times in the crash and the dance. Its audio clock is a stand-in, and nobody has listened through a real speaker.
 
 **Only the red shoe takes liberties.**
-- Proved: its beat changes nothing in the show, and the tick that it picks in a lesson is at least 120 ms from every real tap. It adds no beat during a crash, or while it's held.
-- Only tested: that it does add one beat to a lesson, and starts again after it's let go.
+- Proved: its beat changes nothing in the show, and in a lesson it's at least 120 ms from every real tap. It adds no beat during a crash, or while it's held.
+- Only tested: that it adds just one beat each time round, is seen to kick, and starts again after it's let go.
 
 **She stays in one piece, and finds her feet.**
-- Proved: whatever the physics works out, even an infinity or a NaN, she has all eleven beads, the middle of each is on the stage, and each is within 190 units of its neighbor, both across and down (they rest 46 apart). Places that already keep those rules are left alone. The show spends under 12 seconds on an accident.
-- Only tested: that by then she's standing on every shoe with her beads in order, after generated throws, and that she's drawn with no gaps.
+- Proved: whatever the physics works out, even an infinity or a NaN, she has all eleven beads, the middle of each is on the stage, and each is within 190 units of its neighbor, both across and down (they rest 46 apart). Places that already keep those rules are left alone. A crash ends only when every shoe is down, she's caught, or ten seconds are up, and the show spends under 12 seconds on an accident.
+- Only tested: that by then she's standing on every shoe with her beads in order, after generated throws, that she's drawn with no gaps, and that the stage fits the window.
 
 **She keeps her last four accidents.**
-- Proved: a new lesson goes at the end, and pushes out only the oldest, and only when there are already four.
-- Only tested: that the routine loops through them in order.
-
-The tests check which sounds are asked for and when. Nobody has listened to them.
+- Proved: an accident in which a shoe lands makes exactly one lesson. That goes at the end, and pushes out only the oldest, and only when there are already four. She dances it by itself and bows, and then loops through them all in order, with a bow after the last. Forgetting a lesson removes just that one, and doesn't disturb a crash or another lesson.
+- Only tested: that the cards show those lessons, and light up the one that she's dancing.
 
 ## Where the brief was silent
 
 - Catching her in the middle of a landing teaches as much of it as there was.
+- Leaving the window lets go of her, unless it's the glove that has her.
 - If she's lifted while she dances, she goes on tapping in the air.
 - Only shoes make a rhythm, so she bounces off the curtains in silence.
 
