@@ -1,4 +1,5 @@
 import ./body { rest_height, spacing }
+import ./figure { Figure }
 import ./geometry { xy }
 import ./spine { bead_count }
 
@@ -238,4 +239,21 @@ test "lifting her by the waist and dropping her teaches a stomp, even after the 
   _ = world.release()
   expect next_crash(edit world).size == 10
   expect world.show.routine.lessons[0].style() == :stomp
+}
+
+// She has learned a stomp, and has just begun to dance it.
+fn dancing_in(room: Room) -> World {
+  var world = World(room)
+  _ = drop_from(edit world, 300.0)
+  _ = listen(edit world, it => it.show.act == :dancing)
+  world
+}
+
+test "towed into the curtain, she stops there with her shoes under her" {
+  var world = dancing_in(wide)
+  sweep(edit world, :bead(10), xy(680.0, 0.0), 680)
+  for segment in Figure(world).segments {
+    expect segment.near.sole.x < wide.half_width
+    expect segment.near.sole.x.is_near(segment.center.x, 100.0)
+  }
 }
