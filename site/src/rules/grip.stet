@@ -4,7 +4,7 @@ import ./body { Body, Stance, rest_height, spacing, standing_height }
 import ./geometry { Vector, limited, mix, ramp, xy }
 import ./red_shoe { red_pair }
 import ./rhythm { pair_count, tick_seconds }
-import ./spine { bead_count }
+import ./spine { Room, bead_count }
 
 const red_leg_length = 105.0
 const trotting_speed = 260.0
@@ -48,6 +48,14 @@ fn footholds(body: Body) -> List<F64?> {
 }
 
 pub fn Grip.is_stuck(self) -> Bool { @anchors.any(anchor => anchor is not none) }
+
+// Shoes are drawn where they're stuck, and the red one at the hand that holds it.
+pub spec fn Grip.is_within(self, room: Room) -> Bool {
+  room.holds(@hand)
+    and (every anchor in @anchors {
+      if anchor is some(x) { -room.half_width <= x <= room.half_width }
+    })
+}
 
 fn Grip.is_by_the_waist(self) -> Bool { 4 <= @part.index() <= 7 }
 

@@ -126,6 +126,7 @@ pub fn World.tick(edit self) -> List<Cue> {
 
   // The stage that she stays on is the present one, even if the window has just shrunk.
   claim every bead in @body.spine.beads { @room.holds(bead) }
+  claim if @grip is some(grip) { grip.is_within(@room) }
 
   @now += 1
   var cues = @pull()

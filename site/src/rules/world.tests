@@ -1,6 +1,7 @@
 import ./body { rest_height, spacing }
 import ./figure { Figure }
 import ./geometry { xy }
+import ./grip { Bead }
 import ./spine { bead_count }
 
 const wide = Room { half_width: 640.0, height: 580.0 }
@@ -256,4 +257,12 @@ test "towed into the curtain, she stops there with her shoes under her" {
     expect segment.near.sole.x < wide.half_width
     expect segment.near.sole.x.is_near(segment.center.x, 100.0)
   }
+}
+
+test "wherever she's towed, her shoes stay on the stage" (bead: Bead, by: i8, is_wide: Bool) {
+  set_time_limit(120s)
+  var world = dancing_in(if is_wide { wide } else { narrow })
+  sweep(edit world, :bead(bead), xy(F64(by) * 6.0, 0.0), Int(by).abs() * 6)
+  shoes = Figure(world).segments.map(segment => segment.far.sole.x)
+  expect shoes.all(x => x.abs() <= world.room.half_width)
 }
