@@ -1,6 +1,6 @@
 // A hand that has hold of her. Her shoes stick to the clay floor, so pulling stretches her until
 // they peel off, a pair at a time.
-import ./body { Body, Stance, rest_height, spacing, standing_height }
+import ./body { Body, Stance, radius_of, rest_height, spacing, standing_height }
 import ./geometry { Vector, limited, mix, ramp, xy }
 import ./red_shoe { red_pair }
 import ./rhythm { pair_count, tick_seconds }
@@ -70,7 +70,11 @@ pub fn Grip.draw(self, body: Body) -> Vector {
 }
 
 // Pulls on her for a tick, and returns the pairs that came unstuck.
-pub fn Grip.pull(edit self, edit body: Body) -> List<Int> {
+pub fn Grip.pull(edit self, edit body: Body, room: Room) -> List<Int> {
+  claim @is_within(room)
+
+  // The window may have shrunk since the hand last moved.
+  @hand = room.nearest(@hand)
   index = @part.index()
   reach = @reach(body)
   if @part != :red_shoe or reach.length() > 0.0 {
@@ -80,11 +84,15 @@ pub fn Grip.pull(edit self, edit body: Body) -> List<Int> {
   if @stance() == :planking { hold_level(edit body, index) }
   if @hand.y < -3.0 * standing_height { @seconds_aloft += tick_seconds }
   var peeled = List<Int>()
-  for pair in 0..pair_count {
+  for pair in 0..@anchors.size {
+    invariant every done in 0..pair {
+      if @anchors[done] is some(x) { -room.half_width <= x <= room.half_width }
+    }
+
     anchor = xy(@anchors[pair] else continue, -standing_height)
     cling = (anchor - body.bead(pair + 1)) * 2400.0 - body.velocities[pair + 1] * 50.0
     body.push(pair + 1, cling * tick_seconds)
-    if @peels(pair, body.bead(index) - anchor) {
+    if not room.holds(anchor) or @peels(pair, body.bead(index) - anchor) {
       @anchors[pair] = none
       peeled.push(pair)
     }
@@ -115,10 +123,14 @@ fn Grip.peels(self, pair: Int, span: Vector) -> Bool {
   xy(span.x, min(span.y, 0.0) * leverage).length() > at_rest * give + 24.0
 }
 
-// While she's dancing she follows a gentle tug, but digs her heels in against a yank.
-pub fn Grip.trot_along(edit self, body: Body) {
+// While she's dancing she follows a gentle tug as far as the curtains, but digs her heels in
+// against a yank.
+pub fn Grip.trot_along(edit self, body: Body, room: Room) {
   if @draw(body).length() > longest_tow { return }
   stride = (@draw(body).x * 6.0).clamp(-trotting_speed, trotting_speed) * tick_seconds
+  leader = if stride * body.facing > 0.0 { 0 } else { pair_count }
+  leader_home = @home.x + body.facing * spacing * F64(@part.index() - leader)
+  if leader_home * stride.sign() + radius_of(leader) >= room.half_width { return }
   @home.x += stride
   @anchors = @anchors.map(anchor => anchor.map(x => x + stride))
 }

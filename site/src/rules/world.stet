@@ -190,8 +190,8 @@ fn World.pull(edit self) -> List<Cue> {
   claim steps_in(result).is_empty() and extra_beats_in(result) == 0
 
   edit grip = @grip else return []
-  if @show.act is :dancing | :bowing { grip.trot_along(@body) }
-  grip.pull(edit @body).map(pair => Cue.peel(pair))
+  if @show.act is :dancing | :bowing { grip.trot_along(@body, @room) }
+  grip.pull(edit @body, @room).map(pair => Cue.peel(pair))
 }
 
 fn World.stance(self) -> Stance {
