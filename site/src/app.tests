@@ -145,6 +145,18 @@ test "on a phone, she can't be dragged out of sight" {
   expect tab.color_at(canvas(), 385.0, floor - 61.0).a == 0
 }
 
+test "on a phone, pulling her tail to the edge of the screen twangs her" {
+  tab = take_seat()
+  tab.resize(390, 800)
+  wait(300ms)
+  floor = tab.bounding_box(canvas()).height - 52.0
+  tab.finger_down(canvas(), 80.0, floor - 40.0)
+  tab.finger_move(canvas(), 1.0, floor - 40.0)
+  wait(500ms)
+  tab.finger_up()
+  expect happens_soon(() => tab.count(css(".lesson")) == 1)
+}
+
 test "random use doesn't break the page" {
   set_time_limit(120s)
   take_seat().run_random_steps(25)
