@@ -266,3 +266,17 @@ test "wherever she's towed, her shoes stay on the stage" (bead: Bead, by: i8, is
   shoes = Figure(world).segments.map(segment => segment.far.sole.x)
   expect shoes.all(x => x.abs() <= world.room.half_width)
 }
+
+test "pulled until she goes thin, by any bead and in any direction, she twangs" (
+  bead: Bead,
+  x: i8,
+  y: i8,
+  is_wide: Bool,
+) {
+  var world = World(if is_wide { wide } else { narrow })
+  sweep(edit world, :bead(bead), xy(F64(x), F64(y)) * 1.5, 60)
+  idle(edit world, 60)
+  gaps = List.filled_by(10, i => (world.body.bead(i) - world.body.bead(i + 1)).length())
+  _ = world.release()
+  if gaps.any(gap => gap > 1.7 * spacing) { expect next_crash(edit world).size >= 10 }
+}
