@@ -40,13 +40,13 @@ test "leaving the window lets go of her, every time" {
   tab = take_seat()
   for _ in 0..2 {
     grab(tab, -230.0, 80.0)
-    point(tab, -330.0, 80.0)
+    point(tab, -280.0, 80.0)
     wait(500ms)
-    expect is_solid(tab, -320.0, 78.0) and tab.count(css(".held")) == 1
+    expect is_solid(tab, -290.0, 78.0) and tab.count(css(".held")) == 1
     tab.hide()
     tab.show()
     wait(500ms)
-    expect not is_solid(tab, -320.0, 78.0) and tab.count(css(".held")) == 0
+    expect not is_solid(tab, -290.0, 78.0) and tab.count(css(".held")) == 0
     tab.pointer_up()
   }
 }

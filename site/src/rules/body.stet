@@ -12,6 +12,9 @@ const head_height = 122.0
 const gravity = 1900.0
 const top_speed = 3200.0
 
+// Two beads that are further apart than this are joined by only a strand.
+const thin_link = 1.7 * spacing
+
 // A shoe has to rise this far before it can tap again, so a quiver isn't a drum roll.
 const clearance = 12.0
 
@@ -54,6 +57,14 @@ pub fn Body.is_on_her_feet(self) -> Bool {
   claim result == not @is_down.has(false)
 
   @is_down.all(is_down => is_down)
+}
+
+pub fn Body.is_thin(self) -> Bool {
+  for i in 1..bead_count {
+    if (@bead(i - 1) - @bead(i)).length() > thin_link { return true }
+  }
+
+  false
 }
 
 pub fn Body.push(edit self, bead: Int, change: Vector) {

@@ -11,7 +11,7 @@ const trotting_speed = 260.0
 const hurtling_speed = 570.0
 const longest_tow = 170.0
 
-// Anything less than these is a tug, and not a throw.
+// Anything less than these is a tug and not a throw, unless she has gone thin.
 const shortest_twang = 130.0
 const slowest_fling = 1300.0
 
@@ -135,13 +135,15 @@ pub fn Grip.trot_along(edit self, body: Body, room: Room) {
   @anchors = @anchors.map(anchor => anchor.map(x => x + stride))
 }
 
-// Lets go of her, and returns whether that was a throw.
-pub fn Grip.release(self, edit body: Body) -> Bool {
+// Lets go of her, and returns whether that was a throw. A tow can pull her thin too, so while
+// she's performing that isn't enough.
+pub fn Grip.release(self, edit body: Body, is_performing: Bool) -> Bool {
   if not @is_stuck() and not body.is_on_her_feet() { return true }
   draw = @draw(body)
   fling = body.velocities[@part.index()]
   is_flung = fling.length() >= slowest_fling and draw.length() >= shortest_twang / 2.0
-  if draw.length() < shortest_twang and not is_flung { return is_out_of_control(body) }
+  is_twanged = draw.length() >= shortest_twang or (body.is_thin() and not is_performing)
+  if not is_twanged and not is_flung { return is_out_of_control(body) }
 
   // A hand that's still moving fast takes her with it. One that has stopped fires her backward.
   across = if is_flung { fling.x * 0.6 } else { -draw.x * 4.0 }

@@ -37,6 +37,8 @@ pub fn Show.lesson(self) -> read Lesson? {
   if @act == :dancing { @routine.lessons[@number] } else { none }
 }
 
+pub fn Show.is_performing(self) -> Bool { @act is :dancing | :bowing }
+
 // While she's dancing, this is the tick of the lesson that she has reached.
 pub fn Show.beat(self) -> Int { @clock - lead_in }
 

@@ -75,7 +75,7 @@ pub fn World.release(edit self) -> List<Cue> {
   claim every cue in result { cue == :twang }
 
   grip = @grip.take() else return []
-  if not grip.release(edit @body) { return [] }
+  if not grip.release(edit @body, @show.is_performing()) { return [] }
   @show.throw()
   @ticks_on_feet = 0
   if grip.is_stuck() { [:twang] } else { [] }
@@ -190,7 +190,7 @@ fn World.pull(edit self) -> List<Cue> {
   claim steps_in(result).is_empty() and extra_beats_in(result) == 0
 
   edit grip = @grip else return []
-  if @show.act is :dancing | :bowing { grip.trot_along(@body, @room) }
+  if @show.is_performing() { grip.trot_along(@body, @room) }
   grip.pull(edit @body, @room).map(pair => Cue.peel(pair))
 }
 

@@ -278,5 +278,8 @@ test "pulled until she goes thin, by any bead and in any direction, she twangs" 
   idle(edit world, 60)
   gaps = List.filled_by(10, i => (world.body.bead(i) - world.body.bead(i + 1)).length())
   _ = world.release()
-  if gaps.any(gap => gap > 1.7 * spacing) { expect next_crash(edit world).size >= 10 }
+  if gaps.all(gap => gap <= 1.7 * spacing) { return }
+
+  // A pair that was pressed into the floor may never leave it.
+  expect next_crash(edit world).size >= if y > 0 { 1 } else { 10 }
 }
