@@ -283,3 +283,9 @@ test "pulled until she goes thin, by any bead and in any direction, she twangs" 
   // A pair that was pressed into the floor may never leave it.
   expect next_crash(edit world).size >= if y > 0 { 1 } else { 10 }
 }
+
+test "a flat drop from the very top of the stage teaches a stomp" {
+  var world = World(wide)
+  _ = drop_from(edit world, wide.height)
+  expect world.show.routine.lessons[0].style() == :stomp
+}
