@@ -289,3 +289,16 @@ test "a flat drop from the very top of the stage teaches a stomp" {
   _ = drop_from(edit world, wide.height)
   expect world.show.routine.lessons[0].style() == :stomp
 }
+
+// The hand may go far past the top of the stage. Times are in ticks.
+data Lift { waist: Int, height: Int, time: Int, pause: Int }
+  where 4 <= waist <= 7 and 220 <= height <= 1600 and 50 <= time <= 200 and 60 <= pause <= 200
+
+test "a flat drop from any height teaches a stomp" (lift: Lift, is_wide: Bool) {
+  var world = World(if is_wide { wide } else { narrow })
+  sweep(edit world, :bead(lift.waist), xy(0.0, -F64(lift.height)), lift.time)
+  idle(edit world, lift.pause)
+  _ = world.release()
+  crash = next_crash(edit world)
+  expect crash.size == 10 and crash[9].at * tick_ms <= 60
+}
