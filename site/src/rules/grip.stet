@@ -76,7 +76,8 @@ pub fn Grip.pull(edit self, edit body: Body, room: Room) -> List<Int> {
   // The window may have shrunk since the hand last moved.
   @hand = room.nearest(@hand)
   index = @part.index()
-  reach = @reach(body)
+  var reach = @reach(body)
+  if @stance() == :planking { reach.y = max(reach.y, highest_waist(room) - body.bead(index).y) }
   if @part != :red_shoe or reach.length() > 0.0 {
     body.push(index, reach * 45.0 - body.velocities[index])
   }
@@ -100,6 +101,9 @@ pub fn Grip.pull(edit self, edit body: Body, room: Room) -> List<Int> {
 
   peeled
 }
+
+// Any higher, and the top of the stage would bend her head down.
+fn highest_waist(room: Room) -> F64 { radius_of(0) + rest_height(0) - standing_height - room.height }
 
 fn hold_level(edit body: Body, waist: Int) {
   for i in 0..bead_count {
