@@ -302,3 +302,14 @@ test "a flat drop from any height teaches a stomp" (lift: Lift, is_wide: Bool) {
   crash = next_crash(edit world)
   expect crash.size == 10 and crash[9].at * tick_ms <= 60
 }
+
+test "if her tail is caught high in the air and then dropped, its landing is heard" {
+  var world = World(wide)
+  sweep(edit world, :bead(10), xy(0.0, -300.0), 100)
+  _ = world.release()
+  _ = listen(edit world, it => it.show.landing.taps.size >= 4)
+  pull(edit world, :bead(10), xy(0.0, 0.0), 1)
+  expect world.body.bead(10).y < -230.0
+  _ = world.release()
+  expect next_crash(edit world).any(tap => tap.step.pair == 9)
+}
