@@ -1,5 +1,5 @@
 // Everything on the stage: her body, the hand that holds it, the show and the marks that it leaves.
-import ./body { Body, Stance }
+import ./body { Body, Stance, standing_height }
 import ./geometry { Vector, xy }
 import ./grip { Grip, Part }
 import ./red_shoe { RedShoe, has_elbow_room, red_pair }
@@ -70,6 +70,13 @@ pub fn World.release(edit self) -> List<Cue> {
     @show.act == :tumbling and @show.clock == 0 and @show.landing.taps.is_empty()
   } else {
     @show == old @show
+  }
+
+  // If any shoe has more than 130 units to fall, it's a throw, so that its landing is heard.
+  claim every bead in 1..=pair_count {
+    if old @grip is not none and old @body.spine.beads[bead].y < -standing_height - 130.0 {
+      @show.act == :tumbling
+    }
   }
 
   claim every cue in result { cue == :twang }
