@@ -77,7 +77,10 @@ pub fn Grip.pull(edit self, edit body: Body, room: Room) -> List<Int> {
   @hand = room.nearest(@hand)
   index = @part.index()
   var reach = @reach(body)
-  if @stance() == :planking { reach.y = max(reach.y, highest_waist(room) - body.bead(index).y) }
+  if @stance() == :planking {
+    reach.y = max(reach.y, highest_waist(room) - body.bead(index).y)
+  }
+
   if @part != :red_shoe or reach.length() > 0.0 {
     body.push(index, reach * 45.0 - body.velocities[index])
   }
@@ -103,7 +106,9 @@ pub fn Grip.pull(edit self, edit body: Body, room: Room) -> List<Int> {
 }
 
 // Any higher, and the top of the stage would bend her head down.
-fn highest_waist(room: Room) -> F64 { radius_of(0) + rest_height(0) - standing_height - room.height }
+fn highest_waist(room: Room) -> F64 {
+  radius_of(0) + rest_height(0) - standing_height - room.height
+}
 
 fn hold_level(edit body: Body, waist: Int) {
   for i in 0..bead_count {
@@ -161,8 +166,12 @@ pub fn Grip.release(self, edit body: Body, is_performing: Bool) -> Bool {
   true
 }
 
-// She may have been caught in the middle of a crash, and let go again at once.
+// She may have been caught in the middle of a crash, and let go again with no pull.
 fn is_out_of_control(body: Body) -> Bool {
+  for bead in 1..bead_count {
+    if body.bead(bead).y < -standing_height - shortest_twang { return true }
+  }
+
   airborne = body.is_down.count(is_down => not is_down)
   hurtling = body.velocities.count(velocity => velocity.length() > hurtling_speed)
   max(airborne, hurtling) > pair_count * 2 / 3
