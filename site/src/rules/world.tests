@@ -313,3 +313,11 @@ test "if her tail is caught high in the air and then dropped, its landing is hea
   _ = world.release()
   expect next_crash(edit world).any(tap => tap.step.pair == 9)
 }
+
+test "a hard whip straight up teaches a roll" {
+  var world = World(wide)
+  sweep(edit world, :bead(10), xy(0.0, -400.0), 20)
+  _ = world.release()
+  _ = next_crash(edit world)
+  expect world.show.routine.lessons[0].style() == :roll
+}
