@@ -321,3 +321,17 @@ test "a hard whip straight up teaches a roll" {
   _ = next_crash(edit world)
   expect world.show.routine.lessons[0].style() == :roll
 }
+
+// The hand goes `slant` percent as far across as it goes up, in `time` ticks.
+data Whip { height: Int, slant: Int, time: Int }
+  where 180 <= height <= 1000 and -100 <= slant <= 100 and 15 <= time <= 120
+
+test "any whip of the tail teaches a long roll" (whip: Whip, by_the_tip: Bool, is_wide: Bool) {
+  var world = World(if is_wide { wide } else { narrow })
+  by = xy(F64(whip.slant) / 100.0, -1.0) * F64(whip.height)
+  sweep(edit world, :bead(if by_the_tip { 10 } else { 9 }), by, whip.time)
+  _ = world.release()
+  _ = next_crash(edit world)
+  lesson = world.show.routine.lessons[0]
+  expect lesson.style() == :roll and lesson.rhythm.length() * tick_ms >= 500
+}
