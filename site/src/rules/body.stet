@@ -23,10 +23,13 @@ const clearance = 12.0
 pub table Stance | straighten: F64 | friction: F64 | legs: F64 {
   upright        | 260.0           | 9.0           | 900.0
   flailing       | 9.0             | 5.0           | 300.0
+  whipped        | 9.0             | 5.0           | 300.0
   sprawled       | 200.0           | 7.0           | 0.0
   dangling       | 12.0            | 5.0           | 700.0
   planking       | 300.0           | 5.0           | 700.0
 }
+
+fn Stance.is_falling(self) -> Bool { self is :flailing | :whipped }
 
 pub type Body {
   pub readonly spine: Spine,
@@ -131,9 +134,17 @@ fn Body.link_force(self, bead: Int, stance: Stance) -> Vector {
   is_crumpling = link.x * @facing < spacing and parting.x * @facing < 0.0
   cushion = xy(if is_crumpling { 45.0 * parting.x } else { 0.0 }, 0.0)
 
+  (pose, muscle) = @posture(bead, stance, at_rest)
+  spring + cushion + (link - pose) * muscle + parting * min(1.0 + muscle * 0.07, 25.0)
+}
+
+// How she tries to hold the link in front of a bead, and how hard. After a whip she dives with her
+// tail high, and each pair is let down by the one in front, which makes a roll.
+fn Body.posture(self, bead: Int, stance: Stance, at_rest: Vector) -> (Vector, F64) {
   is_braced = bead == 1 or (@is_down[bead - 1] and @is_down[bead - 2])
-  muscle = if is_braced { max(stance.straighten, 240.0) } else { stance.straighten }
-  spring + cushion + (link - at_rest) * muscle + parting * min(1.0 + muscle * 0.07, 25.0)
+  if is_braced { return (at_rest, max(stance.straighten, 240.0)) }
+  is_diving = stance == :whipped and not @is_down[bead - 2]
+  if is_diving { (xy(0.6 * @facing, 0.8) * spacing, 400.0) } else { (at_rest, stance.straighten) }
 }
 
 // The force that smooths out a kink at this bead.
@@ -153,7 +164,7 @@ fn Body.outside_force(self, bead: Int, stance: Stance) -> Vector {
 
   if bead > 0 and crouch > 0.0 {
     force -= xy(velocity.x * stance.friction, crouch * stance.legs + velocity.y * 30.0)
-  } else if stance == :flailing and @is_down.has(true) {
+  } else if stance.is_falling() and @is_down.has(true) {
     // Once one pair is down she teeters on it, which spreads a landing out enough to be heard.
     force.y -= max(velocity.y - 260.0, 0.0) * 45.0
   }
@@ -169,7 +180,7 @@ fn Body.travel(edit self, bead: Int, room: Room, stance: Stance) -> Vector {
   next = xy(free.x.clamp(-side, side), free.y.clamp(radius - room.height, -0.8 * radius))
   edit velocity = @velocities[bead]
   if (free.x - next.x) * velocity.x > 0.0 {
-    velocity.x *= if stance == :flailing { -0.8 } else { 0.0 }
+    velocity.x *= if stance.is_falling() { -0.8 } else { 0.0 }
   }
 
   if (free.y - next.y) * velocity.y > 0.0 { velocity.y = 0.0 }

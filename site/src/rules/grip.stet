@@ -64,6 +64,14 @@ pub fn Grip.stance(self) -> Stance {
   if not @is_stuck() and @is_by_the_waist() { :planking } else { :dangling }
 }
 
+// How she'd fall if she were thrown now. It's a whip if her tail has been pulled well upward.
+pub fn Grip.fall(self, body: Body) -> Stance {
+  pull = body.bead(@part.index()) - @home
+  is_by_the_tail = @part.index() >= pair_count - 1
+  is_upward = -pull.y > (0.6 * pull.x.abs()).clamp(spacing, 300.0)
+  if is_by_the_tail and is_upward { :whipped } else { :flailing }
+}
+
 // How far she has been drawn back, like a catapult.
 pub fn Grip.draw(self, body: Body) -> Vector {
   if @is_stuck() { body.bead(@part.index()) - @home } else { xy(0.0, 0.0) }
@@ -156,9 +164,11 @@ pub fn Grip.release(self, edit body: Body, is_performing: Bool) -> Bool {
 
   // A hand that's still moving fast takes her with it. One that has stopped fires her backward.
   across = if is_flung { fling.x * 0.6 } else { -draw.x * 4.0 }
+  is_whip = @fall(body) == :whipped
   for i in 0..bead_count {
-    // The part that was lifted flies highest, like the end of a whip.
-    nearness = 1.0 - F64((i - @part.index()).abs()) / F64(pair_count)
+    // The part that was lifted flies highest. But a whip takes all of her up, or her front would
+    // land long before the rest of the roll.
+    nearness = if is_whip { 1.0 } else { 1.0 - F64((i - @part.index()).abs()) / F64(pair_count) }
     upward = min(400.0 + across.abs() * 0.4, 1000.0) + min(-draw.y * 2.6, 800.0) * nearness
     body.push(i, xy(across, -upward))
   }

@@ -29,6 +29,8 @@ pub type World {
   pub readonly latest_extra_beat: Int? = none,
   pub readonly dents: List<Dent> = [],
   ticks_on_feet: Int = 0,
+  // How she carries herself in the latest crash.
+  fall: Stance = :flailing,
 }
   // She's never crashing while she's held, so a throw can't wipe out a landing before it's learned.
   claim @grip is none or @show.act != :tumbling
@@ -84,6 +86,7 @@ pub fn World.release(edit self) -> List<Cue> {
   grip = @grip.take() else return []
   if not grip.release(edit @body, @show.is_performing()) { return [] }
   @show.throw()
+  @fall = grip.fall(@body)
   @ticks_on_feet = 0
   if grip.is_stuck() { [:twang] } else { [] }
 }
@@ -204,7 +207,7 @@ fn World.pull(edit self) -> List<Cue> {
 fn World.stance(self) -> Stance {
   if @grip is some(grip) { return grip.stance() }
   match @show.act {
-    :tumbling => :flailing
+    :tumbling => @fall
     :dazed => :sprawled
     else => :upright
   }
