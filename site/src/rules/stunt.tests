@@ -1,13 +1,19 @@
 import ./routine { Lesson }
 import ./spine { Room }
 
-fn teach(edit world: World, trick: Trick) -> Lesson {
+// Has the glove do a trick, and then waits for this many ticks.
+fn perform(edit world: World, trick: Trick, ticks_after: Int) {
   var stunt = Stunt(trick, world)
   while not stunt.is_over() {
     _ = stunt.tick(edit world)
     _ = world.tick()
   }
 
+  for _ in 0..ticks_after { _ = world.tick() }
+}
+
+fn teach(edit world: World, trick: Trick) -> Lesson {
+  perform(edit world, trick, 0)
   expect world.show.act == :tumbling
   while world.show.act != :dancing { _ = world.tick() }
   world.show.routine.lessons[world.show.number]
@@ -28,4 +34,10 @@ test "a drop teaches a stomp and a whip a roll, whatever came before" {
     roll = teach(edit world, :whip)
     expect roll.style() == :roll and roll.rhythm.length() > 120
   }
+}
+
+test "the glove twangs her while she's still landing from a whip, or getting up" {
+  var world = World(wide)
+  perform(edit world, :whip, each(180, 490))
+  expect teach(edit world, :twang).rhythm.taps.size >= 10
 }
