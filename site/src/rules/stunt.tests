@@ -41,3 +41,22 @@ test "the glove twangs her while she's still landing from a whip, or getting up"
   perform(edit world, :whip, each(180, 490))
   expect teach(edit world, :twang).rhythm.taps.size >= 10
 }
+
+data Press { trick: Trick, ticks_after: Int } where 0 <= ticks_after <= 1500
+type Presses = List<Press> where it.size <= 4
+
+test "each button throws her as it says, whenever it's pressed and on any stage" (
+  room: Room,
+  earlier: Presses,
+) {
+  set_time_limit(120s)
+  var world = World(room)
+  for press in earlier { perform(edit world, press.trick, press.ticks_after) }
+  var dropped = copy world, whipped = copy world
+  expect teach(edit dropped, :drop).style() == :stomp
+  expect teach(edit whipped, :whip).style() == :roll
+  perform(edit world, :twang, 0)
+  expect world.show.act == :tumbling
+  while world.show.act == :tumbling { _ = world.tick() }
+  expect world.show.landing.taps.size >= 10
+}
