@@ -8,10 +8,12 @@ import ./world { Cue, World }
 // The glove takes this long to arrive.
 const approach = 0.4
 
-pub table Trick | label: Str      | bead: Bead | seconds: F64 {
-  drop          | "Drop her flat" | 5          | 1.7
-  whip          | "Whip her tail" | pair_count | 0.55
-  twang         | "Twang her"     | pair_count | 1.0
+// The glove's pull takes `pull_seconds`, and it lets go after `seconds`. A twang is too quick for
+// her to trot after.
+pub table Trick | label: Str      | bead: Bead | pull_seconds: F64 | seconds: F64 {
+  drop          | "Drop her flat" | 5          | 0.75              | 1.7
+  whip          | "Whip her tail" | pair_count | 0.75              | 0.55
+  twang         | "Twang her"     | pair_count | 0.3               | 1.0
 }
 
 pub type Stunt { trick: Trick, bead: Bead, seconds: F64, start: Vector? }
@@ -28,6 +30,8 @@ pub fn Stunt.tick(edit self, edit world: World) -> List<Cue> {
   @seconds += tick_seconds
   if @seconds < 0.0 { return [] }
   if @start is none {
+    @seconds = 0.0
+    if not @can_grab(world) { return [] }
     @start = world.body.bead(@bead)
     world.grab(:bead(@bead), world.body.bead(@bead))
   }
@@ -36,11 +40,16 @@ pub fn Stunt.tick(edit self, edit world: World) -> List<Cue> {
   if @is_over() { world.release() } else { [] }
 }
 
+// A whip or a twang pulls against her shoes, so the glove follows her until they're on the floor.
+fn Stunt.can_grab(self, world: World) -> Bool {
+  @trick == :drop or (world.show.act != :tumbling and world.body.is_on_her_feet())
+}
+
 pub fn Stunt.glove(self, world: World) -> Vector {
   start = @start
     else return world.body.bead(@bead) - xy(0.0, world.room.height * ramp(@seconds, 0.0, -approach))
 
-  start.mix(@goal(start, world), ramp(@seconds, 0.0, 0.75))
+  start.mix(@goal(start, world), ramp(@seconds, 0.0, @trick.pull_seconds))
 }
 
 fn Stunt.goal(self, start: Vector, world: World) -> Vector {
