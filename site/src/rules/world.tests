@@ -335,3 +335,12 @@ test "any whip of the tail teaches a long roll" (whip: Whip, by_the_tip: Bool, i
   lesson = world.show.routine.lessons[0]
   expect lesson.style() == :roll and lesson.rhythm.length() * tick_ms >= 500
 }
+
+test "a flick that has only got her tail moving is a throw, if it will carry her off" {
+  var world = World(wide)
+  flick = [Yank { x: 8, y: 0, ticks: 9 }, Yank { x: 7, y: 4, ticks: 11 }]
+  manhandle(edit world, Throw { part: :red_shoe, yanks: flick, ticks_after: 0 })
+  fumble = [Yank { x: 2, y: 12, ticks: 3 }]
+  manhandle(edit world, Throw { part: :bead(7), yanks: fumble, ticks_after: 0 })
+  expect next_crash(edit world).size >= 10
+}
