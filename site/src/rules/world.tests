@@ -344,3 +344,20 @@ test "a flick that has only got her tail moving is a throw, if it will carry her
   manhandle(edit world, Throw { part: :bead(7), yanks: fumble, ticks_after: 0 })
   expect next_crash(edit world).size >= 10
 }
+
+// The hand takes hold of her, jumps, and lets go after a few ticks.
+data Snatch { part: Part, x: i8, y: i8, ticks: Int } where 0 <= ticks <= 20
+
+test "if letting go isn't a throw, she stays near the floor" (first: Snatch, second: Snatch) {
+  var world = World(wide)
+  for snatch in [first, second] {
+    pull(edit world, snatch.part, xy(F64(snatch.x), F64(snatch.y)) * 4.0, snatch.ticks)
+    _ = world.release()
+  }
+
+  if world.show.act == :tumbling { return }
+  for _ in 0..200 {
+    _ = world.tick()
+    expect world.body.spine.beads[1..].all(bead => bead.y > -3.0 * standing_height)
+  }
+}
