@@ -176,13 +176,29 @@ pub fn Grip.release(self, edit body: Body, is_performing: Bool) -> Bool {
   true
 }
 
-// She may have been caught in the middle of a crash, and let go again with no pull.
+// She may have been caught in the middle of a crash, or snatched at, and let go with hardly a pull.
 fn is_out_of_control(body: Body) -> Bool {
+  if has_far_to_fall(body) or is_taking_off(body) { return true }
+  airborne = body.is_down.count(is_down => not is_down)
+  hurtling = body.velocities.count(velocity => velocity.length() > hurtling_speed)
+  max(airborne, hurtling) > pair_count * 2 / 3
+}
+
+fn has_far_to_fall(body: Body) -> Bool {
   for bead in 1..bead_count {
     if body.bead(bead).y < -standing_height - shortest_twang { return true }
   }
 
-  airborne = body.is_down.count(is_down => not is_down)
-  hurtling = body.velocities.count(velocity => velocity.length() > hurtling_speed)
-  max(airborne, hurtling) > pair_count * 2 / 3
+  false
+}
+
+// A few fast beads can carry off the rest, so this tries the next half second on a copy of her.
+fn is_taking_off(body: Body) -> Bool {
+  var understudy = copy body
+  for _ in 0..100 {
+    _ = understudy.tick(body.spine.room, :upright)
+    if has_far_to_fall(understudy) { return true }
+  }
+
+  false
 }
