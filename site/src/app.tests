@@ -1,4 +1,4 @@
-import test_tabs { css, wait }
+import test_tabs { BrowserTab, css, wait }
 import ./audience { canvas, color, grab, is_solid, point, happens_soon, take_seat, teach }
 
 with test_tabs
@@ -155,6 +155,23 @@ test "on a phone, pulling her tail to the edge of the screen twangs her" {
   wait(500ms)
   tab.finger_up()
   expect happens_soon(() => tab.count(css(".lesson")) == 1)
+}
+
+// A stage unit is two pixels here, so a press has only ten units of slack.
+fn take_front_seat() -> BrowserTab {
+  tab = take_seat()
+  tab.resize(1560, 1320 + tab.bounding_box(css("footer")).height.round().to_int_clamped())
+  wait(300ms)
+  tab
+}
+
+test "in a tall window, she can be grabbed by the tip of an antenna" {
+  set_time_limit(120s)
+  tab = take_front_seat()
+  expect tab.color_at(canvas(), 1360.0, 706.0).a == 255
+  tab.point_at(canvas(), 1360.0, 706.0)
+  tab.pointer_down()
+  expect tab.count(css(".held")) == 1
 }
 
 test "random use doesn't break the page" {
