@@ -174,6 +174,25 @@ test "in a tall window, she can be grabbed by the tip of an antenna" {
   expect tab.count(css(".held")) == 1
 }
 
+test "her front end is within reach wherever it's drawn" {
+  set_time_limit(120s)
+  tab = take_front_seat()
+  tab.set_frame_rate(1)
+  var tried = 0
+
+  // This covers her head and her first pair. Her speech bubble is just to the left.
+  for x in 1136..1400 by 28 {
+    for y in 678..1150 by 28 {
+      if tab.color_at(canvas(), F64(x), F64(y)).a < 255 { continue }
+      tab.point_at(canvas(), F64(x), F64(y))
+      expect tab.count(css(".within-reach")) == 1
+      tried += 1
+    }
+  }
+
+  expect tried > 50
+}
+
 test "random use doesn't break the page" {
   set_time_limit(120s)
   take_seat().run_random_steps(25)
