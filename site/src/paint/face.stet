@@ -1,9 +1,9 @@
 // Her face, her antennae and her hat. In the helpers, the origin is the middle of her head.
 import browser
-import math { pi, tau }
-import ../rules/figure { Figure, bow_depth }
+import math { pi }
+import ../rules/figure { Antenna, Figure, bow_depth }
 import ../rules/geometry { Vector, arch, heading, limited, xy }
-import ../rules/mood { Mood, Mouth, flourishing, mood_of }
+import ../rules/mood { Mood, Mouth, mood_of }
 import ../rules/world { World }
 import ./pen { Pen, cream, fill_oval, hsl, ink, pellet, placed, stroke_curve, stroke_path }
 import ./props { Props, skin }
@@ -18,7 +18,7 @@ pub fn draw_head(pen: Pen, props: Props, world: World, figure: Figure, pointer: 
   gaze = limited((target - figure.head) * 0.04, 6.5)
   turn = figure.turn
   placed(pen, figure.head, figure.nod, () => {
-    for side in [-1.0, 1.0] { draw_antenna(pen, world, mood, side) }
+    for antenna in figure.antennae { draw_antenna(pen, antenna) }
     props.head.stamp(pen)
     draw_hat(pen, props, world, turn)
     pen.translate(turn * (if mood == :suspicious { -6.0 } else { 8.0 }), 0)
@@ -35,14 +35,8 @@ pub fn draw_head(pen: Pen, props: Props, world: World, figure: Figure, pointer: 
   })
 }
 
-fn draw_antenna(pen: Pen, world: World, mood: Mood, side: F64) {
-  twirl = flourishing(world)
-  circle = heading(twirl * 2.5 * tau) * xy(side, 1.0) * 34.0 + xy(side * 12.0, -16.0)
-  sway = xy((world.seconds() * 3.1 + side).sin(), (world.seconds() * 4.3).cos()) * 4.0
-  drag = limited(world.body.velocities[0] * 0.05, 45.0)
-  at_rest = xy(side * (72.0 - 30.0 * mood.perk), -28.0 - 82.0 * mood.perk)
-  tip = at_rest + circle * arch(twirl, 0.0, 1.0).sqrt() + sway - drag
-  (root, bend) = (xy(side * 23.0, -32.0), xy(side * 32.0, -88.0))
+fn draw_antenna(pen: Pen, antenna: Antenna) {
+  Antenna { root, bend, tip } = antenna
   stroke_curve(pen, root, bend, tip, 7.0, skin.css(lighter: -18.0))
   stroke_curve(pen, root - 0.9, bend - 0.9, tip - 0.9, 3.6, skin.css())
   pellet(pen, tip, 9.5, blush)

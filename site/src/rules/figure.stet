@@ -1,9 +1,10 @@
 // Her pose at one moment, which is the physics with the dance laid over it. It's both what's
 // drawn and what can be grabbed.
-import math { pi }
+import math { pi, tau }
 import ./body { Body, bead_radius, head_radius, spacing, standing_height }
-import ./geometry { Vector, angle_of, arch, limited, ramp, xy }
+import ./geometry { Vector, angle_of, arch, heading, limited, ramp, xy }
 import ./grip { Part }
+import ./mood { flourishing, mood_of }
 import ./red_shoe { red_pair }
 import ./rhythm { pair_count }
 import ./show { Show }
@@ -28,11 +29,15 @@ pub data Segment {
   far: Shoe,
 }
 
+// A curve, measured from the middle of her head before it nods.
+pub data Antenna { root: Vector, bend: Vector, tip: Vector }
+
 pub data Figure {
   head: Vector,
   nod: F64,
   // This goes from -1 to 1 as she turns her face from left to right.
   turn: F64,
+  antennae: List<Antenna>,
   segments: List<Segment>,
 }
 
@@ -45,7 +50,19 @@ pub fn Figure.new(world: World) -> Figure {
   sway = (world.seconds() * (if world.show.act == :dancing { 7.0 } else { 1.7 })).sin()
   bow = bow_depth(world.show)
   head = segments[0].center + neck + xy(turn * 16.0 * bow + 2.0 * sway, 52.0 * bow)
-  Figure { head, nod: turn * 0.85 * bow + 0.06 * sway, turn, segments }
+  antennae = [-1.0, 1.0].map(side => pose_antenna(world, side))
+  Figure { head, nod: turn * 0.85 * bow + 0.06 * sway, turn, antennae, segments }
+}
+
+fn pose_antenna(world: World, side: F64) -> Antenna {
+  mood = mood_of(world)
+  twirl = flourishing(world)
+  circle = heading(twirl * 2.5 * tau) * xy(side, 1.0) * 34.0 + xy(side * 12.0, -16.0)
+  sway = xy((world.seconds() * 3.1 + side).sin(), (world.seconds() * 4.3).cos()) * 4.0
+  drag = limited(world.body.velocities[0] * 0.05, 45.0)
+  at_rest = xy(side * (72.0 - 30.0 * mood.perk), -28.0 - 82.0 * mood.perk)
+  tip = at_rest + circle * arch(twirl, 0.0, 1.0).sqrt() + sway - drag
+  Antenna { root: xy(side * 23.0, -32.0), bend: xy(side * 32.0, -88.0), tip }
 }
 
 // How deep her bow is, from 0 to 1.
@@ -164,6 +181,12 @@ pub fn Figure.part_at(self, point: Vector, slack: F64) -> Part? {
     (:bead(0), @head, head_radius),
     (:bead(0), @head - xy(0.0, 75.0), 40.0),
   ]
+  for antenna in @antennae {
+    for place in [antenna.bend, antenna.bend.mix(antenna.tip, 0.5), antenna.tip] {
+      spots.push((:bead(0), @head + place.rotate(heading(@nod)), 18.0))
+    }
+  }
+
   for pair, segment in @segments {
     spots.push((:bead(pair + 1), segment.center, bead_radius * max(segment.stretch, 1.0)))
     for shoe in [segment.near, segment.far] {
