@@ -57,7 +57,8 @@ def find_chromium():
     return found[0]
 
 
-def record():
+def record(trick):
+    """Records the page from when the button that starts with this word is pressed."""
     server = http.server.ThreadingHTTPServer(("127.0.0.1", 0), SiteWithRecorder)
     threading.Thread(target=server.serve_forever, daemon=True).start()
     with tempfile.TemporaryDirectory(ignore_cleanup_errors=True) as profile:
@@ -65,7 +66,7 @@ def record():
         flags = ["--headless", "--no-sandbox", "--disable-gpu", "--disable-background-networking"]
         flags += ["--window-size=500,700", f"--user-data-dir={profile}"]
         browser = subprocess.Popen(
-            [find_chromium(), *flags, f"http://127.0.0.1:{server.server_port}/"],
+            [find_chromium(), *flags, f"http://127.0.0.1:{server.server_port}/#{trick}"],
             stdout=subprocess.DEVNULL,
             stderr=subprocess.DEVNULL,
             start_new_session=True,
@@ -76,7 +77,10 @@ def record():
             os.killpg(browser.pid, signal.SIGKILL)
             browser.wait()
     assert path == "/samples", body.decode()
-    return array.array("f", body)
+    samples = array.array("f", body)
+    peak = max(map(abs, samples))
+    assert 0.1 < peak < 1.0, f"{trick} is too faint, or it clips: its peak is {peak:.2f}"
+    return samples
 
 
 def phrases(samples):
@@ -117,9 +121,10 @@ def taps(phrase):
     return [((start - starts[0]) // SAMPLES_PER_MS, pitch_at(phrase, start)) for start in starts]
 
 
-samples = record()
-assert 0.1 < max(map(abs, samples)) < 1.0, "the sound is too faint, or it clips"
-*_pulling, crash, _idea, dance, _applause = phrases(samples)
+# No landing is louder than a flat drop's, which has all ten pairs at once and at full force.
+record("Drop")
+
+*_pulling, crash, _idea, dance, _applause = phrases(record("Whip"))
 
 # A whip lands her from head to tail, so its ten notes go up the scale.
 landed = taps(crash)

@@ -1,5 +1,7 @@
-// Runs before the page's own script. It has the page whip her tail, and sends listen.py what Web
-// Audio makes of that. Time is counted in frames, so a slow machine records the same samples.
+// Runs before the page's own script. It presses the button that the address names, and sends
+// listen.py what Web Audio makes of that. Time is counted in frames, so a slow machine records the
+// same samples.
+const trick = location.hash.slice(1);
 const sampleRate = 48000;
 const seconds = 10;
 const tape = new OfflineAudioContext(1, seconds * sampleRate, sampleRate);
@@ -22,9 +24,9 @@ const requestRealFrame = window.requestAnimationFrame.bind(window);
 window.requestAnimationFrame = (callback) => requestRealFrame(() => callback(now));
 
 async function record() {
-  const whip = () =>
-    [...document.querySelectorAll("button")].find((button) => button.innerText === "Whip her tail");
-  while (!whip()) await new Promise(requestRealFrame);
+  const button = () =>
+    [...document.querySelectorAll("button")].find((button) => button.innerText.startsWith(trick));
+  while (!button()) await new Promise(requestRealFrame);
 
   // The stage takes a frame or two to fit itself to the window.
   for (let i = 0; i < 5; i++) await new Promise(requestRealFrame);
@@ -34,7 +36,7 @@ async function record() {
     await new Promise(requestRealFrame);
   }
 
-  whip().click();
+  button().click();
   while (!document.querySelector(".caption").innerText.startsWith("Tug gently")) {
     await new Promise(requestRealFrame);
 
@@ -44,7 +46,7 @@ async function record() {
   }
 
   if (timesWoken < 3) throw new Error("a press didn't wake the sound");
-  if (frameLength !== 50) throw new Error("the frames never lengthened");
+  if (trick === "Whip" && frameLength !== 50) throw new Error("the frames never lengthened");
   return (await tape.startRendering()).getChannelData(0);
 }
 
