@@ -9,9 +9,11 @@ pub type Synth { pub readonly context: AudioContext, output: AudioNode, noise: A
 pub fn Synth.new() -> Synth {
   context = AudioContext()
 
-  // Without this, ten pairs of shoes at once would clip.
+  // Without these, ten pairs of shoes at once would clip. The limiter alone lets their click by.
   limiter = DynamicsCompressorNode(context, threshold: -12, knee: 6, ratio: 16, attack: 0.001)
-  limiter.connect(context.destination)
+  headroom = GainNode(context, gain: 0.75)
+  limiter.connect(headroom)
+  headroom.connect(context.destination)
   var rng = random.new(1)
   noise = AudioBuffer(length: 22050, sample_rate: 44100)
   noise.copy_to_channel(List.filled_by(22050, _ => F32(rng.float() * 2.0 - 1.0)), 0)
