@@ -105,6 +105,17 @@ test "a button that's pressed twice, or while she's held, doesn't throw her agai
   expect tab.texts(css("h2")) == ["Huge Stomp"]
 }
 
+test "she can be tugged along from the keyboard as she dances" {
+  tab = take_seat()
+  teach(tab, "Drop her flat")
+  wait(2s)
+  expect is_solid(tab, -235.0, 4.0)
+  tab.press_in("Tug her along", "enter")
+  wait(1500ms)
+  expect is_solid(tab, 260.0, 4.0) and not is_solid(tab, -235.0, 4.0)
+  expect tab.texts(css("h2")) == ["Huge Stomp"]
+}
+
 test "a crash waits while the tab is hidden" {
   tab = take_seat()
   tab.click("Drop her flat")

@@ -125,6 +125,14 @@ test "the red shoe whistles and behaves while it's held, and then starts again" 
   expect times_heard(:extra_beat) == 1
 }
 
+test "the red shoe can be caught from the keyboard" {
+  tab = take_seat()
+  tab.press_in("Catch the red shoe", "enter")
+  wait(2200ms)
+  expect tab.is_visible("The red shoe has no idea what you mean.")
+  expect times_heard(:whistle) == 1 and times_heard(:extra_beat) == 0
+}
+
 test "the sound can be turned off, and stays off after a reload" {
   tab = take_seat()
   tab.click("Sound")

@@ -10,9 +10,9 @@ let frameLength = 20;
 let timesWoken = 0;
 
 Object.defineProperties(tape, {
-  // The sound starts only once a mouse, a finger and a button have each asked for it.
+  // The sound starts only once a mouse, a finger and three clicks have each asked for it.
   resume: { value: async () => void timesWoken++ },
-  state: { get: () => (timesWoken >= 3 ? "running" : "suspended") },
+  state: { get: () => (timesWoken >= 5 ? "running" : "suspended") },
   // Like a sound card's clock, this one moves in jumps, which don't line up with the frames.
   currentTime: { get: () => (Math.floor(now / 12) * 12) / 1000 },
 });
@@ -36,6 +36,12 @@ async function record() {
     await new Promise(requestRealFrame);
   }
 
+  // As from a keyboard, these clicks come with no pointer. They turn the sound off and on again.
+  for (let i = 0; i < 2; i++) {
+    document.querySelector(".sound").click();
+    await new Promise(requestRealFrame);
+  }
+
   button().click();
   while (!document.querySelector(".caption").innerText.startsWith("Tug gently")) {
     await new Promise(requestRealFrame);
@@ -45,7 +51,7 @@ async function record() {
     now += frameLength;
   }
 
-  if (timesWoken < 3) throw new Error("a press didn't wake the sound");
+  if (timesWoken < 5) throw new Error("a press didn't wake the sound");
   if (trick === "Whip" && frameLength !== 50) throw new Error("the frames never lengthened");
   return (await tape.startRendering()).getChannelData(0);
 }
