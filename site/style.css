@@ -38,6 +38,7 @@ main {
 
 /* Every row has a fixed height, so that the stage never changes size under a hand. */
 footer {
+  position: relative;
   display: grid;
   grid-template: 2.6rem 6.6rem / minmax(0, 1fr) auto;
   align-items: center;
@@ -50,6 +51,20 @@ footer {
 .caption { margin: 0; font-size: 1rem; line-height: 1.25 }
 
 .controls { display: flex; gap: 0.5rem }
+
+/* A pointer needs no help with these, so they show only while the keyboard is on the buttons. */
+.for-keyboards {
+  position: absolute;
+  right: 0.4rem;
+  bottom: calc(100% - 0.3rem);
+  display: flex;
+  gap: inherit;
+  padding: 0.4rem 0.5rem 0.2rem;
+  border-radius: 1.4rem 1.4rem 0 0;
+  background: var(--stalls);
+}
+
+.controls:not(:has(:focus-visible)) .for-keyboards:not(:focus-within) { clip-path: inset(50%) }
 
 .controls button {
   min-height: 2.5rem;

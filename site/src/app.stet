@@ -26,14 +26,19 @@ view Page() {
 
 view Controls() {
   <div class="controls">
-    for trick in Trick.all {
-      // A button that was really disabled would lose the keyboard's focus.
-      <button aria-disabled={theater.stunt is not none} on.click={theater.call_stagehand(trick)}>
-        {trick.label}
-      </button>
-    }
+    <TrickButtons are_throws={true}/>
+    <div class="for-keyboards"><TrickButtons are_throws={false}/></div>
     <button class="sound" aria-label="Sound" aria-pressed={sound.is_on} on.click={sound.toggle()}>
       <Icon name={if sound.is_on { icons.volume_2 } else { icons.volume_x }}/>
     </button>
   </div>
+}
+
+view TrickButtons(are_throws: Bool) {
+  for trick in Trick.all.filter(trick => trick.is_throw() == are_throws) {
+    // A button that was really disabled would lose the keyboard's focus.
+    <button aria-disabled={theater.stunt is not none} on.click={theater.call_stagehand(trick)}>
+      {trick.label}
+    </button>
+  }
 }

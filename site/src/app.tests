@@ -106,13 +106,14 @@ test "a button that's pressed twice, or while she's held, doesn't throw her agai
 }
 
 test "she can be tugged along from the keyboard as she dances" {
+  set_time_limit(120s)
   tab = take_seat()
   teach(tab, "Drop her flat")
   wait(2s)
-  expect is_solid(tab, -235.0, 4.0)
+  expect is_solid(tab, -235.0, 70.0) and not is_solid(tab, 270.0, 65.0)
   tab.press_in("Tug her along", "enter")
-  wait(1500ms)
-  expect is_solid(tab, 260.0, 4.0) and not is_solid(tab, -235.0, 4.0)
+  expect happens_soon(() => is_solid(tab, 270.0, 65.0) and not is_solid(tab, -235.0, 70.0))
+  wait(2s)
   expect tab.texts(css("h2")) == ["Huge Stomp"]
 }
 

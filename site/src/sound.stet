@@ -18,7 +18,10 @@ pub live is_on = @setting.value
 var synth: Synth? = none
 var timing = Timing()
 
-pub fn toggle() { @setting.set(not @is_on) }
+pub fn toggle() {
+  wake()
+  @setting.set(not @is_on)
+}
 
 pub fn begin_frame(frame: Frame) {
   if Speaker.now() is some(now) { @timing.begin_frame(frame, now) }

@@ -61,8 +61,8 @@ pub fn press(event: PointerEvent) {
   part = part_at(point) else return
   @holder = event.id
   @stunt = none
-  @world.grab(part, point)
-  if part == :red_shoe { sound.play_now([:whistle]) }
+  cues = @world.grab(part, point)
+  sound.play_now(cues)
 }
 
 pub fn move(event: PointerEvent) {

@@ -17,7 +17,7 @@ test "she can be grabbed by any bead or shoe, and not by the air" {
 
 test "each tap that's heard is seen, in the crash and in the dance" {
   var world = World(room), taps = 0
-  world.grab(:bead(10), world.body.bead(10))
+  _ = world.grab(:bead(10), world.body.bead(10))
   world.move_hand(each(xy(-230.0, -400.0), xy(-600.0, -100.0)))
   for _ in 0..100 { _ = world.tick() }
   _ = world.release()
@@ -40,7 +40,7 @@ test "each tap that's heard is seen, in the crash and in the dance" {
 
 test "a tap squashes its own bead first" {
   var world = World(room)
-  world.grab(:bead(10), world.body.bead(10))
+  _ = world.grab(:bead(10), world.body.bead(10))
   world.move_hand(xy(0.0, -570.0))
   for _ in 0..800 { _ = world.tick() }
   _ = world.release()

@@ -4,7 +4,7 @@ import ./spine { Room }
 test "an accident takes her from alarm to a gracious bow" {
   var world = World(Room { half_width: 640.0, height: 580.0 }), moods = List<Mood>()
   expect her_line(world) == "Go on. Pull me!"
-  world.grab(:bead(10), world.body.bead(10))
+  _ = world.grab(:bead(10), world.body.bead(10))
   world.move_hand(xy(-550.0, -100.0))
   while world.show.act != :bowing {
     if world.now == 100 { _ = world.release() }

@@ -60,3 +60,15 @@ test "each button throws her as it says, whenever it's pressed and on any stage"
   while world.show.act == :tumbling { _ = world.tick() }
   expect world.show.landing.taps.size >= 10
 }
+
+test "the glove tugs her and catches the red shoe without throwing her" (
+  room: Room,
+  earlier: Presses,
+  is_tug: Bool,
+) {
+  set_time_limit(120s)
+  var world = World(room)
+  for press in earlier { perform(edit world, press.trick, press.ticks_after) }
+  perform(edit world, if is_tug { :tug } else { :pinch }, 0)
+  expect world.show.act != :tumbling
+}

@@ -47,7 +47,7 @@ pub fn World.is_shaking(self) -> Bool {
     >= 8
 }
 
-pub fn World.grab(edit self, part: Part, hand: Vector) {
+pub fn World.grab(edit self, part: Part, hand: Vector) -> List<Cue> {
   claim @grip?.part == part and @show.landing == old @show.landing
   claim if old @show.act == :tumbling {
     @show.has_learned_her_landing(old @show.routine)
@@ -55,8 +55,11 @@ pub fn World.grab(edit self, part: Part, hand: Vector) {
     @show == old @show
   }
 
+  claim every cue in result { cue == :whistle }
+
   @show.catch_her()
   @grip = Grip(@body, part, @room.nearest(hand))
+  if part == :red_shoe { [:whistle] } else { [] }
 }
 
 pub fn World.move_hand(edit self, hand: Vector) {

@@ -29,7 +29,7 @@ fn idle(edit world: World, ticks: Int) {
 
 fn pull(edit world: World, part: Part, by: Vector, ticks: Int) {
   start = world.body.bead(part.index())
-  world.grab(part, start)
+  _ = world.grab(part, start)
   world.move_hand(start + by)
   idle(edit world, ticks)
 }
@@ -52,7 +52,7 @@ data Yank { x: i8, y: i8, ticks: u8 }
 data Throw { part: Part, yanks: List<Yank>, ticks_after: u8 }
 
 fn manhandle(edit world: World, throw: Throw) {
-  world.grab(throw.part, world.body.bead(throw.part.index()))
+  _ = world.grab(throw.part, world.body.bead(throw.part.index()))
   for yank in throw.yanks {
     world.move_hand(xy(F64(yank.x) * 12.0, F64(yank.y) * 12.0 - 300.0))
     idle(edit world, yank.ticks)
@@ -124,7 +124,7 @@ test "catching her halfway through a landing teaches that half, and no more" {
   sweep(edit world, :bead(10), xy(0.0, -300.0), 100)
   _ = world.release()
   half = listen(edit world, it => it.show.landing.taps.size >= 5)
-  world.grab(:bead(5), world.body.bead(5))
+  _ = world.grab(:bead(5), world.body.bead(5))
   expect half.size == 5 and next_dance(edit world) == half
   expect world.show.routine.lessons.size == 1
 }
@@ -217,7 +217,7 @@ test "each time round, the red shoe adds just one beat, and not where it did las
 // Sweeps a hand through `by` in `ticks`.
 fn sweep(edit world: World, part: Part, by: Vector, ticks: Int) {
   start = world.body.bead(part.index())
-  world.grab(part, start)
+  _ = world.grab(part, start)
   for tick in 1..=ticks {
     world.move_hand(start + by * F64(tick) / F64(ticks))
     _ = world.tick()
