@@ -77,7 +77,7 @@ footer {
   white-space: nowrap;
 }
 
-.controls button:hover { background: #ffd262 }
+.controls button:hover { background: #ffd262; color: var(--stalls) }
 .controls .sound { flex: none; width: 2.6rem; padding: 0; background: var(--plum); color: var(--cream) }
 .controls button:active { scale: 1.04 0.92 }
 
