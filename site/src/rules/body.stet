@@ -79,7 +79,7 @@ pub fn Body.push(edit self, bead: Int, change: Vector) {
 spec fn Body.accounts_for(self, pair: Pair, was_down: [Bool], footfalls: [Step]) -> Bool {
   gap = -@spine.beads[pair + 1].y - standing_height
   was_up = was_down.get(pair) == false
-  @is_down[pair] == (gap <= if was_up { 0.0 } else { clearance })
+  @is_down[pair] == (gap <= if was_up { 0.0 } else { 12.0 })
     and footfalls.count(step => step.pair == pair) == if was_up and @is_down[pair] { 1 } else { 0 }
 }
 

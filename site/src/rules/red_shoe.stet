@@ -38,7 +38,10 @@ pub fn RedShoe.new() -> RedShoe { RedShoe { innocence: 0 } }
 
 // The shoe behaves while it's held, and for a little while after.
 pub fn RedShoe.tick(edit self, is_held: Bool) {
-  claim if is_held { @is_acting_innocent() }
+  claim if is_held { @is_acting_innocent() and @innocence * tick_ms <= 2500 }
+
+  // Once it's let go, its innocence runs out.
+  claim if not is_held and @is_acting_innocent() { 0 < @innocence < old @innocence }
 
   @innocence = if is_held { good_behavior } else { max(@innocence - 1, 0) }
 }

@@ -46,6 +46,7 @@ pub fn Rhythm.steps_at(self, tick: Int) -> List<Step> {
 pub fn Rhythm.length(self) -> Int {
   claim result >= 0
   claim every tap in @taps { tap.at <= result }
+  claim result == 0 or (any tap in @taps { tap.at == result })
 
   @taps.last()?.at else 0
 }

@@ -63,7 +63,8 @@ pub fn World.grab(edit self, part: Part, hand: Vector) -> List<Cue> {
 }
 
 pub fn World.move_hand(edit self, hand: Vector) {
-  claim @show == old @show
+  claim @show == old @show and @grip?.part == (old @grip)?.part
+  claim if @grip is some(grip) and @room.holds(hand) { identical(grip.hand, hand) }
 
   if edit @grip is some(grip) { grip.hand = @room.nearest(hand) }
 }
