@@ -10,7 +10,7 @@ Stretch and fling a plasticine centipede. She lands a pair of shoes at a time, d
 | Tow her while she dances | Tug slowly. A yank stretches her instead |
 | Stop the extra beat | Grab the red shoe |
 
-The three buttons have a glove throw her for you, and work from the keyboard. The × on a score forgets that lesson. A reload forgets them all, and keeps only whether the sound is on.
+The three buttons have a glove throw her for you, and work from the keyboard. Tabbing to them shows two more, which tug her along and catch the red shoe. The × on a score forgets that lesson. A reload forgets them all, and keeps only whether the sound is on.
 
 It's written in Stet, whose pages are experimental. It needs Node 22.15 or later, and its tests need Chromium, which is the only browser that it has been tried in. The script in test/ also needs Python 3.10 or later.
 
@@ -24,20 +24,20 @@ Nearly all the proofs are about site/src/rules, and stop at the functions that t
 
 **Her dance matches her landing.** Both run on the same ticks of 5 ms.
 - Proved: a pair that has risen clear of the floor makes one footfall when it comes down, and no other pair does. In a crash, each footfall is given to the page to play, and is written down at its tick, in order and with its force. The silences between them are kept too.
-- Proved: when the crash ends or she's caught, that's her newest lesson, and she goes on to dance it from the start. At each tick the page is given just the steps that were written for it, and she skips and repeats none, unless you throw her again or forget that lesson. Grabbing her as she dances, moving your hand and letting go without a throw don't change the show.
-- Only tested: that a shoe is drawn landing at its footfall, that a higher drop lands harder, and that her pose, the dents and the scores follow the steps. So is what counts as a throw, and that a flat drop gives a stomp and a whip of the tail a roll. A wild whip can give some other rhythm.
+- Proved: when the crash ends or she's caught, that's her newest lesson, and she goes on to dance it from the start. At each tick the page is given just the steps that were written for it, and she skips and repeats none, unless you throw her again or forget that lesson. Grabbing her as she dances, moving your hand and letting go without a throw don't change the show. Letting go is always a throw if a pair has been lifted more than 130 units.
+- Only tested: that a shoe is drawn landing at its footfall, that a higher drop lands harder, and that her pose, the dents and the scores follow the steps. So is the rest of what counts as a throw, that a flat drop from 220 units or more gives a stomp, that a whip of the tail by 180 or more gives a roll if it's within 45 degrees of straight up, and that each button does what it says whenever it's pressed.
 
 **The sound keeps her time.** Ticks are run a frame at a time, so each tap is played 70 ms after its tick, or up to 140 ms after if frames have been slow.
-- Proved: no tap is scheduled in the past, or more than 180 ms ahead. Within a crash or a lesson, taps are scheduled exactly as far apart as their ticks, as long as no frame is longer than both 50 ms and the frame of the first tap, and the audio clock stays within 20 ms of the page's.
+- Proved: no tap is scheduled in the past, or more than 180 ms ahead. Within a crash or a lesson, taps are scheduled exactly as far apart as their ticks, as long as no frame is longer than both 50 ms and the frame of the first tap, and the audio clock gains or loses no more than 20 ms on the page's after that frame.
 - The limit: a longer frame than that can put off the rest of that crash or lesson, by less than the frame's length, and so can split a stomp. Frames of over 120 ms slow the whole show. Neither changes what she learns.
 - Only tested: that the page plays each tap at its scheduled time, and that each pair has its own note. test/listen.py records the built page's sound for one whip, and finds the same notes at the same times in the crash and the dance. Its audio clock is a stand-in, and nobody has listened through a real speaker.
 
 **Only the red shoe takes liberties.**
-- Proved: its beat changes nothing in the show, and in a lesson it's at least 120 ms from every real tap. It adds no beat during a crash, or while it's held.
+- Proved: its beat changes nothing in the show, and in a lesson it's at least 120 ms from every real tap. It adds no beat during a crash, or while it's held, and its innocence runs down from 2.5 seconds once it's let go.
 - Only tested: that it adds just one beat each time round, is seen to kick, and starts again after it's let go.
 
 **She stays in one piece, and finds her feet.**
-- Proved: whatever the physics works out, even an infinity or a NaN, she has all eleven beads, the middle of each is on the stage, and each is within 190 units of its neighbor, both across and down (they rest 46 apart). Places that already keep those rules are left alone. A crash ends only when every shoe is down, she's caught, or ten seconds are up, and the show spends under 12 seconds on an accident.
+- Proved: whatever the physics works out, even an infinity or a NaN, she has all eleven beads, the middle of each is on the stage, and each is within 190 units of its neighbor, both across and down (they rest 46 apart). Places that already keep those rules are left alone. The hand that holds her is on the stage too, and so is each place where a shoe is stuck. A crash ends only when every shoe is down, she's caught, or ten seconds are up, and the show spends under 12 seconds on an accident.
 - Only tested: that by then she's standing on every shoe with her beads in order, after generated throws, that she's drawn with no gaps, and that the stage fits the window.
 
 **She keeps her last four accidents.**
@@ -46,7 +46,11 @@ Nearly all the proofs are about site/src/rules, and stop at the functions that t
 
 ## Where the brief was silent
 
-- Catching her in the middle of a landing teaches as much of it as there was.
+- Catching her in the middle of a landing teaches as much of it as there was. If she's then dropped, that's another accident.
+- While she performs, going thin isn't enough for a twang, since a tow thins her too. It takes a pull of 130 units, so on a phone, yank her upward or across the stage.
+- A tow stops at the curtain, and pulling on from there stretches her.
+- If she's squeezed against a curtain she isn't flat, and dropping her may not give a stomp.
+- A throw is a whip if one of her last two beads was pulled up by about 30 degrees or more. She then comes down head first.
 - Leaving the window lets go of her, unless it's the glove that has her.
 - If she's lifted while she dances, she goes on tapping in the air.
 - Only shoes make a rhythm, so she bounces off the curtains in silence.

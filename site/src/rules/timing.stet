@@ -9,7 +9,7 @@ pub const longest_frame = 120
 // However quick the frames have been, there's room for one that's this long.
 const slow_frame = 50
 
-// The audio clock moves in jumps, so it may read this far from the page's clock.
+// The audio clock moves in jumps, so its lag behind the page's clock may vary by this much.
 const wobble = 20
 
 // A sound would be due later than this only if the audio clock had stopped.
