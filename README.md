@@ -10,7 +10,7 @@ Stretch and fling a plasticine centipede. She lands a pair of shoes at a time, d
 | Tow her while she dances | Tug slowly. A yank stretches her instead |
 | Stop the extra beat | Grab the red shoe |
 
-The three buttons have a glove throw her for you, and work from the keyboard. Tabbing to them shows two more, which tug her along and catch the red shoe. The × on a score forgets that lesson. A reload forgets them all, and keeps only whether the sound is on.
+The three buttons have a glove throw her for you, and work from the keyboard. Tabbing to them shows two more, which tug her along and catch the red shoe. The × on a score forgets that lesson. A reload keeps her routine, and whether the sound is on.
 
 It's written in Stet, whose pages are experimental. It needs Node 22.15 or later, and its tests need Chromium, which is the only browser that it has been tried in. The script in test/ also needs Python 3.10 or later.
 
@@ -44,9 +44,17 @@ Nearly all the proofs are about site/src/rules, and stop at the functions that t
 - Proved: an accident in which a shoe lands makes exactly one lesson. That goes at the end, and pushes out only the oldest, and only when there are already four. She dances it by itself and bows, and then loops through them all in order, with a bow after the last. Forgetting a lesson removes just that one, and doesn't disturb a crash or another lesson.
 - Only tested: that the cards show those lessons, and light up the one that she's dancing.
 
+## After a reload
+
+- She's standing at center stage with the same cards, and dances the routine from the top. The dents are gone.
+- A lesson is kept as soon as it's learned, which is when its card gets a title, and a forgotten one stays forgotten. A landing that's still under way, whose card reads "Crash!", is lost.
+- She dances in silence until the browser allows sound, which then joins in with no burst of missed taps.
+- If what was kept is damaged, or the browser keeps nothing, she starts with no lessons.
+- Each tab has its own routine, and the one that changed last is kept.
+
 ## Where the brief was silent
 
-- Catching her in the middle of a landing teaches as much of it as there was. If she's then dropped, that's another accident.
+- Catching her after three or more taps of a landing teaches as much of it as there was. After only one or two, it's as if she'd been caught in midair, so a crash gets no card until its third tap. If she's then dropped, that's another accident. A landing that nobody interrupts is learned, however short.
 - While she performs, going thin isn't enough for a twang, since a tow thins her too. It takes a pull of 130 units, so on a phone, yank her upward or across the stage.
 - A tow stops at the curtain, and pulling on from there stretches her.
 - If she's squeezed against a curtain she isn't flat, and dropping her may not give a stomp.
