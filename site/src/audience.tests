@@ -28,6 +28,18 @@ pub fn grab(tab: BrowserTab, x: F64, height: F64) {
   tab.pointer_down()
 }
 
+// Moves the pointer straight up or down, a little every 50 ms.
+pub fn glide(tab: BrowserTab, x: F64, from: F64, to: F64, time: Duration) {
+  moves = time.ms() / 50
+  for move in 1..=moves {
+    wait(50ms)
+    point(tab, x, from + (to - from) * F64(move) / F64(moves))
+  }
+}
+
+// The title and the summary of each card.
+pub fn cards(tab: BrowserTab) -> List<Text> { tab.texts(css(".lesson h2, .lesson small")) }
+
 // Presses one of the stagehand's buttons, and waits for the crash to be over.
 pub fn teach(tab: BrowserTab, button: Str) {
   tab.click(button)

@@ -1,5 +1,5 @@
 import test_tabs { css, wait }
-import ./audience { happens_soon, note, take_seat, teach }
+import ./audience { cards, glide, grab, happens_soon, note, take_seat, teach }
 
 with test_tabs
 
@@ -7,7 +7,7 @@ test "a flat drop is scored as one column of ten taps" {
   tab = take_seat()
   expect tab.count(css(".lesson")) == 0
   teach(tab, "Drop her flat")
-  expect tab.texts(css(".lesson h2, .lesson small")) == ["Huge Stomp", "10 taps at once"]
+  expect cards(tab) == ["Huge Stomp", "10 taps at once"]
   for i in 0..10 { expect note(tab, i, "cx") == 10.0 }
 }
 
@@ -25,6 +25,17 @@ test "a whip is scored as a slope, which lights up as she dances it" {
   expect happens_soon(() => tab.count(css(".to-come")) is 1..=9)
   expect happens_soon(() => tab.count(css(".extra")) == 1)
   expect tab.count(css(".to-come")) == 0
+}
+
+test "cracking her tail like a rope teaches a Rattling Roll" {
+  tab = take_seat()
+  grab(tab, -230.0, 80.0)
+  glide(tab, -230.0, 80.0, 300.0, 150ms)
+  glide(tab, -230.0, 300.0, 80.0, 150ms)
+  tab.pointer_up()
+  wait(4s)
+  expect tab.texts(css("h2")) == ["Rattling Roll"]
+  expect Set.of(List.filled_by(10, i => note(tab, i, "cy").to_int())).size == 10
 }
 
 test "she keeps four lessons, and any of them can be forgotten" {

@@ -218,6 +218,11 @@ test "each time round, the red shoe adds just one beat, and not where it did las
 fn sweep(edit world: World, part: Part, by: Vector, ticks: Int) {
   start = world.body.bead(part.index())
   _ = world.grab(part, start)
+  glide(edit world, start, by, ticks)
+}
+
+// The same, for a hand that already has hold of her.
+fn glide(edit world: World, start: Vector, by: Vector, ticks: Int) {
   for tick in 1..=ticks {
     world.move_hand(start + by * F64(tick) / F64(ticks))
     _ = world.tick()
@@ -360,4 +365,42 @@ test "if letting go isn't a throw, she stays near the floor" (first: Snatch, sec
     _ = world.tick()
     expect world.body.spine.beads[1..].all(bead => bead.y > -3.0 * standing_height)
   }
+}
+
+// Takes a bead from its standing height to each of these heights in turn, and keeps hold.
+fn carry(edit world: World, bead: Bead, heights: [F64], milliseconds_each: Int) {
+  var hand = xy(world.body.bead(bead).x, -80.0)
+  _ = world.grab(:bead(bead), hand)
+  for height in heights {
+    glide(edit world, hand, xy(0.0, -height - hand.y), milliseconds_each / tick_ms)
+    hand.y = -height
+  }
+}
+
+// Letting go now teaches just one lesson. It's a roll of all ten pairs, and is danced as it landed.
+fn expect_a_roll(edit world: World) {
+  taught = world.show.routine.taught
+  _ = world.release()
+  crash = next_crash(edit world)
+  expect Set.of(crash.map(tap => tap.step.pair)).size == 10
+  expect world.show.routine.taught == taught + 1
+  expect world.show.routine.lessons[world.show.number].style() == :roll
+  expect next_dance(edit world) == crash
+}
+
+test "a tail that's cracked like a rope teaches a roll, whether she's waiting or dancing" {
+  (top, end, milliseconds) = each((300.0, 80.0, 150), (400.0, 150.0, 200), (500.0, 100.0, 300))
+  var world = if each(false, true) { dancing_in(wide) } else { World(wide) }
+  carry(edit world, 10, [top, end], milliseconds)
+  expect_a_roll(edit world)
+}
+
+test "a tail that's lifted slowly and set down gently teaches nothing" {
+  var world = if each(false, true) { dancing_in(wide) } else { World(wide) }
+  routine = copy world.show.routine
+  carry(edit world, each(9, 10), [300.0, 80.0], 2000)
+  idle(edit world, each(0, 200))
+  _ = world.release()
+  idle(edit world, 2000)
+  expect world.show.routine == routine
 }
