@@ -404,3 +404,31 @@ test "a tail that's lifted slowly and set down gently teaches nothing" {
   idle(edit world, 2000)
   expect world.show.routine == routine
 }
+
+// The hand holds still for `pause` ticks, and rises in `rise`, going `slant` percent as far across.
+// In the `fall` ticks after the top, it comes `back` percent of the way down and drifts across.
+data Crack { pause: u8, height: Int, slant: Int, rise: Int, fall: Int, back: Int, drift: i8 }
+  where 180 <= height <= 1000
+    and -100 <= slant <= 100
+    and 1 <= rise <= 300 / tick_ms
+    and 0 <= fall <= 400 / tick_ms
+    and 0 <= back <= 150
+
+test "any quick rise of the tail teaches a roll, however far the hand comes back" (
+  crack: Crack,
+  by_the_tip: Bool,
+  room: Room,
+  ticks_danced: u8?,
+) {
+  set_time_limit(120s)
+  var world = if ticks_danced is none { World(room) } else { dancing_in(room) }
+  idle(edit world, 2 * Int(ticks_danced else 0))
+  bead: Bead = if by_the_tip { 10 } else { 9 }
+  start = world.body.bead(bead)
+  up = xy(F64(crack.slant) / 100.0, -1.0) * F64(crack.height)
+  down = xy(F64(crack.drift) * 3.0, F64(crack.height * crack.back) / 100.0)
+  pull(edit world, :bead(bead), xy(0.0, 0.0), crack.pause)
+  glide(edit world, start, up, crack.rise)
+  glide(edit world, start + up, down, crack.fall)
+  expect_a_roll(edit world)
+}
