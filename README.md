@@ -6,7 +6,7 @@ Stretch and fling a plasticine centipede. She lands a pair of shoes at a time, d
 |-|-|
 | Twang her | Grab her anywhere, pull until she goes thin, and let go |
 | Teach a stomp | Lift her by the waist, pause, and drop her |
-| Teach a roll | Whip her tail upward, and let go |
+| Teach a roll | Whip her tail upward, or crack it up and down like a rope, and let go |
 | Tow her while she dances | Tug slowly. A yank stretches her instead |
 | Stop the extra beat | Grab the red shoe |
 
@@ -24,8 +24,8 @@ Nearly all the proofs are about site/src/rules, and stop at the functions that t
 
 **Her dance matches her landing.** Both run on the same ticks of 5 ms.
 - Proved: a pair that has risen clear of the floor makes one footfall when it comes down, and no other pair does. In a crash, each footfall is given to the page to play, and is written down at its tick, in order and with its force. The silences between them are kept too.
-- Proved: when the crash ends or she's caught, that's her newest lesson, and she goes on to dance it from the start. At each tick the page is given just the steps that were written for it, and she skips and repeats none, unless you throw her again or forget that lesson. Grabbing her as she dances, moving your hand and letting go without a throw don't change the show. Letting go is always a throw if a pair has been lifted more than 130 units.
-- Only tested: that a shoe is drawn landing at its footfall, that a higher drop lands harder, and that her pose, the dents and the scores follow the steps. So is the rest of what counts as a throw, that a flat drop from 220 units or more gives a stomp, that a whip of the tail by 180 or more gives a roll if it's within 45 degrees of straight up, and that each button does what it says whenever it's pressed.
+- Proved: when the crash ends or she's caught, that's her newest lesson, and she goes on to dance it from the start. At each tick the page is given just the steps that were written for it, and she skips and repeats none, unless you throw her again or forget that lesson. Grabbing her as she dances, moving your hand and letting go without a throw don't change the show. Letting go is always a throw if a pair has been lifted more than 130 units, and always a whip if a crack has just been noticed.
+- Only tested: that a shoe is drawn landing at its footfall, that a higher drop lands harder, and that her pose, the dents and the scores follow the steps. So is the rest of what counts as a throw, that a flat drop from 220 units or more gives a stomp, that a whip of the tail by 180 or more gives a roll if it's within 45 degrees of straight up, that a crack is noticed and gives a roll of all ten pairs, and that each button does what it says whenever it's pressed.
 
 **The sound keeps her time.** Ticks are run a frame at a time, so each tap is played 70 ms after its tick, or up to 140 ms after if frames have been slow.
 - Proved: no tap is scheduled in the past, or more than 180 ms ahead. Within a crash or a lesson, taps are scheduled exactly as far apart as their ticks, as long as no frame is longer than both 50 ms and the frame of the first tap, and the audio clock gains or loses no more than 20 ms on the page's after that frame.
@@ -59,6 +59,7 @@ Nearly all the proofs are about site/src/rules, and stop at the functions that t
 - A tow stops at the curtain, and pulling on from there stretches her.
 - If she's squeezed against a curtain she isn't flat, and dropping her may not give a stomp.
 - A throw is a whip if one of her last two beads was pulled up by about 30 degrees or more. She then comes down head first.
+- It's a whip too if one of those beads was cracked: raised by 180 units within 300 ms and 45 degrees of straight up, and let go within 400 ms of reaching the top, however far the hand has come back. Those limits have 2 units and 20 ms of slack, since a pointer is read once a frame. A crack tosses all of her into the air.
 - Leaving the window lets go of her, unless it's the glove that has her.
 - If she's lifted while she dances, she goes on tapping in the air.
 - Only shoes make a rhythm, so she bounces off the curtains in silence.

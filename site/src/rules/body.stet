@@ -9,7 +9,7 @@ pub const spacing = 46.0
 pub const standing_height = 80.0
 
 const head_height = 122.0
-const gravity = 1900.0
+pub const gravity = 1900.0
 const top_speed = 3200.0
 
 // Two beads that are further apart than this are joined by only a strand.

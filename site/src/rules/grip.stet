@@ -1,10 +1,11 @@
 // A hand that has hold of her. Her shoes stick to the clay floor, so pulling stretches her until
 // they peel off, a pair at a time.
-import ./body { Body, Stance, radius_of, rest_height, spacing, standing_height }
+import ./body { Body, Stance, gravity, radius_of, rest_height, spacing, standing_height }
 import ./geometry { Vector, limited, mix, ramp, xy }
 import ./red_shoe { red_pair }
 import ./rhythm { pair_count, tick_seconds }
 import ./spine { Room, bead_count }
+import ./stroke { Stroke }
 
 const red_leg_length = 105.0
 const trotting_speed = 260.0
@@ -15,6 +16,9 @@ const longest_tow = 170.0
 const shortest_twang = 130.0
 const slowest_fling = 1300.0
 
+// A cracked whip tosses every bead about this high, which gives her time to turn head first.
+const crack_height = 450.0
+
 pub type Bead = Int where 0 <= it < bead_count
 pub type Part = bead(Bead) | red_shoe
 
@@ -24,7 +28,7 @@ pub fn Part.index(self) -> Int {
 
 pub type Grip {
   pub readonly part: Part,
-  pub hand: Vector,
+  pub readonly hand: Vector,
   // From the hand to the middle of the bead.
   offset: Vector,
   // Where the bead would go back to, if she were let down gently.
@@ -32,11 +36,13 @@ pub type Grip {
   // Where on the floor each pair is stuck, if it is.
   pub readonly anchors: List<F64?>,
   seconds_aloft: F64 = 0.0,
+  // This follows where the hand wants the bead, since the bead itself lags behind.
+  stroke: Stroke,
 }
 
 pub fn Grip.new(body: Body, part: Part, hand: Vector) -> Grip {
   home = body.bead(part.index())
-  Grip { part, hand, offset: home - hand, home, anchors: footholds(body) }
+  Grip { part, hand, offset: home - hand, home, anchors: footholds(body), stroke: Stroke(home) }
 }
 
 fn footholds(body: Body) -> List<F64?> {
@@ -57,19 +63,31 @@ pub spec fn Grip.is_within(self, room: Room) -> Bool {
     })
 }
 
+pub fn Grip.move_to(edit self, hand: Vector, body: Body, room: Room) {
+  @hand = room.nearest(hand)
+
+  // A stroke that goes on above the stage hasn't reached its top yet.
+  overshoot = xy(0.0, min(hand.y - @hand.y, 0.0))
+  @stroke.move_to(body.bead(@part.index()) + @reach(body) + overshoot)
+}
+
 fn Grip.is_by_the_waist(self) -> Bool { 4 <= @part.index() <= 7 }
+
+fn Grip.is_by_the_tail(self) -> Bool { @part.index() >= pair_count - 1 }
+
+pub fn Grip.has_cracked_her_tail(self) -> Bool { @is_by_the_tail() and @stroke.is_crack() }
 
 // Held by the waist, she goes as flat as a plank. Held by an end, she dangles.
 pub fn Grip.stance(self) -> Stance {
   if not @is_stuck() and @is_by_the_waist() { :planking } else { :dangling }
 }
 
-// How she'd fall if she were thrown now. It's a whip if her tail has been pulled well upward.
+// How she'd fall if she were thrown now. It's a whip if her tail has just been cracked, or is
+// pulled well upward.
 pub fn Grip.fall(self, body: Body) -> Stance {
   pull = body.bead(@part.index()) - @home
-  is_by_the_tail = @part.index() >= pair_count - 1
   is_upward = -pull.y > (0.6 * pull.x.abs()).clamp(spacing, 300.0)
-  if is_by_the_tail and is_upward { :whipped } else { :flailing }
+  if @has_cracked_her_tail() or (@is_by_the_tail() and is_upward) { :whipped } else { :flailing }
 }
 
 // How far she has been drawn back, like a catapult.
@@ -83,6 +101,7 @@ pub fn Grip.pull(edit self, edit body: Body, room: Room) -> List<Int> {
 
   // The window may have shrunk since the hand last moved.
   @hand = room.nearest(@hand)
+  @stroke.tick()
   index = @part.index()
   var reach = @reach(body)
   if @stance() == :planking {
@@ -152,9 +171,25 @@ pub fn Grip.trot_along(edit self, body: Body, room: Room) {
   @anchors = @anchors.map(anchor => anchor.map(x => x + stride))
 }
 
-// Lets go of her, and returns whether that was a throw. A tow can pull her thin too, so while
-// she's performing that isn't enough.
+// Lets go of her, and returns whether that was a throw.
 pub fn Grip.release(self, edit body: Body, is_performing: Bool) -> Bool {
+  is_thrown = @let_fly(edit body, is_performing)
+  if @has_cracked_her_tail() { toss(edit body) }
+  is_thrown or @has_cracked_her_tail()
+}
+
+// Speeds up each bead that would fall short of `crack_height`, even one that's on its way down.
+fn toss(edit body: Body) {
+  for i in 0..bead_count {
+    climb = max(crack_height + body.bead(i).y, 0.0)
+    shortfall = (2.0 * gravity * climb).sqrt() + body.velocities[i].y
+    if shortfall > 0.0 { body.push(i, xy(0.0, -shortfall)) }
+  }
+}
+
+// Throws her as far as her stretch and her speed call for, and returns whether she's in flight. A
+// tow can pull her thin too, so while she's performing that isn't enough.
+fn Grip.let_fly(self, edit body: Body, is_performing: Bool) -> Bool {
   if not @is_stuck() and not body.is_on_her_feet() { return true }
   draw = @draw(body)
   fling = body.velocities[@part.index()]

@@ -66,7 +66,7 @@ pub fn World.move_hand(edit self, hand: Vector) {
   claim @show == old @show and @grip?.part == (old @grip)?.part
   claim if @grip is some(grip) and @room.holds(hand) { identical(grip.hand, hand) }
 
-  if edit @grip is some(grip) { grip.hand = @room.nearest(hand) }
+  if edit @grip is some(grip) { grip.move_to(hand, @body, @room) }
 }
 
 pub fn World.release(edit self) -> List<Cue> {
@@ -83,6 +83,11 @@ pub fn World.release(edit self) -> List<Cue> {
     if old @grip is not none and old @body.spine.beads[bead].y < -standing_height - 130.0 {
       @show.act == :tumbling
     }
+  }
+
+  // A tail that has just been cracked is whipped, wherever it is now and whatever she's doing.
+  claim if old @grip is some(grip) and grip.has_cracked_her_tail() {
+    @show.act == :tumbling and @fall == :whipped
   }
 
   claim every cue in result { cue == :twang }
