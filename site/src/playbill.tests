@@ -11,6 +11,21 @@ test "a flat drop is scored as one column of ten taps" {
   for i in 0..10 { expect note(tab, i, "cx") == 10.0 }
 }
 
+test "a tiny pat is a Little Stamp, and a drop from the top a Huge Stomp" {
+  set_time_limit(120s)
+  tab = take_seat()
+  grab(tab, 0.0, 80.0)
+  glide(tab, 0.0, 80.0, 450.0, 500ms)
+  glide(tab, 0.0, 450.0, 100.0, 2s)
+  wait(500ms)
+  tab.pointer_up()
+  wait(1s)
+  expect cards(tab) == ["Little Stamp", "10 taps at once"]
+  wait(2s)
+  teach(tab, "Drop her flat")
+  expect cards(tab) == ["Little Stamp", "10 taps at once", "Huge Stomp", "10 taps at once"]
+}
+
 test "a whip is scored as a slope, which lights up as she dances it" {
   tab = take_seat()
   teach(tab, "Whip her tail")
