@@ -1,4 +1,5 @@
 import ./helpers { rhythm_of }
+import ./rhythm { Force, Pair, Step }
 
 test "a fifth accident pushes out the first" {
   var routine = Routine()
@@ -20,4 +21,17 @@ test "a lesson is named for how it sounds" {
   expect style_of(10, i => (i * 15, 9 - i)) == :roll
   expect style_of(10, i => (i * 15, i * 3 % 10)) == :stagger
   expect style_of(20, i => (i * 15, i % 10)) == :gallop
+}
+
+test "taps at once are a Huge Stomp just if all ten pairs land, and land hard" (
+  force: Force,
+  absent: Pair?,
+) {
+  // An absent pair's neighbor lands twice, so that there are still ten taps.
+  pairs = List.filled_by(10, pair => if absent == pair { (pair + 1) % 10 } else { pair })
+  var rhythm = Rhythm()
+  for pair in pairs { rhythm.hear([Step { pair, force }]) }
+  is_huge = absent is none and force >= 60
+  expect Lesson { id: 1, rhythm }.style().title
+    == if is_huge { "Huge Stomp" } else { "Little Stamp" }
 }

@@ -432,3 +432,29 @@ test "any quick rise of the tail teaches a roll, however far the hand comes back
   glide(edit world, start + up, down, crack.fall)
   expect_a_roll(edit world)
 }
+
+// Lifts her flat, lowers her until her shoes are this far above the floor, pauses and lets go.
+fn title_of_drop(waist: Bead, height: Int, room: Room) -> Str {
+  var world = World(room)
+  carry(edit world, waist, [450.0, 80.0 + F64(height)], 1500)
+  idle(edit world, 60)
+  _ = world.release()
+  _ = next_crash(edit world)
+  world.show.routine.lessons[0].style().title
+}
+
+data Drops { waist: Int, low: Int, high: Int }
+  where 4 <= waist <= 7 and 1 <= low <= 40 and 220 <= high <= 1400
+
+test "a flat drop of 40 or less is little, and one of 220 or more is huge" (
+  drops: Drops,
+  room: Room,
+) {
+  expect title_of_drop(drops.waist, drops.low, room) == "Little Stamp"
+  expect title_of_drop(drops.waist, drops.high, room) == "Huge Stomp"
+}
+
+test "the line between them is a drop of about 80" {
+  expect title_of_drop(5, 75, wide) == "Little Stamp"
+  expect title_of_drop(5, 85, wide) == "Huge Stomp"
+}
