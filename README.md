@@ -41,8 +41,8 @@ Nearly all the proofs are about site/src/rules, and stop at the functions that t
 - Only tested: that by then she's standing on every shoe with her beads in order, after generated throws, that she's drawn with no gaps, and that the stage fits the window.
 
 **She keeps her last four accidents.**
-- Proved: an accident in which a shoe lands makes exactly one lesson. That goes at the end, and pushes out only the oldest, and only when there are already four. She dances it by itself and bows, and then loops through them all in order, with a bow after the last. Forgetting a lesson removes just that one, and doesn't disturb a crash or another lesson.
-- Only tested: that the cards show those lessons, and light up the one that she's dancing.
+- Proved: an accident in which a shoe lands makes exactly one lesson. That goes at the end, and pushes out only the oldest, and only when there are already four. She dances it by itself and bows, and then loops through them all in order, with a bow after the last. Forgetting a lesson removes just that one, and doesn't disturb a crash or another lesson. No lesson is a "Huge Stomp" unless all ten pairs land at once, and hard.
+- Only tested: that the cards show those lessons, and light up the one that she's dancing, and that a flat drop of 220 or more is hard, where one of 40 or less isn't.
 
 ## After a reload
 
@@ -60,6 +60,7 @@ Nearly all the proofs are about site/src/rules, and stop at the functions that t
 - If she's squeezed against a curtain she isn't flat, and dropping her may not give a stomp.
 - A throw is a whip if one of her last two beads was pulled up by about 30 degrees or more. She then comes down head first.
 - It's a whip too if one of those beads was cracked: raised by 180 units within 300 ms and 45 degrees of straight up, and let go within 400 ms of reaching the top, however far the hand has come back. Those limits have 2 units and 20 ms of slack, since a pointer is read once a frame. A crack tosses all of her into the air.
+- Taps that all come within 60 ms are a "Huge Stomp" if all ten pairs land, with an average force of 60 or more out of 100. That takes a flat drop of about 75 units. Otherwise they're a "Little Stamp". A title has no effect on the dance.
 - Leaving the window lets go of her, unless it's the glove that has her.
 - If she's lifted while she dances, she goes on tapping in the air.
 - Only shoes make a rhythm, so she bounces off the curtains in silence.

@@ -1,6 +1,6 @@
 import ./rhythm { Pair, Rhythm, Step }
 
-pub fn step(pair: Pair) -> Step { Step { pair, force: 50 } }
+pub fn step(pair: Pair) -> Step { Step { pair, force: 80 } }
 
 // The rhythm in which each pair lands at the tick beside it.
 pub fn rhythm_of(taps: [(Int, Int)]) -> Rhythm {

@@ -30,6 +30,7 @@ pub fn Score.place_of(self, tick: Int) -> F64 {
 
 pub fn Score.summary(self) -> Text {
   taps = @rhythm.taps.size.with_noun("tap", "taps")
+  if @rhythm.taps.size == 1 { return taps }
   seconds = F64(@rhythm.length()) * tick_seconds
   if seconds < 0.05 { "{taps} at once" } else { "{taps} in {seconds.to_fixed(1)} s" }
 }

@@ -3,6 +3,9 @@ import ./rhythm { Rhythm, pair_count, tick_ms }
 
 pub const max_lessons = 4
 
+// A flat drop of about 75 units lands with this force.
+const hard_force = 60
+
 pub data Lesson { key id: Int, rhythm: Rhythm }
 
 pub type Routine { pub readonly lessons: List<Lesson>, pub readonly taught: Size }
@@ -40,6 +43,7 @@ pub fn Routine.forget(edit self, index: Int) {
 
 pub table Style | title: Str {
   stomp         | "Huge Stomp"
+  stamp         | "Little Stamp"
   shuffle       | "Quick Shuffle"
   roll          | "Rattling Roll"
   stagger       | "Grand Stagger"
@@ -48,11 +52,35 @@ pub table Style | title: Str {
 
 // What she calls a lesson. The name has no effect on how it's danced.
 pub fn Lesson.style(self) -> Style {
+  claim (result is :stomp | :stamp) == (@rhythm.length() * tick_ms <= 60)
+
+  // Nothing is called huge if a pair is missing, or if its taps average under 60.
+  claim every pair in 0..10 {
+    if result == :stomp { @rhythm.taps.any(tap => tap.step.pair == pair) }
+  }
+
+  claim if result == :stomp {
+    @rhythm.taps.sum(tap => Int(tap.step.force)) >= 60 * @rhythm.taps.size
+  }
+
   milliseconds = @rhythm.length() * tick_ms
-  if milliseconds <= 60 { return :stomp }
+  if milliseconds <= 60 {
+    return if is_huge(@rhythm) { :stomp } else { :stamp }
+  }
+
   if @rhythm.taps.size >= pair_count + 6 { return :gallop }
   if milliseconds < 350 { return :shuffle }
   if runs_end_to_end(@rhythm) { :roll } else { :stagger }
+}
+
+// Whether every pair lands, and hard. That goes by the average, since the first pair down breaks
+// the fall of the rest.
+fn is_huge(rhythm: Rhythm) -> Bool {
+  for pair in 0..pair_count {
+    if not rhythm.taps.any(tap => tap.step.pair == pair) { return false }
+  }
+
+  rhythm.taps.sum(tap => Int(tap.step.force)) >= hard_force * rhythm.taps.size
 }
 
 // Whether the taps travel along her in one direction, give or take a straggler.

@@ -454,7 +454,7 @@ test "a flat drop of 40 or less is little, and one of 220 or more is huge" (
   expect title_of_drop(drops.waist, drops.high, room) == "Huge Stomp"
 }
 
-test "the line between them is a drop of about 80" {
-  expect title_of_drop(5, 75, wide) == "Little Stamp"
-  expect title_of_drop(5, 85, wide) == "Huge Stomp"
+test "the line between them is a drop of about 75" {
+  expect title_of_drop(5, 70, wide) == "Little Stamp"
+  expect title_of_drop(5, 80, wide) == "Huge Stomp"
 }
