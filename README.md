@@ -24,7 +24,7 @@ Nearly all the proofs are about site/src/rules, and stop at the functions that t
 
 **Her dance matches her landing.** Both run on the same ticks of 5 ms.
 - Proved: a pair that has risen clear of the floor makes one footfall when it comes down, and no other pair does. In a crash, each footfall is given to the page to play, and is written down at its tick, in order and with its force. The silences between them are kept too.
-- Proved: when the crash ends or she's caught, that's her newest lesson, and she goes on to dance it from the start. At each tick the page is given just the steps that were written for it, and she skips and repeats none, unless you throw her again or forget that lesson. Grabbing her as she dances, moving your hand and letting go without a throw don't change the show. Letting go is always a throw if a pair has been lifted more than 130 units, and always a whip if a crack has just been noticed.
+- Proved: when the crash ends, or she's caught after three taps or more, that's her newest lesson, and she goes on to dance it from the start. At each tick the page is given just the steps that were written for it, and she skips and repeats none, unless you throw her again or forget that lesson. Grabbing her as she dances, moving your hand and letting go without a throw don't change the show. Letting go is always a throw if a pair has been lifted more than 130 units, and always a whip if a crack has just been noticed.
 - Only tested: that a shoe is drawn landing at its footfall, that a higher drop lands harder, and that her pose, the dents and the scores follow the steps. So is the rest of what counts as a throw, that a flat drop from 220 units or more gives a stomp, that a whip of the tail by 180 or more gives a roll if it's within 45 degrees of straight up, that a crack is noticed and gives a roll of all ten pairs, and that each button does what it says whenever it's pressed.
 
 **The sound keeps her time.** Ticks are run a frame at a time, so each tap is played 70 ms after its tick, or up to 140 ms after if frames have been slow.
@@ -41,7 +41,7 @@ Nearly all the proofs are about site/src/rules, and stop at the functions that t
 - Only tested: that by then she's standing on every shoe with her beads in order, after generated throws, that she's drawn with no gaps, and that the stage fits the window.
 
 **She keeps her last four accidents.**
-- Proved: an accident in which a shoe lands makes exactly one lesson. That goes at the end, and pushes out only the oldest, and only when there are already four. She dances it by itself and bows, and then loops through them all in order, with a bow after the last. Forgetting a lesson removes just that one, and doesn't disturb a crash or another lesson. No lesson is a "Huge Stomp" unless all ten pairs land at once, and hard.
+- Proved: an accident in which a shoe lands makes exactly one lesson, unless she's caught after just one or two taps. Those change neither her routine nor its scores, and she starts again from the top. A new lesson goes at the end, and pushes out only the oldest, and only when there are already four. She dances it by itself and bows, and then loops through them all in order, with a bow after the last. Forgetting a lesson removes just that one, and doesn't disturb a crash or another lesson. No lesson is a "Huge Stomp" unless all ten pairs land at once, and hard.
 - Only tested: that the cards show those lessons, and light up the one that she's dancing, and that a flat drop of 220 or more is hard, where one of 40 or less isn't.
 
 ## After a reload

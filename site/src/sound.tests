@@ -1,5 +1,5 @@
 import test_tabs { becomes_true, css, wait }
-import ./audience { grab, note, point, take_seat, teach }
+import ./audience { cards, glide, grab, note, point, take_seat, teach }
 import ./rules/rhythm { Tap }
 
 // The test's clock stands in for the sound card's. It only moves once a wait is over, so `ahead` is
@@ -111,6 +111,34 @@ test "a score shows what was heard" {
   for i, tap in crash {
     expect note(tab, i, "cx").is_near(left + (right - left) * F64(tap.at) / length, 0.01)
     expect note(tab, i, "cy") == F64(8 + 5 * tap.step.pair)
+  }
+}
+
+// The first two taps have no card, so this counts them by ear.
+test "caught after two taps she keeps her four cards, and after three the oldest goes" {
+  set_time_limit(120s)
+  tab = take_seat()
+  for button in ["Whip her tail", "Drop her flat", "Drop her flat", "Drop her flat"] {
+    teach(tab, button)
+  }
+
+  (before, so_far, taps) = (cards(tab), Speaker.play.calls.size, each(2, 3))
+  grab(tab, -230.0, 80.0)
+  glide(tab, -230.0, 80.0, 300.0, 150ms)
+  tab.pointer_up()
+  listen_until(50ms, () => {
+    heard = taps_since(so_far).size
+    expect (cards(tab) == before) == (heard < 3)
+    heard == taps
+  })
+
+  grab(tab, 130.0, 80.0)
+  wait(3s)
+  expect tab.count(css(".held")) == 1
+  if taps == 2 {
+    expect cards(tab) == before
+  } else {
+    expect cards(tab)[..6] == before[2..] and cards(tab)[7].starts_with("3 taps")
   }
 }
 

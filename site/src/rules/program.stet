@@ -1,6 +1,7 @@
 // What the program under the stage says: a score for each lesson, and a caption for the moment.
 import ./red_shoe { extra_beat }
 import ./rhythm { Rhythm, tick_seconds }
+import ./routine { Lesson }
 import ./show { flourish }
 import ./world { World }
 
@@ -9,13 +10,16 @@ const shortest_score = 340
 
 pub data Score { key id: Int, title: Text, rhythm: Rhythm, is_learned: Bool }
 
-// A crash gets its score as soon as its first shoe lands, and it's filled in as the rest do.
+// A crash gets its score once it's sure to be learned, and that's filled in as the rest of it
+// lands.
 pub fn scores(world: World) -> List<Score> {
-  var routine = copy world.show.routine
-  if world.show.act == :tumbling and not world.show.landing.taps.is_empty() {
-    routine.learn(world.show.landing)
+  // One or two taps neither get a card nor push one out.
+  claim if world.show.act != :tumbling or world.show.landing.taps.size < 3 {
+    result.map(score => Lesson { id: score.id, rhythm: score.rhythm }) == world.show.routine.lessons
   }
 
+  var routine = copy world.show.routine
+  if world.show.is_sure_to_learn() { routine.learn(world.show.landing) }
   routine.lessons.map(lesson => {
     is_learned = lesson.id <= world.show.routine.taught
     title = if is_learned { lesson.style().title } else { "Crash!" }

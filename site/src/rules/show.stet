@@ -12,6 +12,9 @@ const rise = 90
 const inspiration = 130
 const bow = 250
 
+// If she's caught after no more taps than this, they're only a scrap of a lesson.
+const longest_scrap = 2
+
 pub type Act = waiting | tumbling | dazed | rising | inspired | dancing | bowing
 
 pub type Show {
@@ -59,6 +62,11 @@ pub fn Show.is_mid_rhythm(self) -> Bool {
   claim if @act == :dancing { result == (@clock >= lead_in) }
 
   (@act == :tumbling and not @landing.taps.is_empty()) or (@act == :dancing and @beat() >= 0)
+}
+
+// Whether she's in a crash that will be a lesson, even if she's caught now.
+pub fn Show.is_sure_to_learn(self) -> Bool {
+  @act == :tumbling and @landing.taps.size > longest_scrap
 }
 
 pub fn Show.duration(self) -> Int {
@@ -183,13 +191,21 @@ pub fn Show.tick(edit self, footfalls: [Step], has_settled: Bool) {
   if @clock >= @duration() or (@act == :tumbling and has_settled) { @end_act() }
 }
 
-// Catching her cuts a crash short. She learns as much of it as there was.
+// She has learned her landing if it had three taps or more. Otherwise her routine is as it was, and
+// she's back at the top of it.
+pub spec fn Show.has_been_caught(self, before: Routine) -> Bool {
+  if @landing.taps.size >= 3 { return @has_learned_her_landing(before) }
+  @routine == before and if before.lessons.is_empty() { @act == :waiting } else { @is_starting(0) }
+}
+
+// Catching her cuts a crash short. She learns as much of it as there was, unless that's a scrap.
 pub fn Show.catch_her(edit self) {
   claim if old @act != :tumbling { self == old self }
   claim @act != :tumbling and @landing == old @landing
-  claim if old @act == :tumbling { @clock == 0 and @has_learned_her_landing(old @routine) }
+  claim if old @act == :tumbling { @clock == 0 and @has_been_caught(old @routine) }
 
-  if @act == :tumbling { @end_tumble() }
+  if @act != :tumbling { return }
+  if @is_sure_to_learn() { @end_tumble() } else { @start_from_the_top() }
 }
 
 // Just that lesson has gone, which hasn't disturbed a crash or any other lesson.

@@ -53,12 +53,35 @@ test "catching her before she lands teaches nothing" {
   expect watch(edit show, 3) == "0 1 bow"
 }
 
-test "catching her halfway through a landing teaches that half" {
-  var show = Show()
+// Throws her, and catches her after this many taps.
+fn fumble(edit show: Show, taps: Int) {
   show.throw()
-  show.tick([step(7)], false)
+  for pair in 0..taps { show.tick([step(7 + pair)], false) }
   show.catch_her()
-  expect watch(edit show, 2) == "7 bow"
+}
+
+test "catching her after three taps teaches those three" {
+  var show = Show()
+  fumble(edit show, 3)
+  expect watch(edit show, 4) == "7 8 9 bow"
+}
+
+test "catching her after one or two taps is like catching her in midair" {
+  taps = each(1, 2)
+  var show = Show()
+  fumble(edit show, taps)
+  expect show.act == :waiting
+  show = show_of(4)
+  fumble(edit show, taps)
+  expect watch(edit show, 5) == "0 1 2 3 bow"
+}
+
+test "one or two taps are learned if nobody interrupts them" {
+  var show = Show()
+  crash(edit show, [[step(7)]])
+  crash(edit show, [[step(8)], [step(9)]])
+  show.catch_her()
+  expect watch(edit show, 7) == "8 9 bow 7 8 9 bow"
 }
 
 test "she carries on when a lesson is forgotten in the middle of the routine" {

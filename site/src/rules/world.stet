@@ -50,7 +50,7 @@ pub fn World.is_shaking(self) -> Bool {
 pub fn World.grab(edit self, part: Part, hand: Vector) -> List<Cue> {
   claim @grip?.part == part and @show.landing == old @show.landing
   claim if old @show.act == :tumbling {
-    @show.has_learned_her_landing(old @show.routine)
+    @show.has_been_caught(old @show.routine)
   } else {
     @show == old @show
   }
