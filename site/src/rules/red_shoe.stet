@@ -23,6 +23,10 @@ pub fn extra_beat(rhythm: Rhythm, round: Size) -> Int {
 
 // The middle of each silence that has room for a beat.
 fn pauses(rhythm: Rhythm) -> List<Int> {
+  claim every middle in result {
+    every tap in rhythm.taps { (tap.at - middle).abs() >= elbow_room }
+  }
+
   var middles = List<Int>()
   for i in 1..rhythm.taps.size {
     (from, to) = (rhythm.taps[i - 1].at, rhythm.taps[i].at)

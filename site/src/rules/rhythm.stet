@@ -1,9 +1,13 @@
 // The clatter of a landing, written down so that it can be danced. The crash and the dance run on
 // the same whole ticks, so nothing is rounded between them.
+import json { Json }
 
 pub const tick_ms = 5
 pub const tick_seconds = F64(tick_ms) / 1000.0
 pub const pair_count = 10
+
+// She listens to a crash for at most this many ticks.
+pub const longest_tumble = 2000
 
 // Her pairs of shoes are numbered from the head to the tail.
 pub type Pair = Int where 0 <= it < pair_count
@@ -18,9 +22,9 @@ pub data Tap { at: Int, step: Step }
 pub type Rhythm { pub readonly taps: List<Tap>, pub readonly ticks_heard: Int }
   claim if @taps.is_empty() { @ticks_heard == 0 } else { @taps[0].at == 0 }
   claim every tap in @taps { 0 <= tap.at < @ticks_heard }
-  claim every later in 0..@taps.size {
-    every earlier in 0..later { @taps[earlier].at <= @taps[later].at }
-  }
+  claim @taps.is_sorted_by(tap => tap.at)
+
+pub Rhythm is Json
 
 pub fn Rhythm.new() -> Rhythm { Rhythm { taps: [], ticks_heard: 0 } }
 

@@ -1,22 +1,42 @@
 // Her last few accidents, in the order in which they happened.
-import ./rhythm { Rhythm, pair_count, tick_ms }
+import json { Json }
+import ./rhythm { Rhythm, longest_tumble, pair_count, tick_ms }
 
 pub const max_lessons = 4
+
+// Only damage could give a higher count, and adding to it might overflow.
+const most_ever_taught = 1_000_000_000
 
 // A flat drop of about 75 units lands with this force.
 const hard_force = 60
 
 pub data Lesson { key id: Int, rhythm: Rhythm }
+Lesson is Json
 
 pub type Routine { pub readonly lessons: List<Lesson>, pub readonly taught: Size }
   claim @lessons.size <= 4
+  // Each has a tap, and is no longer than a crash.
+  claim every lesson in @lessons { 0 < lesson.rhythm.ticks_heard <= longest_tumble }
   // No two have the same id, so forgetting one can't take another.
   claim every lesson in @lessons { lesson.id <= @taught }
+  // allow(slow-guard): there are at most four lessons.
   claim every later in 0..@lessons.size {
     every earlier in 0..later { @lessons[earlier].id < @lessons[later].id }
   }
 
+pub Routine is Json
+
 pub fn Routine.new() -> Routine { Routine { lessons: [], taught: 0 } }
+
+// Reads a routine that was kept. It's none if it's damaged, as it is if it breaks a type's claim.
+pub fn read_routine(text: Str) -> Routine? {
+  routine = try json.try_decode<Routine>(text)
+  if routine.taught <= most_ever_taught { routine } else { none }
+}
+
+pub proof fn reads_back(routine: Routine) {
+  claim if routine.taught <= 1_000_000_000 { read_routine(json.encode(routine)) == routine }
+}
 
 // This is `before` with one more lesson at the end, and without its oldest if it already had four.
 pub spec fn Routine.has_added(self, rhythm: Rhythm, before: Routine) -> Bool {
@@ -27,6 +47,7 @@ pub spec fn Routine.has_added(self, rhythm: Rhythm, before: Routine) -> Bool {
 
 // Adds a lesson at the end. If there's no room for it, she forgets the oldest.
 pub fn Routine.learn(edit self, rhythm: Rhythm) {
+  require 0 < rhythm.ticks_heard <= longest_tumble
   claim @has_added(rhythm, old self)
 
   if @lessons.size == max_lessons { _ = @lessons.remove(0) }

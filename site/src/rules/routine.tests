@@ -35,3 +35,46 @@ test "taps at once are a Huge Stomp just if all ten pairs land, and land hard" (
   expect Lesson { id: 1, rhythm }.style().title
     == if is_huge { "Huge Stomp" } else { "Little Stamp" }
 }
+
+// This is the form that's in people's browsers, so it has to go on being read.
+const kept = `{"lessons":[{"id":2,"rhythm":{"taps":[{"at":0,"step":{"pair":9,"force":80}},`
+  + `{"at":30,"step":{"pair":4,"force":80}}],"ticks_heard":31}}],"taught":3}`
+
+test "a routine that was kept is read, and its next lesson gets a new id" {
+  var routine = read_routine(kept) else panic("it wasn't read")
+  expect routine.lessons == [Lesson { id: 2, rhythm: rhythm_of([(0, 9), (30, 4)]) }]
+  routine.learn(rhythm_of([(0, 0)]))
+  expect routine.lessons.map(lesson => lesson.id) == [2, 4]
+}
+
+test "a routine with a damaged part isn't read" {
+  (sound, damaged) = each(
+    (`"pair":9`, `"pair":10`),
+    (`"pair":9`, `"pair":-1`),
+    (`"force":80`, `"force":101`),
+    (`"at":0`, `"at":1`),
+    (`"at":30`, `"at":-30`),
+    (`"at":30`, `"at":31`),
+    (`}}],"ticks`, `}},{"at":29,"step":{"pair":0,"force":80}}],"ticks`),
+    (`"ticks_heard":31`, `"ticks_heard":2001`),
+    (`[{"id"`, `[{"id":1,"rhythm":{"taps":[],"ticks_heard":0}},{"id"`),
+    (`"taught":3`, `"taught":1`),
+    (`"taught":3`, `"taught":9007199254740991`),
+    (`,"taught":3`, ""),
+  )
+  expect read_routine(kept.replace(sound, damaged)) is none
+}
+
+test "a routine that's cut short isn't read" {
+  for size in 0..kept.size { expect read_routine(kept.first_bytes(size)) is none }
+}
+
+fn is_readable(ids: [Int]) -> Bool {
+  lessons = ids.map(id => Lesson { id, rhythm: rhythm_of([(0, 0)]) })
+  read_routine(json.fill(`{"lessons":?,"taught":9}`, lessons)) is not none
+}
+
+test "a routine isn't read if it has five lessons, or two with one id" {
+  expect is_readable([1, 2, 3, 4])
+  expect not is_readable([1, 2, 3, 4, 5]) and not is_readable([1, 2, 2])
+}

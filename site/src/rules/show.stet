@@ -1,12 +1,11 @@
 // What she's doing now, and what she does next. Neither her body nor your hand appears here, so no
 // amount of tugging can put her off the beat.
-import ./rhythm { Rhythm, Step, tick_ms }
+import ./rhythm { Rhythm, Step, longest_tumble, tick_ms }
 import ./routine { Lesson, Routine }
 
 // These are all in ticks.
 pub const lead_in = 70
 pub const flourish = 150
-const longest_tumble = 2000
 const daze = 110
 const rise = 90
 const inspiration = 130
@@ -33,7 +32,17 @@ pub type Show {
   claim @act == :waiting or @act == :tumbling or @number < @routine.lessons.size
   claim if @act == :waiting { @routine.lessons.is_empty() }
 
-pub fn Show.new() -> Show { Show {} }
+pub fn Show.new(routine: Routine = Routine()) -> Show {
+  claim result.is_at_the_top_of(routine)
+
+  Show { routine, act: if routine.lessons.is_empty() { :waiting } else { :dancing } }
+}
+
+// She's about to dance this routine from the top, or is waiting if it's empty.
+pub spec fn Show.is_at_the_top_of(self, routine: Routine) -> Bool {
+  @routine == routine
+    and if routine.lessons.is_empty() { @act == :waiting } else { @is_starting(0) }
+}
 
 // The lesson that she's dancing, if she's dancing.
 pub fn Show.lesson(self) -> read Lesson? {
@@ -194,8 +203,7 @@ pub fn Show.tick(edit self, footfalls: [Step], has_settled: Bool) {
 // She has learned her landing if it had three taps or more. Otherwise her routine is as it was, and
 // she's back at the top of it.
 pub spec fn Show.has_been_caught(self, before: Routine) -> Bool {
-  if @landing.taps.size >= 3 { return @has_learned_her_landing(before) }
-  @routine == before and if before.lessons.is_empty() { @act == :waiting } else { @is_starting(0) }
+  if @landing.taps.size >= 3 { @has_learned_her_landing(before) } else { @is_at_the_top_of(before) }
 }
 
 // Catching her cuts a crash short. She learns as much of it as there was, unless that's a scrap.

@@ -1,4 +1,6 @@
+import json
 import ./helpers { step }
+import ./routine { read_routine }
 
 // Throws her, and has her land with these footfalls, a list for each tick.
 fn crash(edit show: Show, ticks: [List<Step>]) {
@@ -96,4 +98,17 @@ test "forgetting her only lesson leaves her waiting" {
   var show = show_of(1)
   show.forget(1)
   expect show.act == :waiting
+}
+
+test "a show that opens with a routine dances it from the top" {
+  var show = Show(show_of(3).routine)
+  expect watch(edit show, 8) == "0 1 2 bow 0 1 2 bow"
+}
+
+test "a crash that runs out its ten seconds is learned, and can be kept" {
+  var show = Show()
+  show.throw()
+  while show.act == :tumbling { show.tick([step(0)], false) }
+  expect show.routine.lessons[0].rhythm.taps.size == 2000
+  expect read_routine(json.encode(show.routine)) == show.routine
 }

@@ -4,6 +4,7 @@ import ./geometry { Vector, xy }
 import ./grip { Grip, Part }
 import ./red_shoe { RedShoe, has_elbow_room, red_pair }
 import ./rhythm { Step, Tap, pair_count, tick_ms, tick_seconds }
+import ./routine { Routine }
 import ./show { Show }
 import ./spine { Room }
 
@@ -22,7 +23,7 @@ pub type World {
   pub readonly now: Int = 0,
   pub readonly body: Body,
   pub readonly grip: Grip? = none,
-  pub readonly show: Show = Show(),
+  pub readonly show: Show,
   pub readonly red_shoe: RedShoe = RedShoe(),
   // These two go by the world's clock. There's a tap for each pair.
   pub readonly latest_taps: List<Tap?> = List.filled(pair_count, none),
@@ -35,7 +36,11 @@ pub type World {
   // She's never crashing while she's held, so a throw can't wipe out a landing before it's learned.
   claim @grip is none or @show.act != :tumbling
 
-pub fn World.new(room: Room) -> World { World { room, body: Body(room) } }
+pub fn World.new(room: Room, routine: Routine = Routine()) -> World {
+  claim result.show.is_at_the_top_of(routine)
+
+  World { room, body: Body(room), show: Show(routine) }
+}
 
 pub fn World.seconds(self) -> F64 { F64(@now) * tick_seconds }
 
