@@ -12,6 +12,11 @@ pub fn take_seat() -> BrowserTab {
   tab
 }
 
+pub fn reload(tab: BrowserTab) {
+  tab.reload()
+  wait(100ms)
+}
+
 // A place is given by how far it's to the right of center stage, and how far above the floor.
 pub fn point(tab: BrowserTab, x: F64, height: F64) {
   tab.point_at(canvas(), 640.0 + x, 556.0 - height)

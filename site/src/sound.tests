@@ -1,5 +1,5 @@
-import test_tabs { becomes_true, css, wait }
-import ./audience { cards, glide, grab, note, point, take_seat, teach }
+import test_tabs { BrowserTab, becomes_true, css, wait }
+import ./audience { cards, glide, grab, note, point, reload, take_seat, teach }
 import ./rules/rhythm { Tap }
 
 // The test's clock stands in for the sound card's. It only moves once a wait is over, so `ahead` is
@@ -168,4 +168,51 @@ test "the sound can be turned off, and stays off after a reload" {
   expect Speaker.play.calls.is_empty()
   tab.reload()
   expect tab.attribute("Sound", "aria-pressed") == "false"
+}
+
+test "a sound setting from before routines were kept still holds" {
+  tab = take_seat()
+  tab.store(:local, "sound", "false")
+  reload(tab)
+  expect tab.attribute("Sound", "aria-pressed") == "false"
+}
+
+// The taps from now until this cue is next heard.
+fn taps_until(cue: Cue) -> List<Tap> {
+  (so_far, times) = (Speaker.play.calls.size, times_heard(cue))
+  listen_until(100ms, () => times_heard(cue) > times)
+  taps_since(so_far)
+}
+
+// She may still be dancing as the glove comes, so this listens from when it lets go.
+fn crash_after(tab: BrowserTab, button: Str) -> List<Tap> {
+  tab.click(button)
+  listen_until(100ms, () => tab.is_visible("Listen to her land…"))
+  taps_until(:idea)
+}
+
+test "after a reload on a phone, she dances the same taps, and goes on learning and forgetting" {
+  set_time_limit(240s)
+  tab = take_seat()
+  stomp = crash_after(tab, "Drop her flat")
+  _ = crash_after(tab, "Whip her tail")
+  twang = crash_after(tab, "Twang her")
+  tab.click("Forget Rattling Roll, lesson 2")
+  before = cards(tab)
+  tab.resize(390, 800)
+  reload(tab)
+  expect before.size == 4 and before[0] == "Huge Stomp" and cards(tab) == before
+
+  // The first time round, the red shoe's beat comes after each lesson's last tap.
+  expect stomp.size == 10 and taps_until(:extra_beat) == stomp
+  expect twang.size >= 10 and taps_until(:extra_beat) == twang
+
+  for button in ["Whip her tail", "Drop her flat", "Whip her tail"] { teach(tab, button) }
+  var left = cards(tab)
+  expect left.size == 8 and left[..2] == before[2..]
+  for (id, place) in [(5, 2), (3, 0), (6, 1), (4, 0)] {
+    tab.click("Forget {left[2 * place]}, lesson {id}")
+    left.remove_range(2 * place, 2 * place + 2)
+    expect cards(tab) == left
+  }
 }

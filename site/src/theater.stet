@@ -1,4 +1,5 @@
 // The page's state: the world, the clock that drives it, and whose hand is on her.
+import ./memory
 import ./rules/camera { Camera }
 import ./rules/figure { Figure }
 import ./rules/geometry { Vector }
@@ -14,7 +15,8 @@ const slack_pixels = 20.0
 
 const first_camera = Camera { width: 1280.0, height: 660.0 }
 
-pub var world = World(first_camera.room())
+var opening_routine = memory.recall()
+pub var world = World(first_camera.room(), @opening_routine)
 var camera = first_camera
 var unspent_ms = 0.0
 
@@ -79,6 +81,14 @@ fn let_go() {
   @holder = none
   cues = @world.release()
   sound.play_now(cues)
+}
+
+// Only a change is kept, so a tab that just opens or dances can't undo what another has learned.
+task keep_her_routine {
+  run while @world.show.routine != @opening_routine
+  restart on @world.show.routine
+
+  memory.keep(@world.show.routine)
 }
 
 // A button that's released in another window may never be reported.

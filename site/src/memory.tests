@@ -1,0 +1,102 @@
+import test_tabs { BrowserTab, css, wait }
+import ./audience { cards, grab, happens_soon, is_solid, reload, take_seat, teach }
+
+with test_tabs
+
+const stomp = "Huge Stomp"
+const roll = "Rattling Roll"
+
+fn titles(tab: BrowserTab) -> List<Text> { tab.texts(css(".lesson h2")) }
+
+fn is_waiting(tab: BrowserTab) -> Bool {
+  titles(tab).is_empty()
+    and tab.is_visible("Grab her anywhere, pull until she goes thin, and let fly.")
+}
+
+// Has the glove whip her, and waits until that landing is under way.
+fn start_a_roll(tab: BrowserTab) {
+  tab.click("Whip her tail")
+  expect happens_soon(() => titles(tab).has("Crash!"))
+}
+
+test "a reload loses a landing that's under way, and a forgotten lesson stays forgotten" {
+  set_time_limit(120s)
+  tab = take_seat()
+  teach(tab, "Drop her flat")
+  start_a_roll(tab)
+  reload(tab)
+  expect cards(tab) == [stomp, "10 taps at once"]
+  tab.click("Forget {stomp}, lesson 1")
+  reload(tab)
+  expect is_waiting(tab)
+}
+
+test "a lesson that a catch teaches is kept at once, and she comes back at center stage" {
+  set_time_limit(120s)
+  tab = take_seat()
+  start_a_roll(tab)
+  grab(tab, 130.0, 80.0)
+  before = cards(tab)
+  reload(tab)
+  expect before.size == 2 and cards(tab) == before
+  expect tab.count(css("[aria-current=true]")) == 1
+  expect is_solid(tab, -230.0, 80.0) and not is_solid(tab, -300.0, 80.0)
+}
+
+test "if what was kept is damaged, she starts with no lessons, and keeps the next" {
+  set_time_limit(120s)
+  tab = take_seat()
+  teach(tab, "Whip her tail")
+  text = tab.stored(:local, storage_key) else panic("nothing was kept")
+  for damaged in ["nonsense", text.replace(`"pair":9`, `"pair":10`)] {
+    tab.store(:local, storage_key, damaged)
+    reload(tab)
+    expect is_waiting(tab)
+    teach(tab, "Drop her flat")
+    reload(tab)
+    expect titles(tab) == [stomp]
+  }
+}
+
+test "if the browser keeps nothing, she learns as usual and says nothing of it" {
+  set_time_limit(120s)
+  tab = take_seat()
+  tab.set_storage_full(true)
+  teach(tab, "Drop her flat")
+  expect titles(tab) == [stomp] and not tab.screen().contains("saved")
+  reload(tab)
+  expect is_waiting(tab)
+}
+
+test "if the browser fills up, what it has is still kept, but a forgotten lesson isn't" {
+  set_time_limit(120s)
+  tab = take_seat()
+  teach(tab, "Drop her flat")
+  tab.set_storage_full(true)
+  teach(tab, "Whip her tail")
+  reload(tab)
+  expect titles(tab) == [stomp]
+  tab.set_storage_full(true)
+  tab.click("Forget {stomp}, lesson 1")
+  reload(tab)
+  expect is_waiting(tab)
+}
+
+test "two tabs each have their own routine, and the one that changed last is kept" {
+  set_time_limit(120s)
+  (first, second) = (take_seat(), take_seat())
+  teach(first, "Drop her flat")
+  teach(second, "Whip her tail")
+  wait(2s)
+  expect titles(first) == [stomp] and titles(second) == [roll]
+  reload(first)
+  expect titles(first) == [roll]
+
+  // The drop takes longer than the forgetting, so it's the later change.
+  first.click("Drop her flat")
+  second.click("Forget {roll}, lesson 1")
+  wait(4s)
+  expect is_waiting(second)
+  reload(second)
+  expect titles(second) == [roll, stomp]
+}
