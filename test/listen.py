@@ -135,3 +135,12 @@ assert all(higher > 1.06 * lower for (_, lower), (_, higher) in zip(landed, land
 *danced, (extra_beat, _) = taps(dance)
 assert danced == landed, (danced, landed)
 assert all(extra_beat - time >= 120 for time, _ in danced), (extra_beat, danced)
+
+# After a reload, the sound joins in at the fifth tap. That's due in 120 ms and held back by 70, and
+# the limiter adds 6. The four that she danced in silence are never played.
+samples = record("Reload")
+(rest,) = phrases(samples)
+*joined, _extra_beat = taps(rest)
+assert [time for time, _ in joined] == [0, 120, 240, 360, 480, 600], joined
+assert [note for _, note in joined] == [note for _, note in landed[4:]], (joined, landed)
+assert clicks(samples)[0] // SAMPLES_PER_MS <= 120 + 70 + 6, clicks(samples)

@@ -13,6 +13,7 @@ view Page() {
     class="dark"
     on.pointerdown={if not event.touch { sound.wake() }}
     on.pointerup={sound.wake()}
+    on.keydown={sound.wake()}
   >
     <h1 class="sr-only">"Tap Lessons for a Centipede"</h1>
     <Stage/>

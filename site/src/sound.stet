@@ -40,7 +40,7 @@ fn play_at(cues: [Cue], at: Int) {
   for cue in cues { Speaker.play(cue, at) }
 }
 
-// A browser allows sound only after a press, and for a finger, only when it lifts.
+// Most browsers allow sound only after a key or a press, and for a finger, only when it lifts.
 pub action wake() {
   restart if running
 

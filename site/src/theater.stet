@@ -91,6 +91,11 @@ task keep_her_routine {
   memory.keep(@world.show.routine)
 }
 
+// She may be dancing before anything is pressed, and some browsers allow sound even so.
+task ask_for_sound {
+  if not @opening_routine.lessons.is_empty() { sound.wake() }
+}
+
 // A button that's released in another window may never be reported.
 task let_go_on_leaving {
   loop {

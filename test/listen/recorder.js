@@ -1,6 +1,6 @@
 // Runs before the page's own script. It presses the button that the address names, and sends
 // listen.py what Web Audio makes of that. Time is counted in frames, so a slow machine records the
-// same samples.
+// same samples. If the address names "Reload", the page finds a routine, and no button is pressed.
 const trick = location.hash.slice(1);
 const sampleRate = 48000;
 const seconds = 10;
@@ -8,13 +8,21 @@ const tape = new OfflineAudioContext(1, seconds * sampleRate, sampleRate);
 let now = 0;
 let frameLength = 20;
 let timesWoken = 0;
+let soundStarted = 0;
+
+// The sound starts only once a mouse, a finger and three clicks have each asked for it, or after a
+// reload, the page itself and a key.
+const wakesNeeded = trick === "Reload" ? 2 : 5;
 
 Object.defineProperties(tape, {
-  // The sound starts only once a mouse, a finger and three clicks have each asked for it.
-  resume: { value: async () => void timesWoken++ },
-  state: { get: () => (timesWoken >= 5 ? "running" : "suspended") },
+  resume: {
+    value: async () => {
+      if (++timesWoken === wakesNeeded) soundStarted = now;
+    },
+  },
+  state: { get: () => (timesWoken >= wakesNeeded ? "running" : "suspended") },
   // Like a sound card's clock, this one moves in jumps, which don't line up with the frames.
-  currentTime: { get: () => (Math.floor(now / 12) * 12) / 1000 },
+  currentTime: { get: () => (Math.floor((now - soundStarted) / 12) * 12) / 1000 },
 });
 window.AudioContext = function () {
   return tape;
@@ -23,7 +31,7 @@ window.AudioContext = function () {
 const requestRealFrame = window.requestAnimationFrame.bind(window);
 window.requestAnimationFrame = (callback) => requestRealFrame(() => callback(now));
 
-async function record() {
+async function teach() {
   const button = () =>
     [...document.querySelectorAll("button")].find((button) => button.innerText.startsWith(trick));
   while (!button()) await new Promise(requestRealFrame);
@@ -51,8 +59,28 @@ async function record() {
     now += frameLength;
   }
 
-  if (timesWoken < 5) throw new Error("a press didn't wake the sound");
   if (trick === "Whip" && frameLength !== 50) throw new Error("the frames never lengthened");
+}
+
+// She comes back with a roll whose taps are 120 ms apart, and a key is pressed just after the fourth.
+async function comeBack() {
+  const taps = Array.from({ length: 10 }, (_, pair) => ({ at: 24 * pair, step: { pair, force: 40 } }));
+  const lessons = [{ id: 1, rhythm: { taps, ticks_heard: 266 } }];
+  localStorage.setItem("routine", JSON.stringify({ lessons, taught: 1 }));
+  while (now < 2500) {
+    await new Promise(requestRealFrame);
+    if (document.querySelectorAll(".to-come").length === 6 && soundStarted === 0) {
+      if (timesWoken === 0) throw new Error("the page didn't ask for sound as it opened");
+      document.body.dispatchEvent(new KeyboardEvent("keydown", { key: "a", bubbles: true }));
+    }
+
+    if (document.querySelector(".lesson")) now += frameLength;
+  }
+}
+
+async function record() {
+  await (trick === "Reload" ? comeBack() : teach());
+  if (timesWoken < wakesNeeded) throw new Error("a press didn't wake the sound");
   return (await tape.startRendering()).getChannelData(0);
 }
 
