@@ -405,6 +405,15 @@ test "a tail that's lifted slowly and set down gently teaches nothing" {
   expect world.show.routine == routine
 }
 
+test "a tail that's cracked to the floor while her head is still high teaches a roll" {
+  var world = World(Room { half_width: 340.0, height: 1000.0 })
+  x = world.body.bead(9).x
+  sweep(edit world, :bead(9), xy(0.0, -200.0), 400)
+  glide(edit world, xy(x, -280.0), xy(0.0, -900.0), 45)
+  glide(edit world, xy(x, -1180.0), xy(0.0, 1200.0), 80)
+  expect_a_roll(edit world)
+}
+
 // The hand holds still for `pause` ticks, and rises in `rise`, going `slant` percent as far across.
 // In the `fall` ticks after the top, it comes `back` percent of the way down and drifts across.
 data Crack { pause: u8, height: Int, slant: Int, rise: Int, fall: Int, back: Int, drift: i8 }
