@@ -377,14 +377,15 @@ fn carry(edit world: World, bead: Bead, heights: [F64], milliseconds_each: Int) 
   }
 }
 
-// Letting go now teaches just one lesson. It's a roll of all ten pairs, and is danced as it landed.
+// Letting go now teaches just one lesson. It's a long roll of all ten pairs, danced as it landed.
 fn expect_a_roll(edit world: World) {
   taught = world.show.routine.taught
   _ = world.release()
   crash = next_crash(edit world)
   expect Set.of(crash.map(tap => tap.step.pair)).size == 10
   expect world.show.routine.taught == taught + 1
-  expect world.show.routine.lessons[world.show.number].style() == :roll
+  lesson = world.show.routine.lessons[world.show.number]
+  expect lesson.style() == :roll and lesson.rhythm.length() * tick_ms >= 500
   expect next_dance(edit world) == crash
 }
 
@@ -412,6 +413,20 @@ test "a tail that's cracked to the floor while her head is still high teaches a 
   glide(edit world, xy(x, -280.0), xy(0.0, -900.0), 45)
   glide(edit world, xy(x, -1180.0), xy(0.0, 1200.0), 80)
   expect_a_roll(edit world)
+}
+
+test "a crack from the top of any stage to its floor teaches a roll, even if she was dangling" {
+  set_time_limit(120s)
+  for height in 600..=1400 by 100 {
+    for fall in 50..=80 by 5 {
+      var world = World(Room { half_width: 340.0, height: F64(height) })
+      x = world.body.bead(9).x
+      carry(edit world, 9, [280.0], 2000)
+      glide(edit world, xy(x, -280.0), xy(0.0, 280.0 - F64(height)), 45)
+      glide(edit world, xy(x, -F64(height)), xy(0.0, F64(height)), fall)
+      expect_a_roll(edit world)
+    }
+  }
 }
 
 // The hand holds still for `pause` ticks, and rises in `rise`, going `slant` percent as far across.
