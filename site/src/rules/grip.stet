@@ -16,7 +16,7 @@ const longest_tow = 170.0
 const shortest_twang = 130.0
 const slowest_fling = 1300.0
 
-// A cracked whip tosses every bead about this high, which gives her time to turn head first.
+// A cracked whip tosses every bead at least this high, which gives her time to turn head first.
 const crack_height = 450.0
 
 pub type Bead = Int where 0 <= it < bead_count
@@ -178,10 +178,13 @@ pub fn Grip.release(self, edit body: Body, is_performing: Bool) -> Bool {
   is_thrown or @has_cracked_her_tail()
 }
 
-// Speeds up each bead that would fall short of `crack_height`, even one that's on its way down.
+// Speeds up each bead that would fall short, even one that's on its way down. They all have to
+// reach the highest of them, or they'd haul it down in a heap.
 fn toss(edit body: Body) {
+  var height = crack_height
+  for bead in body.spine.beads { height = max(height, -bead.y) }
   for i in 0..bead_count {
-    climb = max(crack_height + body.bead(i).y, 0.0)
+    climb = height + body.bead(i).y
     shortfall = (2.0 * gravity * climb).sqrt() + body.velocities[i].y
     if shortfall > 0.0 { body.push(i, xy(0.0, -shortfall)) }
   }
