@@ -24,13 +24,13 @@ Nearly all the proofs are about site/src/rules, and stop at the functions that t
 
 **Her dance matches her landing.** Both run on the same ticks of 5 ms.
 - Proved: a pair that has risen clear of the floor makes one footfall when it comes down, and no other pair does. In a crash, each footfall is given to the page to play, and is written down at its tick, in order and with its force. The silences between them are kept too.
-- Proved: when the crash ends, or she's caught after three taps or more, that's her newest lesson, and she goes on to dance it from the start. At each tick the page is given just the steps that were written for it, and she skips and repeats none, unless you throw her again or forget that lesson. Grabbing her as she dances, moving your hand and letting go without a throw don't change the show. Letting go is always a throw if a pair has been lifted more than 130 units, and always a whip if a crack has just been noticed.
+- Proved: when the crash ends, or she's caught after three taps or more, that's her newest lesson, and she goes on to dance it from the start. At each tick the page is given just the steps that were written for it, and she skips and repeats none, unless you throw her again or forget that lesson. Grabbing her as she dances, moving your hand and letting go without a throw don't change the show. Letting go is always a throw if a pair has been lifted more than 130 units, or if a crack of her tail has just been noticed.
 - Only tested: that a shoe is drawn landing at its footfall, that a higher drop lands harder, and that her pose, the dents and the scores follow the steps. So is the rest of what counts as a throw, that a flat drop from 220 units or more gives a stomp, that a whip of the tail by 180 or more gives a roll if it's within 45 degrees of straight up, that a crack is noticed and gives a roll of all ten pairs, and that each button does what it says whenever it's pressed.
 
 **The sound keeps her time.** Ticks are run a frame at a time, so each tap is played 70 ms after its tick, or up to 140 ms after if frames have been slow.
 - Proved: no tap is scheduled in the past, or more than 180 ms ahead. Within a crash or a lesson, taps are scheduled exactly as far apart as their ticks, as long as no frame is longer than both 50 ms and the frame of the first tap, and the audio clock gains or loses no more than 20 ms on the page's after that frame.
 - The limit: a longer frame than that can put off the rest of that crash or lesson, by less than the frame's length, and so can split a stomp. Frames of over 120 ms slow the whole show. Neither changes what she learns.
-- Only tested: that the page plays each tap at its scheduled time, and that each pair has its own note. test/listen.py records the built page's sound for one whip, and finds the same notes at the same times in the crash and the dance. Its audio clock is a stand-in, and nobody has listened through a real speaker.
+- Only tested: that the page plays each tap at its scheduled time, and that each pair has its own note. test/listen.py records the built page's sound for one whip, and finds the same notes at the same times in the crash and the dance. It also hears the sound join a reloaded dance. Its audio clock is a stand-in, and nobody has listened through a real speaker.
 
 **Only the red shoe takes liberties.**
 - Proved: its beat changes nothing in the show, and in a lesson it's at least 120 ms from every real tap. It adds no beat during a crash, or while it's held, and its innocence runs down from 2.5 seconds once it's let go.
@@ -44,22 +44,27 @@ Nearly all the proofs are about site/src/rules, and stop at the functions that t
 - Proved: an accident in which a shoe lands makes exactly one lesson, unless she's caught after just one or two taps. Those change neither her routine nor its scores, and she starts again from the top. A new lesson goes at the end, and pushes out only the oldest, and only when there are already four. She dances it by itself and bows, and then loops through them all in order, with a bow after the last. Forgetting a lesson removes just that one, and doesn't disturb a crash or another lesson. No lesson is a "Huge Stomp" unless all ten pairs land at once, and hard.
 - Only tested: that the cards show those lessons, and light up the one that she's dancing, and that a flat drop of 220 or more is hard, where one of 40 or less isn't.
 
+**A reload keeps her routine.**
+- Proved: a routine that's written as text reads back as the same lessons in the same order, with the same pairs, times and forces, unless she has had over a billion accidents. A show that opens with a routine starts at the top of it.
+- Only tested: that the page writes each change and reads it as it opens, that damage is noticed, and the rest of the list below.
+
 ## After a reload
 
 - She's standing at center stage with the same cards, and dances the routine from the top. The dents are gone.
 - A lesson is kept as soon as it's learned, which is when its card gets a title, and a forgotten one stays forgotten. A landing that's still under way, whose card reads "Crash!", is lost.
 - She dances in silence until the browser allows sound, which then joins in with no burst of missed taps.
-- If what was kept is damaged, or the browser keeps nothing, she starts with no lessons.
+- If what was kept is damaged, or the browser keeps nothing, she starts with no lessons. Damage is anything that isn't up to four lessons, each of at most ten seconds, with one or more taps in order, and pairs and forces in range. A tap that's changed within those limits isn't noticed.
+- If the browser stops keeping things partway through a visit, she comes back with what it last kept. If you've forgotten a lesson since, she comes back with none.
 - Each tab has its own routine, and the one that changed last is kept.
 
 ## Where the brief was silent
 
 - Catching her after three or more taps of a landing teaches as much of it as there was. After only one or two, it's as if she'd been caught in midair, so a crash gets no card until its third tap. If she's then dropped, that's another accident. A landing that nobody interrupts is learned, however short.
-- While she performs, going thin isn't enough for a twang, since a tow thins her too. It takes a pull of 130 units, so on a phone, yank her upward or across the stage.
+- While she performs, going thin isn't enough for a twang, since a tow thins her too. It takes a pull of 130 units, so on a phone a level yank outward only tows her. Yank her upward or across the stage.
 - A tow stops at the curtain, and pulling on from there stretches her.
-- If she's squeezed against a curtain she isn't flat, and dropping her may not give a stomp.
+- If she's squeezed against a curtain she isn't flat, and dropping her may not give a stomp. On a phone that starts about 75 pixels off center.
 - A throw is a whip if one of her last two beads was pulled up by about 30 degrees or more. She then comes down head first.
-- It's a whip too if one of those beads was cracked: raised by 180 units within 300 ms and 45 degrees of straight up, and let go within 400 ms of reaching the top, however far the hand has come back. Those limits have 2 units and 20 ms of slack, since a pointer is read once a frame. A crack tosses all of her into the air.
+- It's a whip too if one of those beads was cracked: raised by 180 units within 300 ms and 45 degrees of straight up, and let go within 400 ms of reaching the top, however far the hand has come back. Those limits have 2 units and 20 ms of slack, since a pointer is read once a frame. A crack tosses all of her into the air. A very wild one, slanted and far off the stage, can bring some pairs down twice and be a "Runaway Gallop", as 2 in about 230,000 random cracks did.
 - Taps that all come within 60 ms are a "Huge Stomp" if all ten pairs land, with an average force of 60 or more out of 100. That takes a flat drop of about 75 units. Otherwise they're a "Little Stamp". A title has no effect on the dance.
 - Leaving the window lets go of her, unless it's the glove that has her.
 - If she's lifted while she dances, she goes on tapping in the air.
@@ -67,7 +72,7 @@ Nearly all the proofs are about site/src/rules, and stop at the functions that t
 
 ## The code
 
-In site/src, rules/ has the physics and the show, with no vars or views, and is best read from show.stet and world.stet. paint/ draws on the canvas. theater.stet has the state and the input, sound.stet and synth.stet the sound, and the other files the views.
+In site/src, rules/ has the physics and the show, with no vars or views, and is best read from show.stet and world.stet. paint/ draws on the canvas. theater.stet has the state and the input, memory.stet what's kept, sound.stet and synth.stet the sound, and the other files the views.
 
 It uses Stet's look and icons, and leaves out these parts:
 - extra/sortable, since the routine's order is the order of her accidents.
