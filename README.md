@@ -48,9 +48,19 @@ Nearly all the proofs are about site/src/rules, and stop at the functions that t
 - Proved: a routine that's written as text reads back as the same lessons in the same order, with the same pairs, times and forces, unless she has had over a billion accidents. A show that opens with a routine starts at the top of it.
 - Only tested: that the page writes each change and reads it as it opens, that damage is noticed, and the rest of the list below.
 
+## The drum and the stairs
+
+- The drum is 200 units wide and 50 high. The stairs are five treads of 60, at heights of 30, 60, 90, 60 and 30. A first visit has neither.
+- A prop comes out at center stage, and the two shuffle apart if they'd overlap. They never overlap or leave the stage: one pushes the other along, until that meets a curtain.
+- In a crash, a pair that comes down on a prop taps with that prop's sound. The drum bounces her, lower and sooner each time, and the stairs don't. Bumping a prop's side is silent, and only the floor dents.
+- At any other time, a prop that arrives or leaves lifts or lowers her quietly, and she climbs whatever she's towed across.
+- She dances each tap with the sound that it had, and a sign at that pair's shoes, wherever the props have gone.
+- Three or more drum taps make a "Drum Solo", three or more stair taps a "Stair Dance", and three or more of each a "Grand Finale".
+
 ## After a reload
 
 - She's standing at center stage with the same cards, and dances the routine from the top. The dents are gone.
+- The props are where they were, as far as the window allows. If their places are damaged the stage is bare, and her routine is unharmed. A routine from before there were props comes back as floor taps.
 - A lesson is kept as soon as it's learned, which is when its card gets a title, and a forgotten one stays forgotten. A landing that's still under way, whose card reads "Crash!", is lost.
 - She dances in silence until the browser allows sound, which then joins in with no burst of missed taps.
 - If what was kept is damaged, or the browser keeps nothing, she starts with no lessons. Damage is anything that isn't up to four lessons, each of at most ten seconds, with one or more taps in order, and pairs and forces in range. A tap that's changed within those limits isn't noticed.
