@@ -1,3 +1,4 @@
+import random { Rng }
 import ./body { rest_height, spacing }
 import ./figure { Figure }
 import ./geometry { xy }
@@ -481,4 +482,34 @@ test "a flat drop of 40 or less is little, and one of 220 or more is huge" (
 test "the line between them is a drop of about 75" {
   expect title_of_drop(5, 70, wide) == "Little Stamp"
   expect title_of_drop(5, 80, wide) == "Huge Stomp"
+}
+
+// A few jumps of the hand, which may be far off the stage.
+fn random_throw(edit rng: Rng) -> Throw {
+  bead = rng.below(bead_count + 1)
+  yanks = List.filled_by(1 + rng.below(3), _ => {
+    Yank { x: i8(rng.below(256) - 128), y: i8(rng.below(160) - 128), ticks: u8(rng.below(120)) }
+  })
+
+  part: Part = if bead == bead_count { :red_shoe } else { :bead(bead) }
+  Throw { part, yanks, ticks_after: u8(rng.below(256)) }
+}
+
+// The numbers were recorded before there were any props.
+test "on a bare stage, two hundred throws teach just what they always have" {
+  set_time_limit(120s)
+  (room, expected) = each((wide, (988, 202415)), (narrow, (966, 188277)))
+  var rng = random.new(14), world = World(room), taps = 0, checksum = 0
+  for _ in 0..100 {
+    throw = random_throw(edit rng)
+    manhandle(edit world, throw)
+    for tap in next_crash(edit world) {
+      taps += 1
+      checksum = (checksum * 31 + tap.at * 1000 + tap.step.force * 10 + tap.step.pair) % 1_000_003
+    }
+
+    idle(edit world, 3 * Int(throw.ticks_after))
+  }
+
+  expect (taps, checksum) == expected
 }
