@@ -1,7 +1,7 @@
 // Her routine, as a row of cards. In each score, time runs to the right, and her head is at the
 // top.
 import icons { Icon }
-import ./paint/props { pair_color }
+import ./paint/sprites { pair_color }
 import ./rules/program { Playhead, Score }
 import ./rules/red_shoe { red_pair }
 import ./rules/routine { max_lessons }

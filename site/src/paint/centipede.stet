@@ -5,15 +5,15 @@ import ../rules/figure { Figure, Segment, Shoe }
 import ../rules/geometry { Vector, angle_of, heading, ramp, xy }
 import ../rules/red_shoe { red_pair }
 import ./pen { Color, Pen, placed, stroke_curve }
-import ./props { Props, Sprite, pair_color, skin }
+import ./sprites { Sprites, Sprite, pair_color, skin }
 
-pub fn draw_centipede(pen: Pen, props: Props, figure: Figure, facing: F64) {
+pub fn draw_centipede(pen: Pen, sprites: Sprites, figure: Figure, facing: F64) {
   segments = figure.segments
-  for segment in segments { draw_shadow(pen, segment.center, props.shadow) }
-  draw_shadow(pen, figure.head, props.shadow)
+  for segment in segments { draw_shadow(pen, segment.center, sprites.shadow) }
+  draw_shadow(pen, figure.head, sprites.shadow)
   for pair, segment in reverse segments {
     in_shade = Color { ..pair_color(pair), lightness: 38.0, saturation: 35.0 }
-    draw_leg(pen, segment.center, segment.far, in_shade, props.shoe, facing * 0.9)
+    draw_leg(pen, segment.center, segment.far, in_shade, sprites.shoe, facing * 0.9)
   }
 
   draw_neck(pen, segments[0].center, figure.head, pair_color(0), skin)
@@ -22,15 +22,15 @@ pub fn draw_centipede(pen: Pen, props: Props, figure: Figure, facing: F64) {
     draw_neck(pen, behind, ahead, pair_color(pair), pair_color(pair - 1))
   }
 
-  for pair, segment in reverse segments { draw_bead(pen, segment, props.beads[pair]) }
+  for pair, segment in reverse segments { draw_bead(pen, segment, sprites.beads[pair]) }
   for pair, segment in segments {
     if pair != red_pair {
-      draw_leg(pen, hip(segment), segment.near, pair_color(pair), props.shoe, facing)
+      draw_leg(pen, hip(segment), segment.near, pair_color(pair), sprites.shoe, facing)
     }
   }
 
   rascal = segments[red_pair]
-  draw_leg(pen, hip(rascal), rascal.near, pair_color(red_pair), props.red_shoe, facing * 1.25)
+  draw_leg(pen, hip(rascal), rascal.near, pair_color(red_pair), sprites.red_shoe, facing * 1.25)
 }
 
 fn hip(segment: Segment) -> Vector {

@@ -9,10 +9,10 @@ import ../rules/spine { Room }
 import ../rules/world { World }
 import ./clay { wobble }
 import ./pen { Color, Pen, cream, fill_oval, gold, ink, pellet, placed, stroke_curve, stroke_path }
-import ./props { Props, pair_color, red }
+import ./sprites { Sprites, pair_color, red }
 
 // The clay floor slowly smooths itself out again.
-pub fn draw_dents(pen: Pen, props: Props, world: World) {
+pub fn draw_dents(pen: Pen, sprites: Sprites, world: World) {
   for dent in world.dents {
     depth = ramp(F64(world.now - dent.made_at), 5000.0, 1000.0)
     if depth == 0.0 or dent.x.abs() > world.room.half_width { continue }
@@ -21,13 +21,13 @@ pub fn draw_dents(pen: Pen, props: Props, world: World) {
       placed(pen, xy(dent.x, side * (track + 2.0) + 7.0 * wobble(dent.x)), 0.0, () => {
         pen.global_alpha = depth
         pen.scale(size, size)
-        props.dent.stamp(pen)
+        sprites.dent.stamp(pen)
       })
     }
   }
 }
 
-pub fn draw_effects(pen: Pen, props: Props, world: World, figure: Figure) {
+pub fn draw_effects(pen: Pen, sprites: Sprites, world: World, figure: Figure) {
   for pair, latest in world.latest_taps {
     tap = latest else continue
     draw_sparks(pen, figure.segments[pair].near.sole, world.now - tap.at, pair_color(pair))
@@ -38,7 +38,7 @@ pub fn draw_effects(pen: Pen, props: Props, world: World, figure: Figure) {
     for i in 0..4 {
       angle = world.seconds() * 7.0 + F64(i) * tau / 4.0
       orbit = heading(angle) * xy(62.0, 15.0) - xy(0.0, 62.0)
-      placed(pen, figure.head + orbit, angle, () => props.star.stamp(pen))
+      placed(pen, figure.head + orbit, angle, () => sprites.star.stamp(pen))
     }
   }
 

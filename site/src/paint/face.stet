@@ -6,21 +6,21 @@ import ../rules/geometry { Vector, arch, heading, limited, xy }
 import ../rules/mood { Mood, Mouth, mood_of }
 import ../rules/world { World }
 import ./pen { Pen, cream, fill_oval, hsl, ink, pellet, placed, stroke_curve, stroke_path }
-import ./props { Props, skin }
+import ./sprites { Sprites, skin }
 
 const lipstick = hsl(335.0, 62.0, 42.0)
 const blush = hsl(345.0, 85.0, 74.0)
 const eye_radius = 15.0
 
-pub fn draw_head(pen: Pen, props: Props, world: World, figure: Figure, pointer: Vector?) {
+pub fn draw_head(pen: Pen, sprites: Sprites, world: World, figure: Figure, pointer: Vector?) {
   mood = mood_of(world)
   target = if mood == :suspicious { figure.red_shoe() } else { pointer else figure.head }
   gaze = limited((target - figure.head) * 0.04, 6.5)
   turn = figure.turn
   placed(pen, figure.head, figure.nod, () => {
     for antenna in figure.antennae { draw_antenna(pen, antenna) }
-    props.head.stamp(pen)
-    draw_hat(pen, props, world, turn)
+    sprites.head.stamp(pen)
+    draw_hat(pen, sprites, world, turn)
     pen.translate(turn * (if mood == :suspicious { -6.0 } else { 8.0 }), 0)
     for side in [-1.0, 1.0] {
       fill_oval(pen, xy(side * 26.0, 13.0), 8.5, 6.5, blush.css(alpha: 0.85))
@@ -43,11 +43,16 @@ fn draw_antenna(pen: Pen, antenna: Antenna) {
 }
 
 // Her hat lags behind when she falls, pops up when she has her idea, and is raised for a bow.
-fn draw_hat(pen: Pen, props: Props, world: World, turn: F64) {
+fn draw_hat(pen: Pen, sprites: Sprites, world: World, turn: F64) {
   idea = if world.show.act == :inspired { arch(world.show.progress(), 0.0, 0.6) } else { 0.0 }
   bow = bow_depth(world.show)
   lift = (world.body.velocities[0].y * 0.04).clamp(0.0, 40.0) + 40.0 * idea + 36.0 * bow
-  placed(pen, xy(-3.0 * turn, -40.0 - lift), turn * (0.6 * bow - 0.12), () => props.hat.stamp(pen))
+  placed(
+    pen,
+    xy(-3.0 * turn, -40.0 - lift),
+    turn * (0.6 * bow - 0.12),
+    () => sprites.hat.stamp(pen),
+  )
 }
 
 // This is the right eye, with its lashes on the outside. The left is its mirror image.

@@ -31,7 +31,7 @@ fn Workbench.model(self, reach: F64, shape: fn(Clay)) -> Sprite {
   Sprite { canvas, reach }
 }
 
-pub data Props {
+pub data Sprites {
   beads: List<Sprite>,
   head: Sprite,
   hat: Sprite,
@@ -43,8 +43,8 @@ pub data Props {
   glove: Sprite,
 }
 
-pub fn Props.new(bench: Workbench) -> Props {
-  Props {
+pub fn Sprites.new(bench: Workbench) -> Sprites {
+  Sprites {
     beads: List.filled_by(pair_count, pair => bench.model(40.0, clay => model_bead(clay, pair))),
     head: bench.model(56.0, model_head),
     hat: bench.model(56.0, model_hat),
