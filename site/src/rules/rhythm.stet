@@ -13,8 +13,10 @@ pub const longest_tumble = 2000
 pub type Pair = Int where 0 <= it < pair_count
 pub type Force = Int where 1 <= it <= 100
 
-// One pair of shoes hitting the floor.
-pub data Step { pair: Pair, force: Force }
+pub type Surface = floor | drum | stairs
+
+// One pair of shoes hitting something. A step that was kept before there were props has no surface.
+pub data Step { pair: Pair, force: Force, surface: Surface = :floor }
 
 // A step, and how many ticks after the first step it came.
 pub data Tap { at: Int, step: Step }
@@ -44,6 +46,10 @@ pub fn Rhythm.hear(edit self, steps: [Step]) {
 
 pub fn Rhythm.steps_at(self, tick: Int) -> List<Step> {
   @taps.filter(tap => tap.at == tick).map(tap => tap.step)
+}
+
+pub fn Rhythm.taps_on(self, surface: Surface) -> Int {
+  @taps.count(tap => tap.step.surface == surface)
 }
 
 // The ticks from the first tap to the last.

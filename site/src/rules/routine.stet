@@ -10,6 +10,9 @@ const most_ever_taught = 1_000_000_000
 // A flat drop of about 75 units lands with this force.
 const hard_force = 60
 
+// A lesson is named for a prop if it has this many taps on it.
+const featured_taps = 3
+
 pub data Lesson { key id: Int, rhythm: Rhythm }
 Lesson is Json
 
@@ -69,11 +72,20 @@ pub table Style | title: Str {
   roll          | "Rattling Roll"
   stagger       | "Grand Stagger"
   gallop        | "Runaway Gallop"
+  drum_solo     | "Drum Solo"
+  stair_dance   | "Stair Dance"
+  finale        | "Grand Finale"
 }
 
 // What she calls a lesson. The name has no effect on how it's danced.
 pub fn Lesson.style(self) -> Style {
-  claim (result is :stomp | :stamp) == (@rhythm.length() * tick_ms <= 60)
+  spec booms = @rhythm.taps.count(tap => tap.step.surface == :drum)
+  spec knocks = @rhythm.taps.count(tap => tap.step.surface == :stairs)
+  claim (result == :drum_solo) == (booms >= 3 and knocks < 3)
+  claim (result == :stair_dance) == (booms < 3 and knocks >= 3)
+  claim (result == :finale) == (booms >= 3 and knocks >= 3)
+  claim (result is :stomp | :stamp)
+    == (booms < 3 and knocks < 3 and @rhythm.length() * tick_ms <= 60)
 
   // Nothing is called huge if a pair is missing, or if its taps average under 60.
   claim every pair in 0..10 {
@@ -84,6 +96,11 @@ pub fn Lesson.style(self) -> Style {
     @rhythm.taps.sum(tap => Int(tap.step.force)) >= 60 * @rhythm.taps.size
   }
 
+  has_drum = @rhythm.taps_on(:drum) >= featured_taps
+  has_stairs = @rhythm.taps_on(:stairs) >= featured_taps
+  if has_drum and has_stairs { return :finale }
+  if has_drum { return :drum_solo }
+  if has_stairs { return :stair_dance }
   milliseconds = @rhythm.length() * tick_ms
   if milliseconds <= 60 {
     return if is_huge(@rhythm) { :stomp } else { :stamp }

@@ -1,5 +1,5 @@
 import ./helpers { rhythm_of }
-import ./rhythm { Force, Pair, Step }
+import ./rhythm { Force, Pair, Step, Surface }
 
 test "a fifth accident pushes out the first" {
   var routine = Routine()
@@ -36,6 +36,30 @@ test "taps at once are a Huge Stomp just if all ten pairs land, and land hard" (
     == if is_huge { "Huge Stomp" } else { "Little Stamp" }
 }
 
+test "three taps on a prop name a lesson for it, even if all ten come at once" {
+  (booms, knocks, title) = each(
+    (2, 2, "Huge Stomp"),
+    (3, 2, "Drum Solo"),
+    (10, 0, "Drum Solo"),
+    (2, 3, "Stair Dance"),
+    (3, 3, "Grand Finale"),
+  )
+  var rhythm = Rhythm()
+  for pair in 0..10 {
+    surface: Surface = if pair < booms {
+      :drum
+    } else if pair < booms + knocks {
+      :stairs
+    } else {
+      :floor
+    }
+
+    rhythm.hear([Step { pair, force: 80, surface }])
+  }
+
+  expect Lesson { id: 1, rhythm }.style().title == title
+}
+
 // This is the form that's in people's browsers, so it has to go on being read.
 const kept = `{"lessons":[{"id":2,"rhythm":{"taps":[{"at":0,"step":{"pair":9,"force":80}},`
   + `{"at":30,"step":{"pair":4,"force":80}}],"ticks_heard":31}}],"taught":3}`
@@ -43,6 +67,7 @@ const kept = `{"lessons":[{"id":2,"rhythm":{"taps":[{"at":0,"step":{"pair":9,"fo
 test "a routine that was kept is read, and its next lesson gets a new id" {
   var routine = read_routine(kept) else panic("it wasn't read")
   expect routine.lessons == [Lesson { id: 2, rhythm: rhythm_of([(0, 9), (30, 4)]) }]
+  expect routine.lessons[0].rhythm.taps_on(:floor) == 2
   routine.learn(rhythm_of([(0, 0)]))
   expect routine.lessons.map(lesson => lesson.id) == [2, 4]
 }
@@ -52,6 +77,7 @@ test "a routine with a damaged part isn't read" {
     (`"pair":9`, `"pair":10`),
     (`"pair":9`, `"pair":-1`),
     (`"force":80`, `"force":101`),
+    (`"force":80`, `"force":80,"surface":"gong"`),
     (`"at":0`, `"at":1`),
     (`"at":30`, `"at":-30`),
     (`"at":30`, `"at":31`),
