@@ -62,6 +62,11 @@ pub fn happens_soon(condition: fn() -> Bool) -> Bool {
   false
 }
 
+// How many floor, drum and stair taps the scores show.
+pub fn shapes(tab: BrowserTab) -> (Int, Int, Int) {
+  (tab.count(css("circle.tap")), tab.count(css("path.tap")), tab.count(css("rect.tap")))
+}
+
 // An attribute of one of the notes in the only score.
 pub fn note(tab: BrowserTab, index: Int, attribute: Str) -> F64 {
   text = tab.attribute(css(".tap:nth-of-type({index + 1})"), attribute)

@@ -4,6 +4,7 @@ import icons { Icon }
 import ./paint/sprites { pair_color }
 import ./rules/program { Playhead, Score }
 import ./rules/red_shoe { red_pair }
+import ./rules/rhythm { Step }
 import ./rules/routine { max_lessons }
 import ./theater
 
@@ -51,20 +52,48 @@ view Notes(score: Score, playhead: Playhead?) {
       <line x1={x} x2={x} y1="2" y2="58"/>
     }
     for i, tap in score.rhythm.taps key i {
-      color = pair_color(tap.step.pair)
-      <circle
-        class="tap"
-        class.to-come={playhead is some(now) and now.beat < tap.at}
-        cx={note_x(score, tap.at)}
-        cy={note_y(tap.step.pair)}
-        r={3.0 + 2.5 * tap.step.strength()}
-        fill="hsl({color.hue} {color.saturation}% {color.lightness}%)"
+      <Note
+        step={tap.step}
+        x={note_x(score, tap.at)}
+        is_to_come={playhead is some(now) and now.beat < tap.at}
       />
     }
     if playhead?.extra_beat is some(tick) {
       <circle class="extra" cx={note_x(score, tick)} cy={note_y(red_pair)} r="5.5"/>
     }
   </svg>
+}
+
+// A floor tap is a dot, a drum tap a triangle, and a stair tap a square.
+view Note(step: Step, x: F64, is_to_come: Bool) {
+  (y, size) = (F64(note_y(step.pair)), 3.0 + 2.5 * step.strength())
+  color = pair_color(step.pair)
+
+  match step.surface {
+    :floor => <circle
+      class="tap"
+      class.to-come={is_to_come}
+      cx={x}
+      cy={y}
+      r={size}
+      fill="hsl({color.hue} {color.saturation}% {color.lightness}%)"
+    />
+    :drum => <path
+      class="tap"
+      class.to-come={is_to_come}
+      d="M{x} {y + 1.2 * size} l{1.3 * size} {-2.2 * size} h{-2.6 * size} Z"
+      fill="hsl({color.hue} {color.saturation}% {color.lightness}%)"
+    />
+    :stairs => <rect
+      class="tap"
+      class.to-come={is_to_come}
+      x={x - size}
+      y={y - size}
+      width={2.0 * size}
+      height={2.0 * size}
+      fill="hsl({color.hue} {color.saturation}% {color.lightness}%)"
+    />
+  }
 }
 
 fn note_x(score: Score, tick: Int) -> F64 { 10.0 + 204.0 * score.place_of(tick) }

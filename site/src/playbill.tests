@@ -1,5 +1,8 @@
+import json
 import test_tabs { css, wait }
-import ./audience { cards, glide, grab, happens_soon, note, take_seat, teach }
+import ./audience { cards, glide, grab, happens_soon, note, reload, shapes, take_seat, teach }
+import ./rules/rhythm { Rhythm, Step, Surface }
+import ./rules/routine { Routine }
 
 with test_tabs
 
@@ -77,4 +80,19 @@ test "the card that's lit is the one that she's dancing" {
     expect happens_soon(() => tab.texts(css("[aria-current=true] h2")) == [title])
     expect happens_soon(() => tab.texts(css("[aria-current=true] h2")) != [title])
   }
+}
+
+test "floor, drum and stair taps each have their own shape, which lights up as she dances it" {
+  var rhythm = Rhythm(), routine = Routine()
+  for pair, surface in [Surface.floor, :drum, :stairs, :drum, :stairs, :stairs] {
+    rhythm.hear([Step { pair, force: 60, surface }])
+  }
+
+  routine.learn(rhythm)
+  tab = take_seat()
+  tab.store(:local, "routine", json.encode(routine))
+  reload(tab)
+  expect cards(tab) == ["Stair Dance", "6 taps at once"] and shapes(tab) == (1, 2, 3)
+  expect tab.count(css(".to-come")) == 6
+  expect happens_soon(() => tab.count(css(".to-come")) == 0)
 }

@@ -32,10 +32,35 @@ pub fn voices_of(cue: Cue) -> List<Voice> {
 fn tap(step: Step) -> List<Voice> {
   note = [262.0, 294.0, 330.0, 392.0, 440.0, 523.0, 587.0, 659.0, 784.0, 880.0][step.pair]
   strength = step.strength()
+  match step.surface {
+    :floor => click(note, strength)
+    :drum => boom(note / 2.0, strength)
+    :stairs => knock(note * 1.5, strength)
+  }
+}
+
+fn click(note: F64, strength: F64) -> List<Voice> {
   [
     Voice { source: :tone(note, note), volume: 0.3 * strength, seconds: 0.15 },
     Voice { source: :hiss(2200.0 + 2.5 * note), volume: 0.9 * strength, seconds: 0.05 },
     Voice { source: :tone(140.0, 48.0), volume: 0.22 * strength * strength, seconds: 0.32 },
+  ]
+}
+
+fn boom(note: F64, strength: F64) -> List<Voice> {
+  [
+    Voice { source: :tone(note, note), volume: 0.45 * strength, seconds: 0.7 },
+    Voice { source: :hiss(2.0 * note), volume: 0.8 * strength, seconds: 0.09 },
+    Voice { source: :tone(0.75 * note, 42.0), volume: 0.3 * strength, seconds: 0.55 },
+  ]
+}
+
+// A wood block is dry and hollow, with an overtone that's out of tune with its note.
+fn knock(note: F64, strength: F64) -> List<Voice> {
+  [
+    Voice { source: :tone(note, note), volume: 0.7 * strength, seconds: 0.09 },
+    Voice { source: :hiss(note), volume: 0.9 * strength, seconds: 0.03 },
+    Voice { source: :tone(2.8 * note, 2.6 * note), volume: 0.25 * strength, seconds: 0.035 },
   ]
 }
 

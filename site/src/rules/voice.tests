@@ -1,3 +1,5 @@
+import ./rhythm { Surface }
+
 // The pitch of a tap's one steady tone.
 fn note_of(step: Step) -> F64 {
   notes = voices_of(:step(step)).filter_map(voice => {
@@ -9,12 +11,24 @@ fn note_of(step: Step) -> F64 {
 }
 
 test "each pair's note is over a semitone above the one in front, however hard they land" {
+  surface = each(Surface.all)
   for pair in 1..10 {
     for force in 1..=100 {
-      expect note_of(Step { pair, force })
-        > 1.06 * note_of(Step { pair: pair - 1, force: 101 - force })
+      expect note_of(Step { pair, force, surface })
+        > 1.06 * note_of(Step { pair: pair - 1, force: 101 - force, surface })
     }
   }
+}
+
+fn seconds_of(step: Step) -> F64 {
+  voices_of(:step(step)).map(voice => voice.seconds).max() else panic("it's silent")
+}
+
+test "the drum is lower and longer than the floor, and the stairs higher and shorter" (step: Step) {
+  [floor, drum, stairs] =
+    Surface.all.map(surface => Step { ..step, surface }) else panic("not three")
+  expect note_of(drum) < note_of(floor) < note_of(stairs)
+  expect seconds_of(drum) > seconds_of(floor) > seconds_of(stairs)
 }
 
 test "all of a tap sounds at its cue, and a harder one is louder" (step: Step) {
@@ -30,6 +44,7 @@ test "the red shoe's beat is on time, and squeaks above every real tap" {
   voices = voices_of(:extra_beat)
   expect voices.all(voice => voice.after == 0.0)
   expect voices.any(voice => voice.source is :tone(from, to) and min(from, to) > 1.5 * highest)
+  expect note_of(Step { pair: 9, force: 100, surface: :stairs }) <= 1.5 * highest
 }
 
 // A browser throws if it's asked to fade from a volume of 0.
