@@ -2,6 +2,7 @@
 // they peel off, a pair at a time.
 import ./body { Body, Stance, gravity, radius_of, rest_height, spacing, standing_height }
 import ./geometry { Vector, limited, mix, ramp, xy }
+import ./props { Props }
 import ./red_shoe { red_pair }
 import ./rhythm { pair_count, tick_seconds }
 import ./spine { Room, bead_count }
@@ -120,7 +121,7 @@ pub fn Grip.pull(edit self, edit body: Body, room: Room) -> List<Int> {
       if @anchors[done] is some(x) { -room.half_width <= x <= room.half_width }
     }
 
-    anchor = xy(@anchors[pair] else continue, -standing_height)
+    anchor = xy(@anchors[pair] else continue, -standing_height - body.footings[pair + 1].height)
     cling = (anchor - body.bead(pair + 1)) * 2400.0 - body.velocities[pair + 1] * 50.0
     body.push(pair + 1, cling * tick_seconds)
     if not room.holds(anchor) or @peels(pair, body.bead(index) - anchor) {
@@ -172,8 +173,8 @@ pub fn Grip.trot_along(edit self, body: Body, room: Room) {
 }
 
 // Lets go of her, and returns whether that was a throw.
-pub fn Grip.release(self, edit body: Body, is_performing: Bool) -> Bool {
-  is_thrown = @let_fly(edit body, is_performing)
+pub fn Grip.release(self, edit body: Body, props: Props, is_performing: Bool) -> Bool {
+  is_thrown = @let_fly(edit body, props, is_performing)
   if @has_cracked_her_tail() { toss(edit body) }
   is_thrown or @has_cracked_her_tail()
 }
@@ -192,13 +193,13 @@ fn toss(edit body: Body) {
 
 // Throws her as far as her stretch and her speed call for, and returns whether she's in flight. A
 // tow can pull her thin too, so while she's performing that isn't enough.
-fn Grip.let_fly(self, edit body: Body, is_performing: Bool) -> Bool {
+fn Grip.let_fly(self, edit body: Body, props: Props, is_performing: Bool) -> Bool {
   if not @is_stuck() and not body.is_on_her_feet() { return true }
   draw = @draw(body)
   fling = body.velocities[@part.index()]
   is_flung = fling.length() >= slowest_fling and draw.length() >= shortest_twang / 2.0
   is_twanged = draw.length() >= shortest_twang or (body.is_thin() and not is_performing)
-  if not is_twanged and not is_flung { return is_out_of_control(body) }
+  if not is_twanged and not is_flung { return is_out_of_control(body, props) }
 
   // A hand that's still moving fast takes her with it. One that has stopped fires her backward.
   across = if is_flung { fling.x * 0.6 } else { -draw.x * 4.0 }
@@ -215,8 +216,8 @@ fn Grip.let_fly(self, edit body: Body, is_performing: Bool) -> Bool {
 }
 
 // She may have been caught in the middle of a crash, or snatched at, and let go with hardly a pull.
-fn is_out_of_control(body: Body) -> Bool {
-  if has_far_to_fall(body) or is_taking_off(body) { return true }
+fn is_out_of_control(body: Body, props: Props) -> Bool {
+  if has_far_to_fall(body) or is_taking_off(body, props) { return true }
   airborne = body.is_down.count(is_down => not is_down)
   hurtling = body.velocities.count(velocity => velocity.length() > hurtling_speed)
   max(airborne, hurtling) > pair_count * 2 / 3
@@ -224,17 +225,17 @@ fn is_out_of_control(body: Body) -> Bool {
 
 fn has_far_to_fall(body: Body) -> Bool {
   for bead in 1..bead_count {
-    if body.bead(bead).y < -standing_height - shortest_twang { return true }
+    if body.gap(bead) > shortest_twang { return true }
   }
 
   false
 }
 
 // A few fast beads can carry off the rest, so this tries the next half second on a copy of her.
-fn is_taking_off(body: Body) -> Bool {
+fn is_taking_off(body: Body, props: Props) -> Bool {
   var understudy = copy body
   for _ in 0..100 {
-    _ = understudy.tick(body.spine.room, :upright)
+    _ = understudy.tick(body.spine.room, props, :upright)
     if has_far_to_fall(understudy) { return true }
   }
 

@@ -1,7 +1,8 @@
 // Everything on the stage: her body, the hand that holds it, the show and the marks that it leaves.
-import ./body { Body, Stance, standing_height }
+import ./body { Body, Stance }
 import ./geometry { Vector, xy }
 import ./grip { Grip, Part }
+import ./props { Prop, Props }
 import ./red_shoe { RedShoe, has_elbow_room, red_pair }
 import ./rhythm { Step, Tap, pair_count, tick_ms, tick_seconds }
 import ./routine { Routine }
@@ -20,6 +21,8 @@ pub data Dent { x: F64, strength: F64, made_at: Int }
 
 pub type World {
   pub room: Room,
+  // Where the props were put, which may have been on a wider stage than this.
+  pub readonly arrangement: Props,
   pub readonly now: Int = 0,
   pub readonly body: Body,
   pub readonly grip: Grip? = none,
@@ -36,13 +39,36 @@ pub type World {
   // She's never crashing while she's held, so a throw can't wipe out a landing before it's learned.
   claim @grip is none or @show.act != :tumbling
 
-pub fn World.new(room: Room, routine: Routine = Routine()) -> World {
-  claim result.show.is_at_the_top_of(routine)
+pub fn World.new(room: Room, routine: Routine = Routine(), arrangement: Props = Props()) -> World {
+  claim result.show.is_at_the_top_of(routine) and result.arrangement == arrangement
 
-  World { room, body: Body(room), show: Show(routine) }
+  World { room, arrangement, body: Body(room), show: Show(routine) }
 }
 
 pub fn World.seconds(self) -> F64 { F64(@now) * tick_seconds }
+
+// Where the props are now.
+pub fn World.props(self) -> Props {
+  claim result.are_within(@room) and result.has_the_same_out(@arrangement)
+  claim if @arrangement.are_within(@room) { result == @arrangement }
+
+  @arrangement.fitted(@room)
+}
+
+// Brings a prop out, or puts it away. That changes nothing else, so it can't disturb the show.
+pub fn World.toggle(edit self, prop: Prop) {
+  claim identical(self, World { ..old self, arrangement: @arrangement })
+  claim @arrangement.has(prop) != old @arrangement.has(prop)
+
+  @arrangement = @props().toggled(prop)
+}
+
+pub fn World.move_prop(edit self, prop: Prop, goal: Int) {
+  claim identical(self, World { ..old self, arrangement: @arrangement })
+  claim @props() == (old self).props().moved(prop, goal, @room)
+
+  @arrangement = @props().moved(prop, goal, @room)
+}
 
 pub fn World.is_red_shoe_held(self) -> Bool { @grip?.part == Part.red_shoe }
 
@@ -85,9 +111,7 @@ pub fn World.release(edit self) -> List<Cue> {
 
   // If any shoe has more than 130 units to fall, it's a throw, so that its landing is heard.
   claim every bead in 1..=pair_count {
-    if old @grip is not none and old @body.spine.beads[bead].y < -standing_height - 130.0 {
-      @show.act == :tumbling
-    }
+    if old @grip is not none and old @body.gap(bead) > 130.0 { @show.act == :tumbling }
   }
 
   // A tail that has just been cracked is whipped, wherever it is now and whatever she's doing.
@@ -98,7 +122,7 @@ pub fn World.release(edit self) -> List<Cue> {
   claim every cue in result { cue == :twang }
 
   grip = @grip.take() else return []
-  if not grip.release(edit @body, @show.is_performing()) { return [] }
+  if not grip.release(edit @body, @props(), @show.is_performing()) { return [] }
   @show.throw()
   @fall = grip.fall(@body)
   @ticks_on_feet = 0
@@ -154,7 +178,7 @@ pub fn World.tick(edit self) -> List<Cue> {
 
   @now += 1
   var cues = @pull()
-  footfalls = @body.tick(@room, @stance())
+  footfalls = @body.tick(@room, @props(), @stance())
   @ticks_on_feet = if @body.is_on_her_feet() { @ticks_on_feet + 1 } else { 0 }
   steps = @perform(footfalls)
   for at, step in steps {
@@ -233,7 +257,7 @@ fn World.step_toward_center(edit self, pair: Int) {
 }
 
 fn World.dent_floor(edit self, pair: Int, strength: F64) {
-  if not @body.is_down[pair] { return }
+  if not @body.is_down[pair] or @body.footings[pair + 1].ground.surface != :floor { return }
   if @dents.size == max_dents { _ = @dents.remove(0) }
   @dents.push(Dent { x: @body.bead(pair + 1).x, strength, made_at: @now })
 }

@@ -1,8 +1,9 @@
 import random { Rng }
-import ./body { rest_height, spacing }
+import ./body { rest_height, spacing, standing_height }
 import ./figure { Figure }
 import ./geometry { xy }
 import ./grip { Bead }
+import ./rhythm { Surface }
 import ./spine { bead_count }
 
 const wide = Room { half_width: 640.0, height: 580.0 }
@@ -35,14 +36,20 @@ fn pull(edit world: World, part: Part, by: Vector, ticks: Int) {
   idle(edit world, ticks)
 }
 
-// Every shoe is down, and her beads are in order, evenly spaced and at their usual height.
-fn is_standing(body: Body) -> Bool {
+// Every shoe is down, and her beads are in order, evenly spaced and at their usual height above
+// whatever is under them.
+fn is_standing(world: World) -> Bool {
+  body = world.body
   for i in 1..bead_count {
     if not ((body.bead(i - 1).x - body.bead(i).x) * body.facing).is_near(spacing, 8.0) {
       return false
     }
 
-    if not body.bead(i).y.is_near(-rest_height(i), 8.0) { return false }
+    // A pair that's within a unit of an edge may be on either side of it.
+    grounds = [-1.0, 1.0].map(aside => world.props().ground_at(body.bead(i).x + aside))
+    if not grounds.any(ground => body.bead(i).y.is_near(-rest_height(i) - ground.height, 8.0)) {
+      return false
+    }
   }
 
   body.is_on_her_feet() and body.bead(0).y < body.bead(1).y
@@ -75,13 +82,13 @@ test "however she's thrown, she finds her feet and dances the crash" (
   crash = next_crash(edit world)
   if crash.is_empty() {
     idle(edit world, 400)
-    expect is_standing(world.body)
+    expect is_standing(world)
     return
   }
 
   expect world.body.is_on_her_feet()
   expect listen(edit world, it => it.show.act == :dancing).is_empty()
-  expect is_standing(world.body)
+  expect is_standing(world)
   expect next_dance(edit world) == crash
 }
 
@@ -512,4 +519,106 @@ test "on a bare stage, two hundred throws teach just what they always have" {
   }
 
   expect (taps, checksum) == expected
+}
+
+// She has had time to climb onto whatever is under her.
+fn stage_with(room: Room, drum: Int?, stairs: Int?) -> World {
+  var world = World(room)
+  if drum is not none { world.toggle(:drum) }
+  if stairs is not none { world.toggle(:stairs) }
+  if drum is some(x) { world.move_prop(:drum, x) }
+  if stairs is some(x) { world.move_prop(:stairs, x) }
+  idle(edit world, 100)
+  world
+}
+
+fn taps_on(taps: [Tap], surface: Surface) -> List<Tap> {
+  taps.filter(tap => tap.step.surface == surface)
+}
+
+test "dropped flat on the stairs, she lands from the top tread down, once on each pair" {
+  var world = stage_with(wide, none, 0)
+  crash = drop_from(edit world, each(200.0, 260.0, 400.0))
+  expect crash.map(tap => tap.step.pair).sorted() == [0, 1, 2, 3, 4, 5, 6, 7, 8, 9]
+  expect crash[0].step.pair == 4 and crash[0].step.surface == :stairs
+  expect crash[9].at * tick_ms >= 200
+  expect world.dents.size == taps_on(crash, :floor).size >= 3
+  expect world.dents.all(dent => dent.x.abs() >= 150.0)
+  expect next_dance(edit world) == crash
+}
+
+test "a prop that comes and goes beneath her lifts and lowers her, with her shoes still down" {
+  prop = each(Prop.all)
+  var world = World(wide)
+  for height in [if prop == :drum { 50.0 } else { 90.0 }, 0.0] {
+    world.toggle(prop)
+    for _ in 0..60 {
+      expect world.tick().is_empty() and world.body.is_on_her_feet()
+    }
+
+    expect is_standing(world) and world.body.bead(5).y.is_near(-80.0 - height, 8.0)
+  }
+
+  expect world.show.act == :waiting
+}
+
+test "a prop that's put away under her in mid-crash drops her to the floor" {
+  var world = stage_with(wide, none, 0)
+  pull(edit world, :bead(5), xy(0.0, -260.0), 800)
+  _ = world.release()
+  landing = listen(edit world, it => it.body.is_on_her_feet())
+  world.toggle(:stairs)
+  fall = next_crash(edit world)
+  expect fall.size == taps_on(landing, :stairs).size and taps_on(fall, :floor) == fall
+}
+
+test "a prop that scoops up her falling shoes from the side is silent" {
+  var world = World(wide)
+  pull(edit world, :bead(5), xy(0.0, -300.0), 800)
+  _ = world.release()
+  while world.body.gap(5) > 25.0 { _ = world.tick() }
+  world.toggle(:drum)
+  expect next_crash(edit world).map(tap => tap.step.pair).sorted() == [0, 1, 7, 8, 9]
+}
+
+// The props may have been pushed anywhere, and one may be put away or moved in mid-crash.
+fn meddle(edit world: World, edit rng: Rng) {
+  prop = Prop.all[rng.below(2)]
+  if rng.below(3) == 0 or not world.props().has(prop) { world.toggle(prop) }
+  world.move_prop(prop, rng.below(1400) - 700)
+}
+
+// Lets her land, and returns the crash. The props are meddled with once, if it lasts long enough.
+fn meddled_crash(edit world: World, edit rng: Rng) -> List<Tap> {
+  meddling = rng.below(800)
+  var crash = List<Tap>()
+  while world.show.act == :tumbling {
+    if world.show.clock == meddling { meddle(edit world, edit rng) }
+    for cue in world.tick() {
+      if cue is :step(step) { crash.push(Tap { at: world.now, step }) }
+    }
+  }
+
+  crash.map(tap => Tap { ..tap, at: tap.at - crash[0].at })
+}
+
+test "thrown hard at the props, she's standing within ten seconds, and dances what was heard" {
+  set_time_limit(120s)
+  half_width = each(340, 590, 1000)
+  var rng = random.new(u64(half_width)), prop_taps = 0
+  for _ in 0..400 {
+    var world = World(Room { half_width: F64(half_width), height: F64(500 + rng.below(901)) })
+    for _ in 0..1 + rng.below(4) { meddle(edit world, edit rng) }
+    manhandle(edit world, random_throw(edit rng))
+    deadline = world.now + 10_000 / tick_ms
+    crash = meddled_crash(edit world, edit rng)
+    _ = listen(edit world, it => is_standing(it) or it.now > deadline)
+    expect world.now <= deadline
+    if crash.is_empty() { continue }
+    meddle(edit world, edit rng)
+    expect next_dance(edit world) == crash
+    prop_taps += crash.size - taps_on(crash, :floor).size
+  }
+
+  expect prop_taps > 500
 }
