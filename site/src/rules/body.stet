@@ -1,4 +1,5 @@
 // The physics of a string of plasticine beads on springy legs. Each bead has a mass of 1.
+import ./bounce { Bounce }
 import ./geometry { Vector, limited, ramp, xy }
 import ./props { Ground, Props, bare_floor }
 import ./rhythm { Pair, Step, pair_count, tick_seconds }
@@ -56,6 +57,7 @@ pub type Body {
   pub readonly is_down: List<Bool> = List.filled(pair_count, true),
   // Whether each pair is down on a prop, or has left one without flying clear of it.
   is_at_a_prop: List<Bool> = List.filled(pair_count, false),
+  bounce: Bounce = Bounce(),
   // This is 1 if her head is to the right, and -1 if it's to the left.
   pub readonly facing: F64 = 1.0,
 }
@@ -139,6 +141,7 @@ pub fn Body.tick(edit self, room: Room, props: Props, stance: Stance) -> List<St
 
   @turn_if_reversed()
   @note_props()
+  @spring_back(stance)
   for i, force in @forces(stance) {
     momentum = @velocities[i]
     @push(i, force * tick_seconds)
@@ -164,6 +167,17 @@ fn Body.note_props(edit self) {
     } else if @gap(pair + 1) > 100.0 {
       @is_at_a_prop[pair] = false
     }
+  }
+}
+
+// The drum throws all of her up together, apart from any pair that has come to rest beside it.
+fn Body.spring_back(edit self, stance: Stance) {
+  if not stance.is_falling() { @bounce = Bounce() }
+  speed = F64(@bounce.tick() else return)
+  for bead in 0..bead_count {
+    pair = max(bead - 1, 0)
+    if @is_down[pair] and @footings[pair + 1].ground.surface != :drum { continue }
+    @velocities[bead].y = min(@velocities[bead].y, -speed)
   }
 }
 
@@ -230,7 +244,11 @@ fn Body.outside_force(self, bead: Int, stance: Stance) -> Vector {
   // When she's lifted like a ballerina, the hand takes all of her weight.
   var force = if stance == :planking { velocity * -2.0 } else { xy(0.0, gravity) - velocity * 0.25 }
 
-  if bead > 0 and crouch > 0.0 {
+  // Her legs would soak up a bounce, so they hang loose while the drum is throwing her.
+  is_springing = @bounce.launch is not none
+    and velocity.y < -slowest_bump
+    and @footings[bead].ground.surface == :drum
+  if bead > 0 and crouch > 0.0 and not is_springing {
     force -= xy(velocity.x * stance.friction, crouch * stance.legs + velocity.y * 30.0)
   } else if stance.is_falling() and @is_down.has(true) {
     // Once one pair is down she teeters on it, which spreads a landing out enough to be heard.
@@ -309,6 +327,10 @@ fn Body.touch_down(edit self, stance: Stance) -> List<Step> {
     if footing.height < footing.ground.height { continue }
     force = (20.0 + @velocities[pair + 1].length() / 13.0).to_int_clamped(20, 100)
     footfalls.push(Step { pair, force, surface: footing.ground.surface })
+    if stance.is_falling() and footing.ground.surface == :drum {
+      @bounce.strike(@velocities[pair + 1].y.to_int_clamped(0, 3200))
+    }
+
     if stance == :flailing and footing.ground.surface == :floor { @skim(pair + 1) }
   }
 

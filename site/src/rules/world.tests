@@ -547,6 +547,50 @@ test "dropped flat on the stairs, she lands from the top tread down, once on eac
   expect next_dance(edit world) == crash
 }
 
+// Drops her flat on the drum, from this far above its skin.
+fn drum_solo(height: Int) -> List<Tap> {
+  var world = stage_with(narrow, 0, none)
+  pull(edit world, :bead(5), xy(0.0, -450.0), 400)
+  glide(edit world, xy(0.0, -580.0), xy(0.0, 450.0 - F64(height)), 300)
+  idle(edit world, 300)
+  _ = world.release()
+  next_crash(edit world)
+}
+
+test "the drum bounces a flat drop more softly and sooner each time, and a higher one for longer" {
+  var shorter = 0
+  for height in [10, 40, 70, 100, 150, 200, 300, 400, 600, 900, 1200] {
+    crash = drum_solo(height)
+    for pair in 2..=6 {
+      booms = taps_on(crash, :drum).filter(tap => tap.step.pair == pair)
+      expect booms.size >= if height >= 100 { 3 } else { 1 }
+      for i in 1..booms.size {
+        expect booms[i].step.force < booms[i - 1].step.force
+        if i > 1 {
+          expect booms[i].at - booms[i - 1].at < booms[i - 1].at - booms[i - 2].at
+        }
+      }
+    }
+
+    expect crash[crash.size - 1].at > shorter
+    shorter = crash[crash.size - 1].at
+  }
+}
+
+test "the drum bounces each crash afresh, and never her dance" {
+  var world = stage_with(wide, 0, none)
+  for _ in 0..2 {
+    crash = drop_from(edit world, 300.0)
+    expect taps_on(crash, :drum).size >= 15
+    expect world.dents.all(dent => dent.x.abs() >= 100.0)
+    _ = listen(edit world, it => it.show.act == :dancing)
+    while world.show.act == :dancing {
+      _ = world.tick()
+      expect world.body.is_on_her_feet()
+    }
+  }
+}
+
 test "a prop that comes and goes beneath her lifts and lowers her, with her shoes still down" {
   prop = each(Prop.all)
   var world = World(wide)
