@@ -78,6 +78,9 @@ pub fn radius_of(bead: Int) -> F64 {
 
 pub fn Body.bead(self, index: Int) -> Vector { @spine.beads[index] }
 
+// What carries a bead. Her head rides with her first pair.
+pub fn Body.footing_of(self, bead: Int) -> Footing { @footings[max(bead, 1)] }
+
 // How far a bead's shoes are above their footing. It's negative if their legs are bent.
 pub fn Body.gap(self, bead: Int) -> F64 {
   -@bead(bead).y - standing_height - @footings[bead].height
@@ -262,9 +265,7 @@ fn Body.outside_force(self, bead: Int, stance: Stance) -> Vector {
 // carries it up or down without giving it any speed, so it's never launched.
 fn Body.travel(edit self, bead: Int, room: Room, stance: Stance) -> Vector {
   radius = radius_of(bead)
-
-  // Her head rides with her first pair.
-  carrier = @footings[max(bead, 1)]
+  carrier = @footing_of(bead)
   lift = xy(0.0, carrier.height - carrier.next_height())
   free = @bead(bead) + @velocities[bead] * tick_seconds + lift
   (side, bottom) = (room.half_width - radius, -splat * radius - @footings[bead].next_height())

@@ -1,6 +1,6 @@
 // A hand that has hold of her. Her shoes stick to the clay floor, so pulling stretches her until
 // they peel off, a pair at a time.
-import ./body { Body, Stance, gravity, radius_of, rest_height, spacing, standing_height }
+import ./body { Body, Footing, Stance, gravity, radius_of, rest_height, spacing, standing_height }
 import ./geometry { Vector, limited, mix, ramp, xy }
 import ./props { Props }
 import ./red_shoe { red_pair }
@@ -34,7 +34,12 @@ pub type Grip {
   offset: Vector,
   // Where the bead would go back to, if she were let down gently.
   home: Vector,
-  // Where on the floor each pair is stuck, if it is.
+  // How high the ground is under that.
+  pub readonly level: F64,
+  // That level and the hand, as they were when it took hold.
+  first_level: F64,
+  first_hand: Vector,
+  // Where along the stage each pair is stuck, if it is.
   pub readonly anchors: List<F64?>,
   seconds_aloft: F64 = 0.0,
   // This follows where the hand wants the bead, since the bead itself lags behind.
@@ -43,7 +48,18 @@ pub type Grip {
 
 pub fn Grip.new(body: Body, part: Part, hand: Vector) -> Grip {
   home = body.bead(part.index())
-  Grip { part, hand, offset: home - hand, home, anchors: footholds(body), stroke: Stroke(home) }
+  level = body.footing_of(part.index()).height
+  Grip {
+    part,
+    hand,
+    offset: home - hand,
+    home,
+    level,
+    first_level: level,
+    first_hand: hand,
+    anchors: footholds(body),
+    stroke: Stroke(home),
+  }
 }
 
 fn footholds(body: Body) -> List<F64?> {
@@ -69,7 +85,7 @@ pub fn Grip.move_to(edit self, hand: Vector, body: Body, room: Room) {
 
   // A stroke that goes on above the stage hasn't reached its top yet.
   overshoot = xy(0.0, min(hand.y - @hand.y, 0.0))
-  @stroke.move_to(body.bead(@part.index()) + @reach(body) + overshoot)
+  @stroke.move_to(body.bead(@part.index()) + @reach(body) - @assist() + overshoot)
 }
 
 fn Grip.is_by_the_waist(self) -> Bool { 4 <= @part.index() <= 7 }
@@ -103,6 +119,7 @@ pub fn Grip.pull(edit self, edit body: Body, room: Room) -> List<Int> {
   // The window may have shrunk since the hand last moved.
   @hand = room.nearest(@hand)
   @stroke.tick()
+  if @is_stuck() { @follow_the_ground(body) }
   index = @part.index()
   var reach = @reach(body)
   if @stance() == :planking {
@@ -114,7 +131,7 @@ pub fn Grip.pull(edit self, edit body: Body, room: Room) -> List<Int> {
   }
 
   if @stance() == :planking { hold_level(edit body, index) }
-  if @hand.y < -3.0 * standing_height { @seconds_aloft += tick_seconds }
+  if (@hand + @assist()).y < -3.0 * standing_height - @level { @seconds_aloft += tick_seconds }
   var peeled = List<Int>()
   for pair in 0..@anchors.size {
     invariant every done in 0..pair {
@@ -124,13 +141,29 @@ pub fn Grip.pull(edit self, edit body: Body, room: Room) -> List<Int> {
     anchor = xy(@anchors[pair] else continue, -standing_height - body.footings[pair + 1].height)
     cling = (anchor - body.bead(pair + 1)) * 2400.0 - body.velocities[pair + 1] * 50.0
     body.push(pair + 1, cling * tick_seconds)
-    if not room.holds(anchor) or @peels(pair, body.bead(index) - anchor) {
+    span = body.bead(index) - xy(anchor.x, -standing_height - @level)
+    if not room.holds(anchor) or @peels(pair, span) {
       @anchors[pair] = none
       peeled.push(pair)
     }
   }
 
   peeled
+}
+
+// Her home goes up and down with the ground, so that a climb doesn't count as a pull.
+fn Grip.follow_the_ground(edit self, body: Body) {
+  level = Footing { ..body.footing_of(@part.index()), height: @level }.next_height()
+  @home.y -= level - @level
+  @level = level
+}
+
+// As much of her climb, up or down, as the hand hasn't followed. So she stays on her feet whether
+// it tows her level or traces the props. If she has gone down, she catches up as it lifts her.
+fn Grip.assist(self) -> Vector {
+  (climb, rise) = (@level - @first_level, @first_hand.y - @hand.y)
+  followed = if climb > 0.0 { rise.clamp(0.0, climb) } else { max(min(rise, -rise / 2.0), climb) }
+  xy(0.0, followed - climb)
 }
 
 // Any higher, and the top of the stage would bend her head down.
@@ -148,7 +181,7 @@ fn hold_level(edit body: Body, waist: Int) {
 
 // From the bead to where the hand wants it. The red shoe's leg has some slack.
 fn Grip.reach(self, body: Body) -> Vector {
-  to_hand = @hand - body.bead(@part.index())
+  to_hand = @hand + @assist() - body.bead(@part.index())
   if @part == :red_shoe { to_hand - limited(to_hand, red_leg_length) } else { to_hand + @offset }
 }
 

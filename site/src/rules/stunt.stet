@@ -65,15 +65,18 @@ pub fn Stunt.glove(self, world: World) -> Vector {
 
 fn Stunt.goal(self, start: Vector, world: World) -> Vector {
   outward = world.body.facing * (if @part == :bead(0) { 1.0 } else { -1.0 })
+
+  // She may be standing on a prop.
+  level = world.grip?.level else 0.0
   match @trick {
     :drop => xy(start.x * 0.3, -430.0)
-    :whip => xy(start.x, -290.0)
+    :whip => xy(start.x, -290.0 - level)
     :twang => {
       // On a narrow stage, what can't be pulled sideways is pulled upward.
       sideways = min(world.room.half_width - start.x * outward, 460.0)
-      xy(start.x + outward * sideways, -110.0 - 0.7 * (460.0 - sideways))
+      xy(start.x + outward * sideways, -110.0 - level - 0.7 * (460.0 - sideways))
     }
     :tug => start + xy(if start.x > 40.0 { -80.0 } else { 80.0 }, 0.0)
-    :pinch => xy(start.x, -20.0)
+    :pinch => xy(start.x, -20.0 - level)
   }
 }

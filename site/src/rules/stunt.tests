@@ -1,3 +1,4 @@
+import ./props { Prop }
 import ./routine { Lesson }
 import ./spine { Room }
 
@@ -71,4 +72,43 @@ test "the glove tugs her and catches the red shoe without throwing her" (
   for press in earlier { perform(edit world, press.trick, press.ticks_after) }
   perform(edit world, if is_tug { :tug } else { :pinch }, 0)
   expect world.show.act != :tumbling
+}
+
+// Each prop that's out was dragged to this many tens of units from center stage.
+data Setting { drum: i8?, stairs: i8? }
+
+fn set_stage(room: Room, setting: Setting) -> World {
+  var world = World(room)
+  for (prop, place) in [(Prop.drum, setting.drum), (Prop.stairs, setting.stairs)] {
+    if place is some(tens) {
+      world.toggle(prop)
+      world.move_prop(prop, 10 * Int(tens))
+    }
+  }
+
+  world
+}
+
+test "wherever the props are, the glove throws her just when it's meant to" (
+  room: Room,
+  setting: Setting,
+  earlier: Presses,
+  trick: Trick,
+) {
+  set_time_limit(120s)
+  var world = set_stage(room, setting)
+  for press in earlier { perform(edit world, press.trick, press.ticks_after) }
+  perform(edit world, trick, 0)
+  expect (world.show.act == :tumbling) == trick.is_throw()
+}
+
+test "a flat drop is named for the props that it lands on" {
+  (setting, title) = each(
+    (Setting { drum: 0, stairs: none }, "Drum Solo"),
+    (Setting { drum: none, stairs: 0 }, "Stair Dance"),
+    (Setting { drum: -10, stairs: 15 }, "Grand Finale"),
+    (Setting { drum: 100, stairs: none }, "Huge Stomp"),
+  )
+  var world = set_stage(wide, setting)
+  expect teach(edit world, :drop).style().title == title
 }

@@ -666,3 +666,77 @@ test "thrown hard at the props, she's standing within ten seconds, and dances wh
 
   expect prop_taps > 500
 }
+
+// She has been dropped on these props, and has just begun to dance that.
+fn dancing_on(drum: Int?, stairs: Int?) -> World {
+  var world = stage_with(Room { half_width: 1000.0, height: 580.0 }, drum, stairs)
+  _ = drop_from(edit world, 300.0)
+  _ = listen(edit world, it => it.show.act == :dancing)
+  world
+}
+
+// Tows her by a bead, and lets go. The hand stays level, or else goes up and down with the props.
+// Returns the highest that the bead has been.
+fn tow(edit world: World, bead: Bead, by: Int, is_level: Bool) -> F64 {
+  start = world.body.bead(bead)
+  _ = world.grab(:bead(bead), start)
+  var undisturbed = copy world.show, highest = 0.0
+  for tick in 0..2 * by.abs() {
+    x = start.x + F64(tick * by.sign()) / 2.0
+    climb = world.props().ground_at(x).height - world.props().ground_at(start.x).height
+    world.move_hand(xy(x, if is_level { start.y } else { start.y - climb }))
+    undisturbed.tick([], true)
+    expect world.tick().filter_map(cue => if cue is :step(step) { some(step) } else { none })
+      == undisturbed.steps()
+    highest = max(highest, -world.body.bead(bead).y)
+  }
+
+  expect world.body.bead(bead).x.is_near(start.x + F64(by), 30.0)
+  _ = world.release()
+  expect world.show == undisturbed
+  highest
+}
+
+test "towed off the props and back across them, she climbs, keeps dancing and learns nothing" {
+  set_time_limit(120s)
+  (drum, stairs, top) =
+    each((none, some(0), 90.0), (some(0), none, 50.0), (some(-100), some(150), 90.0))
+  (bead, is_level) = (each(0, 1, 5, 7, 10), each(true, false))
+  var world = dancing_on(drum, stairs)
+  _ = tow(edit world, bead, -480, is_level)
+  expect tow(edit world, bead, 1100, is_level) >= top + 70.0
+}
+
+test "a tow across the props teaches nothing, wherever it's let go" (
+  bead: Bead,
+  by: i8,
+  is_level: Bool,
+) {
+  set_time_limit(120s)
+  var world = dancing_on(-100, 150)
+  _ = tow(edit world, bead, 4 * Int(by), is_level)
+}
+
+test "a prop that comes or goes while she's held doesn't make a throw of letting go" (
+  part: Part,
+  prop: Prop,
+  was_out: Bool,
+  is_dancing: Bool,
+  ticks: u8,
+) {
+  var world = if is_dancing { dancing_in(wide) } else { World(wide) }
+  if was_out { world.toggle(prop) }
+  idle(edit world, 100)
+  pull(edit world, part, xy(0.0, 0.0), 20)
+  world.toggle(prop)
+  idle(edit world, ticks)
+  _ = world.release()
+  expect world.show.act != :tumbling
+}
+
+test "a little tug on top of the stairs teaches nothing" {
+  var world = stage_with(wide, none, 0)
+  pull(edit world, :bead(each(3, 5)), xy(40.0, -60.0), 100)
+  _ = world.release()
+  expect world.show.act == :waiting
+}
