@@ -79,6 +79,9 @@ footer {
 
 .controls button:hover { background: #ffd262; color: var(--stalls) }
 .controls .sound { flex: none; width: 2.6rem; padding: 0; background: var(--plum); color: var(--cream) }
+.controls .prop { background: var(--plum); color: var(--cream) }
+.controls .prop:hover { background: #5c3564; color: var(--cream) }
+.controls .prop[aria-pressed="true"] { background: var(--cream); color: var(--stalls) }
 .controls button:active { scale: 1.04 0.92 }
 
 .playbill {
@@ -137,6 +140,7 @@ footer {
   .caption { text-align: center }
   .controls { gap: 0.35rem }
   .controls button { flex: auto; min-width: 0; padding-inline: 0.3rem; line-height: 1; white-space: normal }
+  .controls .prop { flex: none; padding-inline: 0.45rem }
   .playbill { grid-template-columns: repeat(2, minmax(0, 1fr)) }
 }
 

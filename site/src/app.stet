@@ -1,6 +1,7 @@
 import icons { Icon }
 import ./playbill { Playbill }
 import ./rules/program { caption }
+import ./rules/props { Prop }
 import ./rules/stunt { Trick }
 import ./sound { Speaker, WebAudio }
 import ./stage { Stage }
@@ -29,6 +30,7 @@ view Controls() {
   <div class="controls">
     <TrickButtons are_throws={true}/>
     <div class="for-keyboards"><TrickButtons are_throws={false}/></div>
+    for prop in Prop.all { <PropButton prop={prop}/> }
     <button class="sound" aria-label="Sound" aria-pressed={sound.is_on} on.click={sound.toggle()}>
       <Icon name={if sound.is_on { icons.volume_2 } else { icons.volume_x }}/>
     </button>
@@ -42,4 +44,14 @@ view TrickButtons(are_throws: Bool) {
       {trick.label}
     </button>
   }
+}
+
+view PropButton(prop: Prop) {
+  <button
+    class="prop"
+    aria-pressed={theater.world.arrangement.has(prop)}
+    on.click={theater.toggle(prop)}
+  >
+    {prop.label}
+  </button>
 }

@@ -4,6 +4,7 @@ import ./rules/camera { Camera }
 import ./rules/figure { Figure }
 import ./rules/geometry { Vector }
 import ./rules/grip { Part }
+import ./rules/props { Prop }
 import ./rules/rhythm { tick_ms }
 import ./rules/stunt { Stunt, Trick }
 import ./rules/timing { Frame, longest_frame }
@@ -54,6 +55,8 @@ pub fn call_stagehand(trick: Trick) {
 }
 
 pub fn forget(lesson_id: Int) { @world.forget(lesson_id) }
+
+pub fn toggle(prop: Prop) { @world.toggle(prop) }
 
 fn part_at(point: Vector) -> Part? { Figure(@world).part_at(point, slack_pixels / @camera.zoom()) }
 

@@ -3,14 +3,15 @@ import browser
 import ../rules/body { bead_radius }
 import ../rules/figure { Figure, Segment, Shoe }
 import ../rules/geometry { Vector, angle_of, heading, ramp, xy }
+import ../rules/props { Props }
 import ../rules/red_shoe { red_pair }
 import ./pen { Color, Pen, placed, stroke_curve }
 import ./sprites { Sprites, Sprite, pair_color, skin }
 
-pub fn draw_centipede(pen: Pen, sprites: Sprites, figure: Figure, facing: F64) {
+pub fn draw_centipede(pen: Pen, sprites: Sprites, figure: Figure, props: Props, facing: F64) {
   segments = figure.segments
-  for segment in segments { draw_shadow(pen, segment.center, sprites.shadow) }
-  draw_shadow(pen, figure.head, sprites.shadow)
+  for segment in segments { draw_shadow(pen, segment.center, props, sprites.shadow) }
+  draw_shadow(pen, figure.head, props, sprites.shadow)
   for pair, segment in reverse segments {
     in_shade = Color { ..pair_color(pair), lightness: 38.0, saturation: 35.0 }
     draw_leg(pen, segment.center, segment.far, in_shade, sprites.shoe, facing * 0.9)
@@ -41,8 +42,11 @@ fn hip(segment: Segment) -> Vector {
 // Plasticine gets thinner as it gets longer.
 fn girth(stretch: F64) -> F64 { stretch.pow(-1.15) }
 
-fn draw_shadow(pen: Pen, caster: Vector, sprite: Sprite) {
-  placed(pen, xy(caster.x + 6.0, 3.0), 0.0, () => {
+fn draw_shadow(pen: Pen, caster: Vector, props: Props, sprite: Sprite) {
+  ground = props.ground_at(caster.x)
+  placed(pen, xy(caster.x + 6.0, 3.0 - ground.height), 0.0, () => {
+    // A whole shadow would hang over the edge of a prop.
+    if ground.surface != :floor { pen.scale(0.5, 0.5) }
     pen.global_alpha = 1.0 - 0.75 * ramp(-caster.y, 60.0, 620.0)
     sprite.stamp(pen)
   })

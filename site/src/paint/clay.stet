@@ -140,3 +140,19 @@ pub fn star(center: Vector, radius: F64) -> Path2D {
       + heading(F64(i) * tau / 10.0 + center.x) * radius * (if i % 2 == 0 { 1.15 } else { 0.52 })
   }))
 }
+
+// A thumbprint is rings of broken grooves, each with a lit edge.
+pub fn press_thumb(pen: Pen, center: Vector, color: Color) {
+  pen.line_width = 1.0
+  for ring in 1..=7 {
+    radius = F64(ring) * 2.9
+    start = 3.0 * wobble(color.hue + radius)
+    for (shift, lighter) in [(0.8, 22.0), (0.0, -22.0)] {
+      pen.stroke_style = color.css(lighter: lighter, alpha: 0.62 - 0.05 * F64(ring))
+      pen.begin_path()
+      at = center + shift
+      pen.ellipse(at.x, at.y, radius, radius * 0.78, color.hue, start, start + 5.2)
+      pen.stroke()
+    }
+  }
+}

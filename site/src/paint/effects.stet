@@ -1,4 +1,5 @@
-// What goes on round her: dents, sparks, stars, speech, and the red shoe's show of innocence.
+// What goes on round her: dents, props, sparks, stars, speech, and the red shoe's show of
+// innocence.
 import browser
 import math { tau }
 import ../rules/figure { Figure, track }
@@ -24,6 +25,17 @@ pub fn draw_dents(pen: Pen, sprites: Sprites, world: World) {
         sprites.dent.stamp(pen)
       })
     }
+  }
+}
+
+pub fn draw_props(pen: Pen, sprites: Sprites, world: World) {
+  props = world.props()
+  if props.stairs is some(x) {
+    placed(pen, xy(F64(x), 0.0), 0.0, () => sprites.stairs.stamp(pen))
+  }
+
+  if props.drum is some(x) {
+    placed(pen, xy(F64(x), 0.0), 0.0, () => sprites.drum.stamp(pen))
   }
 }
 

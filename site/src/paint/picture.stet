@@ -7,7 +7,7 @@ import ../rules/stunt { Stunt }
 import ../rules/world { World }
 import ./centipede { draw_centipede }
 import ./clay { Clay, prepare }
-import ./effects { draw_dents, draw_effects }
+import ./effects { draw_dents, draw_effects, draw_props }
 import ./face { draw_head }
 import ./pen { Pen, placed }
 import ./sprites { Sprites, Workbench }
@@ -40,7 +40,8 @@ pub fn Picture.draw(self, world: World, pointer: Vector?, stunt: Stunt?) {
   figure = Figure(world)
   glove = stunt?.glove(world)
   draw_dents(@pen, @sprites, world)
-  draw_centipede(@pen, @sprites, figure, world.body.facing)
+  draw_props(@pen, @sprites, world)
+  draw_centipede(@pen, @sprites, figure, world.props(), world.body.facing)
   draw_head(@pen, @sprites, world, figure, if glove is none { pointer } else { glove })
   draw_effects(@pen, @sprites, world, figure)
   if glove is some(place) { placed(@pen, place, 0.0, () => @sprites.glove.stamp(@pen)) }

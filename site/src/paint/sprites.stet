@@ -3,8 +3,9 @@ import browser
 import ../rules/body { bead_radius, head_radius }
 import ../rules/geometry { Vector, xy }
 import ../rules/rhythm { pair_count }
-import ./clay { Clay, lump, prepare, star, wobble }
+import ./clay { Clay, lump, prepare, press_thumb, star, wobble }
 import ./pen { Color, Pen, cream, fill_oval, glow, gold, hsl, ink }
+import ./props { model_drum, model_stairs }
 
 pub const skin = hsl(76.0, 62.0, 60.0)
 pub const red = hsl(358.0, 92.0, 51.0)
@@ -41,6 +42,8 @@ pub data Sprites {
   dent: Sprite,
   star: Sprite,
   glove: Sprite,
+  drum: Sprite,
+  stairs: Sprite,
 }
 
 pub fn Sprites.new(bench: Workbench) -> Sprites {
@@ -54,6 +57,8 @@ pub fn Sprites.new(bench: Workbench) -> Sprites {
     dent: bench.model(28.0, model_dent),
     star: bench.model(20.0, clay => clay.slab(star(xy(0.0, 0.0), 13.0), gold, 3.0)),
     glove: bench.model(130.0, model_glove),
+    drum: bench.model(130.0, model_drum),
+    stairs: bench.model(176.0, model_stairs),
   }
 }
 
@@ -62,22 +67,6 @@ fn model_bead(clay: Clay, pair: Int) {
   outline = lump(xy(0.0, 0.0), bead_radius, bead_radius + 2.0, seed: seed)
   clay.slab(outline, pair_color(pair), 12.0, casts_shadow: false)
   press_thumb(clay.pen, xy(3.0 * wobble(seed), 6.0 * wobble(seed + 1.0) - 2.0), pair_color(pair))
-}
-
-// A thumbprint is rings of broken grooves, each with a lit edge.
-fn press_thumb(pen: Pen, center: Vector, color: Color) {
-  pen.line_width = 1.0
-  for ring in 1..=7 {
-    radius = F64(ring) * 2.9
-    start = 3.0 * wobble(color.hue + radius)
-    for (shift, lighter) in [(0.8, 22.0), (0.0, -22.0)] {
-      pen.stroke_style = color.css(lighter: lighter, alpha: 0.62 - 0.05 * F64(ring))
-      pen.begin_path()
-      at = center + shift
-      pen.ellipse(at.x, at.y, radius, radius * 0.78, color.hue, start, start + 5.2)
-      pen.stroke()
-    }
-  }
 }
 
 fn model_head(clay: Clay) {

@@ -5,6 +5,7 @@ import ./body { Body, bead_radius, head_radius, spacing, standing_height }
 import ./geometry { Vector, angle_of, arch, heading, limited, ramp, xy }
 import ./grip { Part }
 import ./mood { flourishing, mood_of }
+import ./props { Props }
 import ./red_shoe { red_pair }
 import ./rhythm { pair_count }
 import ./show { Show }
@@ -121,7 +122,7 @@ fn pose_segment(world: World, pair: Int) -> Segment {
   center = body.bead(bead) + xy(0.0, 24.0 * squash + breath - bead_lift - rear)
   lift = shoe_lift + max(rear, 0.0)
   Segment {
-    center: xy(center.x, min(center.y, -0.6 * bead_radius)),
+    center: xy(center.x, min(center.y, -0.6 * bead_radius - standing_level(world, pair))),
     angle: angle_of(span),
     stretch: (span.length() / spacing).clamp(0.75, 3.2),
     squash,
@@ -130,23 +131,40 @@ fn pose_segment(world: World, pair: Int) -> Segment {
   }
 }
 
+// How high a pair's shoes are drawn when they're down. They step onto a prop before she has been
+// lifted onto it, so they're never seen inside it.
+fn standing_level(world: World, pair: Int) -> F64 {
+  footing = world.body.footings[pair + 1]
+  max(footing.height, footing.ground.height)
+}
+
 // `side` is 1 for a near shoe and -1 for a far one. Legs thrash in the air, but near the floor they
 // point straight down, so that a shoe is seen to land at the tick at which it's heard.
 fn pose_shoe(world: World, pair: Int, span: Vector, side: F64, lift: F64) -> Shoe {
-  body = world.body
+  (body, props) = (world.body, world.props())
   hip = body.bead(pair + 1)
   stance = xy(-7.0 * side * body.facing, side * track - lift)
   if world.grip is some(grip) and grip.anchors[pair] is some(anchor) {
-    return Shoe { sole: xy(anchor, 0.0) + stance, tilt: -lift / 130.0 }
+    sole = xy(anchor, -props.ground_at(anchor).height)
+    return Shoe { sole: kept_out(props, sole, stance, anchor), tilt: -lift / 130.0 }
   }
 
-  height = -hip.y - standing_height
+  height = body.gap(pair + 1)
   freedom = ramp(height, 0.0, 60.0)
   thrash = (world.seconds() * 15.0 + F64(pair) * 1.3 + side).sin() * freedom
   leg = xy(0.0, standing_height).mix(loose_leg(body, pair, span, side), freedom)
   splay = max(-height - 16.0, 0.0) * side * xy(-0.3 * body.facing, 0.7)
-  sole = xy(hip.x + leg.x + 11.0 * thrash, min(hip.y + leg.y, 0.0)) + stance + splay
-  Shoe { sole, tilt: 0.4 * thrash + 0.2 * freedom - lift / 130.0 }
+  sole = xy(hip.x + leg.x + 11.0 * thrash, min(hip.y + leg.y, -standing_level(world, pair)))
+  Shoe {
+    sole: kept_out(props, sole, stance + splay, hip.x),
+    tilt: 0.4 * thrash + 0.2 * freedom - lift / 130.0,
+  }
+}
+
+// Moves a sole by `offset`. If that would put it in the side of a prop, it's tucked under its hip.
+fn kept_out(props: Props, sole: Vector, offset: Vector, hip: F64) -> Vector {
+  moved = sole + offset
+  if props.ground_at(moved.x).height > -sole.y { xy(hip, moved.y) } else { moved }
 }
 
 // Legs trail behind her, and stick out to both sides when she hangs straight down.

@@ -1,3 +1,4 @@
+import ./props { Prop }
 import ./spine { Room }
 
 const room = Room { half_width: 640.0, height: 580.0 }
@@ -58,4 +59,24 @@ test "the red shoe kicks out of line, and comes down at its beat" {
   }
 
   expect soles.any(y => y < 0.0) and soles.last() == soles.max()
+}
+
+test "a prop that's slid under her never has a shoe inside it, or one hovering over it for long" {
+  prop = each(Prop.all)
+  var world = World(room)
+  world.toggle(prop)
+  for x in -400..400 by 7 {
+    world.move_prop(prop, x)
+    for tick in 0..20 {
+      _ = world.tick()
+      for pair, segment in Figure(world).segments {
+        (sole, props) = (segment.far.sole + xy(0.0, track), world.props())
+        expect [-1.0, 1.0].any(aside => props.ground_at(sole.x + aside).height <= 0.001 - sole.y)
+        hip = world.body.bead(pair + 1).x
+        if tick == 19 {
+          expect [-1.0, 1.0].any(aside => props.ground_at(hip + aside).height.is_near(-sole.y, 8.0))
+        }
+      }
+    }
+  }
 }

@@ -8,6 +8,9 @@ pub const drum_height = 50.0
 pub const tread_width = 60.0
 pub const tread_heights = [30.0, 60.0, 90.0, 60.0, 30.0]
 
+// They're seen from a little above, so each shows this much in front of the line that she's on.
+pub const half_depth = 18.0
+
 pub table Prop | label: Str | half_width: Int {
   drum         | "Drum"     | 100
   stairs       | "Stairs"   | 150
