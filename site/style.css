@@ -25,6 +25,7 @@ main {
 .stage canvas { position: absolute; inset: 0; width: 100%; height: 100% }
 #show { touch-action: none; user-select: none; -webkit-user-select: none }
 #show.within-reach { cursor: grab }
+#show.sliding { cursor: ew-resize }
 #show.held { cursor: grabbing }
 
 @keyframes shake {

@@ -50,7 +50,10 @@ view PropButton(prop: Prop) {
   <button
     class="prop"
     aria-pressed={theater.world.arrangement.has(prop)}
+    aria-keyshortcuts="ArrowLeft ArrowRight"
     on.click={theater.toggle(prop)}
+    on.keydown.left={theater.nudge(prop, -1)}
+    on.keydown.right={theater.nudge(prop, 1)}
   >
     {prop.label}
   </button>

@@ -72,3 +72,27 @@ pub fn note(tab: BrowserTab, index: Int, attribute: Str) -> F64 {
   text = tab.attribute(css(".tap:nth-of-type({index + 1})"), attribute)
   text?.to_float() else panic("the note has no {attribute}")
 }
+
+// Drags whatever is at the foot of a prop, from one place along the stage to another.
+pub fn drag(tab: BrowserTab, from: F64, to: F64) {
+  grab(tab, from, -10.0)
+  point(tab, to, -10.0)
+  tab.pointer_up()
+  wait(300ms)
+}
+
+// Whether the drum's blue shell is drawn with its middle here.
+pub fn has_drum_at(tab: BrowserTab, x: F64) -> Bool {
+  [x - 65.0, x + 65.0].all(near => is_blue(color(tab, near, 2.0)))
+}
+
+pub fn is_blue(color: TestColor) -> Bool { color.a == 255 and color.b > 130 and color.r < 100 }
+
+pub fn is_wooden(color: TestColor) -> Bool {
+  color.a == 255 and color.r > 130 and color.b < 90 and color.g < 130
+}
+
+// Whether the stairs are drawn with their middle here.
+pub fn has_stairs_at(tab: BrowserTab, x: F64) -> Bool {
+  [x - 140.0, x + 140.0].all(near => is_wooden(color(tab, near, 2.0)))
+}

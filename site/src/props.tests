@@ -1,6 +1,9 @@
 // The drum and the stairs, as they're seen and handled on the page.
 import test_tabs { css, wait }
-import ./audience { cards, is_solid, shapes, take_seat, teach }
+import ./audience {
+  canvas, cards, drag, grab, has_drum_at, has_stairs_at, is_blue, is_wooden, is_solid, point,
+  shapes, take_seat, teach,
+}
 
 with test_tabs
 
@@ -18,11 +21,97 @@ test "each button brings its prop out beneath her, shows that it's out, and puts
   expect cards(tab).is_empty()
 }
 
-test "dropped flat across both props, she learns a Grand Finale" {
+test "props that meet at center stage teach a Grand Finale, and push each other to the curtain" {
+  set_time_limit(120s)
   tab = take_seat()
   tab.click("Drum")
   tab.click("Stairs")
+  wait(300ms)
+  expect has_drum_at(tab, -125.0) and has_stairs_at(tab, 125.0)
+  drag(tab, -125.0, -100.0)
+  expect has_drum_at(tab, -100.0) and has_stairs_at(tab, 150.0)
   teach(tab, "Drop her flat")
   (floor, drum, stairs) = shapes(tab)
-  expect cards(tab)[0] == "Grand Finale" and floor == 1 and drum >= 4 and stairs == 5
+  expect cards(tab)[0] == "Grand Finale" and floor == 1 and drum >= 5 and stairs == 4
+  drag(tab, -100.0, 630.0)
+  expect has_drum_at(tab, 190.0) and has_stairs_at(tab, 440.0)
+
+  // A stage unit is now half a pixel, so the curtain is at 365, and the props meet at 215.
+  tab.resize(390, 800)
+  wait(300ms)
+  y = tab.bounding_box(canvas()).height - 53.0
+  expect [133.0, 197.0].all(x => is_blue(tab.color_at(canvas(), x, y)))
+  expect [220.0, 360.0].all(x => is_wooden(tab.color_at(canvas(), x, y)))
+  expect tab.color_at(canvas(), 368.0, y).a < 255 and cards(tab).size == 2
+}
+
+test "a press on her grabs her, while a second finger drags the drum from under her" {
+  tab = take_seat()
+  tab.click("Drum")
+  wait(500ms)
+  expect tab.is_visible("Drag the drum, or press ← or → on its button.")
+  tab.finger_down(canvas(), 633.0, 556.0 - 50.0)
+  expect tab.count(css(".held")) == 1
+  tab.finger_down(canvas(), 640.0, 556.0, finger: 2)
+  tab.finger_move(canvas(), 1040.0, 500.0, finger: 2)
+  wait(500ms)
+  expect has_drum_at(tab, 400.0) and tab.count(css(".held")) == 1
+  tab.finger_up()
+  tab.finger_move(canvas(), 1100.0, 500.0, finger: 2)
+  wait(2s)
+  expect has_drum_at(tab, 460.0) and is_solid(tab, 0.0, 80.0) and cards(tab).is_empty()
+}
+
+test "leaving the window lets go of a prop" {
+  tab = take_seat()
+  tab.click("Drum")
+  wait(300ms)
+  grab(tab, 0.0, -10.0)
+  point(tab, 400.0, -10.0)
+  tab.hide()
+  tab.show()
+  point(tab, -400.0, -10.0)
+  wait(300ms)
+  expect has_drum_at(tab, 400.0)
+}
+
+test "the keyboard brings out each prop, moves it to either curtain, and puts it away" {
+  set_time_limit(120s)
+  tab = take_seat()
+  (button, limit) = each(("Drum", 490.0), ("Stairs", 440.0))
+  tab.press_in(button, "enter")
+  for (key, presses, x) in [("left", 21, -limit), ("right", 41, limit)] {
+    for _ in 0..presses { tab.press(key) }
+    wait(300ms)
+    expect if button == "Drum" { has_drum_at(tab, x) } else { has_stairs_at(tab, x) }
+  }
+
+  tab.press("enter")
+  wait(300ms)
+  expect not is_solid(tab, limit, 2.0) and cards(tab).is_empty()
+}
+
+test "on a phone, every button and card fits, and a finger drags the drum from under her" {
+  set_time_limit(120s)
+  tab = take_seat()
+  tab.resize(390, 800)
+  tab.click("Drum")
+  for _ in 0..4 { teach(tab, "Drop her flat") }
+  expect tab.count(css(".lesson")) == 4
+  for name in ["Drop her flat", "Whip her tail", "Twang her", "Drum", "Stairs", "Sound"] {
+    box = tab.bounding_box(name)
+    expect box.x >= 0.0 and box.x + box.width <= 390.0 and box.width >= 40.0
+  }
+
+  expect not tab.overflows_horizontally(css("html, .controls, .controls > button, .lesson"))
+  last = tab.bounding_box(css(".lesson:last-child"))
+  expect last.y + last.height <= 800.0
+  wait(1s)
+  floor = tab.bounding_box(canvas()).height - 52.0
+  tab.finger_down(canvas(), 195.0, floor - 12.0)
+  tab.finger_move(canvas(), 389.0, floor - 12.0)
+  tab.finger_up()
+  wait(300ms)
+  expect is_blue(tab.color_at(canvas(), 347.0, floor - 1.0))
+  expect not is_blue(tab.color_at(canvas(), 163.0, floor - 1.0))
 }

@@ -12,7 +12,8 @@ pub view Stage() {
       id="show"
       role="img"
       aria-label="A plasticine centipede in tap shoes, one of them red, on a little clay stage"
-      class.within-reach={theater.is_within_reach}
+      class.within-reach={theater.within_reach is some(:her(_))}
+      class.sliding={theater.is_dragging or theater.within_reach is some(:prop(_))}
       class.held={theater.is_held}
       on.pointerdown={theater.press(event)}
       on.pointermove={theater.move(event)}

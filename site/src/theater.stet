@@ -1,7 +1,7 @@
 // The page's state: the world, the clock that drives it, and whose hand is on her.
 import ./memory
 import ./rules/camera { Camera }
-import ./rules/figure { Figure }
+import ./rules/figure { Target, target_at }
 import ./rules/geometry { Vector }
 import ./rules/grip { Part }
 import ./rules/props { Prop }
@@ -11,8 +11,11 @@ import ./rules/timing { Frame, longest_frame }
 import ./rules/world { World }
 import ./sound
 
-// A press this many pixels away from her still gets hold of her.
+// A press this many pixels away from her, or from a prop, still gets hold of it.
 const slack_pixels = 20.0
+
+// An arrow key moves a prop by this many units.
+const nudge_length = 25
 
 const first_camera = Camera { width: 1280.0, height: 660.0 }
 
@@ -23,11 +26,17 @@ var unspent_ms = 0.0
 
 // The id of the pointer that's holding her.
 var holder: Int? = none
+
+// A pointer that's dragging a prop, and how far that prop's middle is to the right of it.
+data Drag { pointer_id: Int, prop: Prop, offset: F64 }
+
+var drags: List<Drag> = []
 pub var pointer: Vector? = none
 pub var stunt: Stunt? = none
 
 pub live is_held = @holder is not none
-pub live is_within_reach = @pointer is some(pointer) and part_at(pointer) is not none
+pub live is_dragging = not @drags.is_empty()
+pub live within_reach = if @pointer is some(pointer) { target_of(pointer) } else { none }
 
 pub fn look_through(camera: Camera) {
   @camera = camera
@@ -58,26 +67,50 @@ pub fn forget(lesson_id: Int) { @world.forget(lesson_id) }
 
 pub fn toggle(prop: Prop) { @world.toggle(prop) }
 
-fn part_at(point: Vector) -> Part? { Figure(@world).part_at(point, slack_pixels / @camera.zoom()) }
+// `direction` is -1 for left, and 1 for right.
+pub fn nudge(prop: Prop, direction: Int) {
+  place = @world.props().place(prop) else return
+  @world.move_prop(prop, place + direction * nudge_length)
+}
+
+fn target_of(point: Vector) -> Target? { target_at(@world, point, slack_pixels / @camera.zoom()) }
 
 pub fn press(event: PointerEvent) {
-  if @is_held or event.button != 0 { return }
+  if event.button != 0 { return }
   point = @camera.to_stage(event.x, event.y)
-  part = part_at(point) else return
-  @holder = event.id
+  target = target_of(point) else return
+  match target {
+    :her(part) => if not @is_held { grab(event.id, part, point) }
+    :prop(prop) => start_drag(event.id, prop, point)
+  }
+}
+
+fn grab(pointer_id: Int, part: Part, point: Vector) {
+  @holder = pointer_id
   @stunt = none
   cues = @world.grab(part, point)
   sound.play_now(cues)
+}
+
+// The glove carries on, so that a prop can be moved to where she'll land.
+fn start_drag(pointer_id: Int, prop: Prop, point: Vector) {
+  place = @world.props().place(prop) else return
+  if @drags.any(drag => drag.prop == prop) { return }
+  @drags.push(Drag { pointer_id, prop, offset: F64(place) - point.x })
 }
 
 pub fn move(event: PointerEvent) {
   point = @camera.to_stage(event.x, event.y)
   @pointer = point
   if @holder == event.id { @world.move_hand(point) }
+  if @drags.first_where(drag => drag.pointer_id == event.id) is some(drag) {
+    @world.move_prop(drag.prop, (point.x + drag.offset).round().to_int_clamped())
+  }
 }
 
 pub fn lift(event: PointerEvent) {
   if @holder == event.id { let_go() }
+  @drags.retain(drag => drag.pointer_id != event.id)
 }
 
 fn let_go() {
@@ -104,5 +137,6 @@ task let_go_on_leaving {
   loop {
     await Window.wait_for(["blur"])
     if @is_held { let_go() }
+    @drags.clear()
   }
 }

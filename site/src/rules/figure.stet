@@ -5,7 +5,7 @@ import ./body { Body, bead_radius, head_radius, spacing, standing_height }
 import ./geometry { Vector, angle_of, arch, heading, limited, ramp, xy }
 import ./grip { Part }
 import ./mood { flourishing, mood_of }
-import ./props { Props }
+import ./props { Prop, Props }
 import ./red_shoe { red_pair }
 import ./rhythm { pair_count }
 import ./show { Show }
@@ -215,4 +215,16 @@ pub fn Figure.part_at(self, point: Vector, slack: F64) -> Part? {
   gaps = spots.map(((part, center, radius)) => (part, (point - center).length() - radius))
   (part, gap) = try gaps.min_by(spot => spot.1)
   if gap <= slack { part } else { none }
+}
+
+pub type Target = her(Part) | prop(Prop)
+
+// What a press takes hold of. A press on her comes first. But one that's only near her gives way to
+// a prop that it's on, or on a small screen her shoes would hide the drum.
+pub fn target_at(world: World, point: Vector, slack: F64) -> Target? {
+  (figure, props) = (Figure(world), world.props())
+  if figure.part_at(point, min(slack, 5.0)) is some(part) { return Target.her(part) }
+  if props.prop_at(point, 0.0) is some(prop) { return Target.prop(prop) }
+  if figure.part_at(point, slack) is some(part) { return Target.her(part) }
+  props.prop_at(point, slack).map(prop => Target.prop(prop))
 }

@@ -80,3 +80,23 @@ test "a prop that's slid under her never has a shoe inside it, or one hovering o
     }
   }
 }
+
+test "a press on her grabs her, and one on a prop beneath her grabs that, even with a finger's slack" {
+  var world = World(room)
+  world.toggle(:drum)
+  world.toggle(:stairs)
+  for _ in 0..100 { _ = world.tick() }
+  for pair, segment in Figure(world).segments {
+    expect target_at(world, segment.center, 40.0) == Target.her(:bead(pair + 1))
+    expect target_at(world, segment.near.sole - xy(0.0, 8.0), 40.0) is some(:her(_))
+  }
+
+  for x in -140..-40 by 5 {
+    expect target_at(world, xy(F64(x), -25.0), 40.0) == Target.prop(:drum)
+  }
+
+  expect target_at(world, xy(125.0, -30.0), 40.0) == Target.prop(:stairs)
+  expect target_at(world, xy(300.0, 0.0), 40.0) == Target.prop(:stairs)
+  expect target_at(world, xy(320.0, 0.0), 40.0) is none
+  expect target_at(world, xy(125.0, 60.0), 40.0) is none
+}

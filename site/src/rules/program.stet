@@ -8,6 +8,9 @@ import ./world { World }
 // Scores up to this many ticks long share a scale, so that a quick lesson looks quick.
 const shortest_score = 340
 
+// For this many ticks after a prop comes out, the caption says how to move it.
+const hint_time = 2000
+
 pub data Score { key id: Int, title: Text, rhythm: Rhythm, is_learned: Bool }
 
 // A crash gets its score once it's sure to be learned, and that's filled in as the rest of it
@@ -52,11 +55,26 @@ pub fn playhead(world: World) -> Playhead? {
 
 pub fn caption(world: World) -> Str {
   if world.is_red_shoe_held() { return "The red shoe has no idea what you mean." }
+  if prop_hint(world) is some(hint) { return hint }
   match world.show.act {
     :waiting => "Grab her anywhere, pull until she goes thin, and let fly."
     :tumbling | :dazed => "Listen to her land…"
     :rising | :inspired => "She has decided that this was choreography."
     :dancing | :bowing if world.show.is_debut => "Her crash, danced back to you tap for tap."
     :dancing | :bowing => "Tug gently to tow her, yank for a new lesson, or catch that red shoe."
+  }
+}
+
+// This gives way to the story of an accident.
+fn prop_hint(world: World) -> Literal? {
+  (prop, arrived_at) = try world.latest_arrival
+  is_free = world.show.act == :waiting or world.show.is_performing()
+  if not is_free or not world.arrangement.has(prop) or world.now - arrived_at > hint_time {
+    return none
+  }
+
+  match prop {
+    :drum => "Drag the drum, or press ← or → on its button."
+    :stairs => "Drag the stairs, or press ← or → on their button."
   }
 }

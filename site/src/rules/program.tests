@@ -1,4 +1,5 @@
 import ./helpers { rhythm_of }
+import ./spine { Room }
 
 fn summary_of(taps: [(Int, Int)]) -> Text {
   Score { id: 1, title: "", rhythm: rhythm_of(taps), is_learned: true }.summary()
@@ -8,4 +9,18 @@ test "a summary counts the taps, and gives their time if there are several" {
   expect summary_of([(0, 3)]) == "1 tap"
   expect summary_of([(0, 3), (0, 4)]) == "2 taps at once"
   expect summary_of([(0, 3), (60, 4)]) == "2 taps in 0.3 s"
+}
+
+test "for ten seconds after a prop comes out, the caption says that it can be dragged" {
+  var world = World(Room { half_width: 640.0, height: 580.0 })
+  usual: Text = caption(world)
+  world.toggle(:stairs)
+  expect caption(world).starts_with("Drag the stairs")
+  world.toggle(:stairs)
+  expect caption(world) == usual
+  world.toggle(:drum)
+  for _ in 0..2000 { _ = world.tick() }
+  expect caption(world).starts_with("Drag the drum")
+  _ = world.tick()
+  expect caption(world) == usual
 }

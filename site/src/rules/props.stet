@@ -1,6 +1,7 @@
 // Where the drum and the stairs are. Their places are in whole units, so that two props that touch
 // can't overlap by a rounding error.
 import json { Json }
+import ./geometry { Vector }
 import ./rhythm { Surface }
 import ./spine { Room }
 
@@ -147,4 +148,17 @@ fn Props.depth_into(self, prop: Prop, x: F64) -> F64? {
   middle = try @place(prop)
   (left, right) = (F64(middle - prop.half_width), F64(middle + prop.half_width))
   if left <= x < right { x - left } else { none }
+}
+
+// The prop that's drawn at a point, or within `slack` of it.
+pub fn Props.prop_at(self, point: Vector, slack: F64) -> Prop? {
+  if point.y > half_depth + slack { return none }
+  for x in [point.x, point.x - slack, point.x + slack] {
+    ground = @ground_at(x)
+    if ground.surface != :floor and -point.y <= ground.height + half_depth + slack {
+      return if ground.surface == :drum { Prop.drum } else { Prop.stairs }
+    }
+  }
+
+  none
 }

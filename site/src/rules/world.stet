@@ -31,6 +31,8 @@ pub type World {
   // These two go by the world's clock. There's a tap for each pair.
   pub readonly latest_taps: List<Tap?> = List.filled(pair_count, none),
   pub readonly latest_extra_beat: Int? = none,
+  // The prop that was last brought out, and when.
+  pub readonly latest_arrival: (Prop, Int)? = none,
   pub readonly dents: List<Dent> = [],
   ticks_on_feet: Int = 0,
   // How she carries herself in the latest crash.
@@ -55,12 +57,18 @@ pub fn World.props(self) -> Props {
   @arrangement.fitted(@room)
 }
 
-// Brings a prop out, or puts it away. That changes nothing else, so it can't disturb the show.
+// Brings a prop out, or puts it away. Like moving one, that touches neither her nor the show.
 pub fn World.toggle(edit self, prop: Prop) {
-  claim identical(self, World { ..old self, arrangement: @arrangement })
+  claim identical(self, World {
+    ..old self,
+    arrangement: @arrangement,
+    latest_arrival: @latest_arrival,
+  })
+
   claim @arrangement.has(prop) != old @arrangement.has(prop)
 
   @arrangement = @props().toggled(prop)
+  if @arrangement.has(prop) { @latest_arrival = (prop, @now) }
 }
 
 pub fn World.move_prop(edit self, prop: Prop, goal: Int) {
