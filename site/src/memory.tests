@@ -1,5 +1,8 @@
 import test_tabs { BrowserTab, css, wait }
-import ./audience { cards, grab, happens_soon, is_solid, reload, take_seat, teach }
+import ./audience {
+  canvas, cards, drag, grab, happens_soon, has_drum_at, has_stairs_at, is_blue, is_solid, reload,
+  shapes, take_seat, teach,
+}
 
 with test_tabs
 
@@ -99,4 +102,66 @@ test "two tabs each have their own routine, and the one that changed last is kep
   expect is_waiting(second)
   reload(second)
   expect titles(second) == [roll, stomp]
+}
+
+fn is_bare(tab: BrowserTab) -> Bool {
+  ["Drum", "Stairs"].all(button => tab.attribute(button, "aria-pressed") == "false")
+}
+
+test "a reload keeps the props and the taps on them, and damaged places cost only the props" {
+  set_time_limit(240s)
+  tab = take_seat()
+  tab.click("Drum")
+  teach(tab, "Drop her flat")
+  drag(tab, 0.0, -420.0)
+  tab.click("Stairs")
+  teach(tab, "Drop her flat")
+  drag(tab, 0.0, 410.0)
+  (before, scores) = (cards(tab), shapes(tab))
+  expect titles(tab) == ["Drum Solo", "Stair Dance"]
+  reload(tab)
+  expect has_drum_at(tab, -420.0) and has_stairs_at(tab, 410.0)
+  expect cards(tab) == before and shapes(tab) == scores
+  for damaged in [
+    "nonsense",
+    `{"drum":0,"stairs":249}`,
+    `{"drum":901}`,
+    `{"drum":0,"stairs":"x"}`,
+  ] {
+    tab.store(:local, "props", damaged)
+    reload(tab)
+    expect is_bare(tab) and cards(tab) == before and shapes(tab) == scores
+  }
+}
+
+test "a prop that's put away stays away, and damage to her routine spares the props" {
+  set_time_limit(120s)
+  tab = take_seat()
+  for _ in 0..2 { tab.click("Drum") }
+  reload(tab)
+  expect is_bare(tab)
+  tab.click("Drum")
+  tab.store(:local, storage_key, "nonsense")
+  reload(tab)
+  expect has_drum_at(tab, 0.0)
+}
+
+test "a prop comes back as far out as the window allows" {
+  set_time_limit(120s)
+  tab = take_seat()
+  tab.store(:local, "props", `{"drum":800}`)
+  reload(tab)
+  expect has_drum_at(tab, 490.0)
+  tab.resize(2000, 660 + tab.bounding_box(css("footer")).height.round().to_int_clamped())
+  reload(tab)
+  expect [1735.0, 1865.0].all(x => is_blue(tab.color_at(canvas(), x, 554.0)))
+}
+
+test "a routine from before there were props comes back whole, as floor taps" {
+  tab = take_seat()
+  taps = List.filled_by(10, pair => `{"at":0,"step":{"pair":` + "{pair}" + `,"force":98}}`)
+  rhythm = `{"taps":[` + taps.join(",") + `],"ticks_heard":50}`
+  tab.store(:local, storage_key, `{"lessons":[{"id":1,"rhythm":` + rhythm + `}],"taught":1}`)
+  reload(tab)
+  expect cards(tab) == [stomp, "10 taps at once"] and shapes(tab) == (10, 0, 0) and is_bare(tab)
 }

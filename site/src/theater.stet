@@ -20,7 +20,7 @@ const nudge_length = 25
 const first_camera = Camera { width: 1280.0, height: 660.0 }
 
 var opening_routine = memory.recall()
-pub var world = World(first_camera.room(), @opening_routine)
+pub var world = World(first_camera.room(), @opening_routine, memory.recall_props())
 var camera = first_camera
 var unspent_ms = 0.0
 
@@ -65,12 +65,21 @@ pub fn call_stagehand(trick: Trick) {
 
 pub fn forget(lesson_id: Int) { @world.forget(lesson_id) }
 
-pub fn toggle(prop: Prop) { @world.toggle(prop) }
+pub fn toggle(prop: Prop) {
+  @world.toggle(prop)
+  memory.keep_props(@world.arrangement)
+}
+
+fn move_prop(prop: Prop, goal: Int) {
+  before = copy @world.arrangement
+  @world.move_prop(prop, goal)
+  if @world.arrangement != before { memory.keep_props(@world.arrangement) }
+}
 
 // `direction` is -1 for left, and 1 for right.
 pub fn nudge(prop: Prop, direction: Int) {
   place = @world.props().place(prop) else return
-  @world.move_prop(prop, place + direction * nudge_length)
+  move_prop(prop, place + direction * nudge_length)
 }
 
 fn target_of(point: Vector) -> Target? { target_at(@world, point, slack_pixels / @camera.zoom()) }
@@ -104,7 +113,7 @@ pub fn move(event: PointerEvent) {
   @pointer = point
   if @holder == event.id { @world.move_hand(point) }
   if @drags.first_where(drag => drag.pointer_id == event.id) is some(drag) {
-    @world.move_prop(drag.prop, (point.x + drag.offset).round().to_int_clamped())
+    move_prop(drag.prop, (point.x + drag.offset).round().to_int_clamped())
   }
 }
 

@@ -33,6 +33,8 @@ pub type Props { pub readonly drum: Int? = none, pub readonly stairs: Int? = non
 
 pub Props is Json
 
+pub proof fn reads_back(props: Props) { claim json.try_decode<Props>(json.encode(props)) == props }
+
 pub fn Props.new() -> Props { Props {} }
 
 pub fn Props.place(self, prop: Prop) -> Int? {
