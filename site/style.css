@@ -133,16 +133,21 @@ footer {
   .caption { font-size: 0.85rem }
   .playbill li { padding-inline: 0.55rem }
   .lesson h2 { font-size: 0.72rem }
-  .controls button { padding-inline: 0.55rem; font-size: 0.75rem }
+  .controls { gap: 0.35rem }
+  .controls > button { max-width: 4.6rem }
+  .controls button { padding-inline: 0.4rem; font-size: 0.75rem; line-height: 1; white-space: normal }
 }
 
 @media (max-width: 720px) and (orientation: portrait) {
   footer { grid-template: 2.2rem 2.6rem 11rem / minmax(0, 1fr); padding-inline: 0.6rem }
   .caption { text-align: center }
-  .controls { gap: 0.35rem }
-  .controls button { flex: auto; min-width: 0; padding-inline: 0.3rem; line-height: 1; white-space: normal }
-  .controls .prop { flex: none; padding-inline: 0.45rem }
+  .controls button { flex: auto; min-width: min-content; max-width: none; padding-inline: 0.3rem }
   .playbill { grid-template-columns: repeat(2, minmax(0, 1fr)) }
+}
+
+@media (max-width: 360px) {
+  .controls { gap: 0.2rem }
+  .controls button { padding-inline: 0.2rem; font-size: 0.7rem }
 }
 
 @media (max-height: 520px) and (orientation: landscape) {
