@@ -1,8 +1,8 @@
 // The drum and the stairs, as they're seen and handled on the page.
 import test_tabs { css, wait }
 import ./audience {
-  canvas, cards, drag, grab, has_drum_at, has_stairs_at, is_blue, is_wooden, is_solid, point,
-  shapes, take_seat, teach,
+  canvas, cards, color, drag, grab, happens_soon, has_drum_at, has_stairs_at, is_blue, is_wooden,
+  is_solid, point, shapes, take_seat, teach,
 }
 
 with test_tabs
@@ -114,4 +114,19 @@ test "on a phone, every button and card fits, and a finger drags the drum from u
   wait(300ms)
   expect is_blue(tab.color_at(canvas(), 347.0, floor - 1.0))
   expect not is_blue(tab.color_at(canvas(), 163.0, floor - 1.0))
+}
+
+test "when its prop has gone, a tiny one shows under the shoes that dance its taps" {
+  set_time_limit(120s)
+  tab = take_seat()
+  button = each("Drum", "Stairs")
+  tab.click(button)
+  teach(tab, "Drop her flat")
+  tab.click(button)
+  wait(500ms)
+  expect not is_solid(tab, -7.0, -33.0)
+  expect happens_soon(() => {
+    under = List.filled_by(6, i => color(tab, 3.0 * F64(i) - 14.0, -33.0))
+    under.any(it => if button == "Drum" { is_blue(it) } else { is_wooden(it) })
+  })
 }

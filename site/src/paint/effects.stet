@@ -2,15 +2,18 @@
 // innocence.
 import browser
 import math { tau }
-import ../rules/figure { Figure, track }
+import ../rules/figure { Figure, drum_sag, give_of, track }
 import ../rules/geometry { Vector, heading, ramp, xy }
 import ../rules/mood { her_line }
+import ../rules/props { drum_height }
 import ../rules/red_shoe { red_pair }
 import ../rules/spine { Room }
 import ../rules/world { World }
 import ./clay { wobble }
-import ./pen { Color, Pen, cream, fill_oval, gold, ink, pellet, placed, stroke_curve, stroke_path }
-import ./sprites { Sprites, pair_color, red }
+import ./pen {
+  Color, Pen, cream, fill_oval, glow, gold, hsl, ink, pellet, placed, stroke_curve, stroke_path,
+}
+import ./sprites { Sprite, Sprites, pair_color, red }
 
 // The clay floor slowly smooths itself out again.
 pub fn draw_dents(pen: Pen, sprites: Sprites, world: World) {
@@ -34,15 +37,34 @@ pub fn draw_props(pen: Pen, sprites: Sprites, world: World) {
     placed(pen, xy(F64(x), 0.0), 0.0, () => sprites.stairs.stamp(pen))
   }
 
-  if props.drum is some(x) {
-    placed(pen, xy(F64(x), 0.0), 0.0, () => sprites.drum.stamp(pen))
-  }
+  if props.drum is some(x) { draw_drum(pen, sprites, world, F64(x)) }
+}
+
+// A beat squashes the whole drum, and leaves a hollow in its skin where the shoes were.
+fn draw_drum(pen: Pen, sprites: Sprites, world: World, middle: F64) {
+  placed(pen, xy(middle, 0.0), 0.0, () => {
+    pen.scale(1, 1.0 - drum_sag(world) / drum_height)
+    sprites.drum.stamp(pen)
+    for beat in world.drumbeats {
+      give = give_of(beat, world.now)
+      if give == 0.0 { continue }
+      hollow = xy((beat.x - middle).clamp(-55.0, 55.0), 2.0 - drum_height)
+      glow(pen, hollow, 40.0, 13.0, hsl(28.0, 50.0, 30.0), 0.7 * give)
+    }
+  })
 }
 
 pub fn draw_effects(pen: Pen, sprites: Sprites, world: World, figure: Figure) {
   for pair, latest in world.latest_taps {
     tap = latest else continue
-    draw_sparks(pen, figure.segments[pair].near.sole, world.now - tap.at, pair_color(pair))
+    (sole, age) = (figure.segments[pair].near.sole, world.now - tap.at)
+    draw_sparks(pen, sole, age, pair_color(pair))
+    if not world.show.is_performing() { continue }
+    match tap.step.surface {
+      :floor => {}
+      :drum => draw_token(pen, sprites.drum, 0.24, sole, age)
+      :stairs => draw_token(pen, sprites.stairs, 0.19, sole, age)
+    }
   }
 
   draw_rascal(pen, world, figure)
@@ -68,6 +90,17 @@ fn draw_sparks(pen: Pen, sole: Vector, age: Int, color: Color) {
     (from, to) = (sole + ray * (14.0 + 34.0 * spread), sole + ray * (28.0 + 22.0 * spread))
     stroke_curve(pen, from, from, to, 7.0 - 5.0 * spread, color.css())
   }
+}
+
+// When she dances a tap that she learned on a prop, a tiny one pops up under that pair's shoe.
+fn draw_token(pen: Pen, sprite: Sprite, size: F64, sole: Vector, age: Int) {
+  if age is not 0..70 { return }
+  pop = 1.0 + 0.35 * ramp(F64(age), 14.0, 0.0)
+  placed(pen, sole + xy(0.0, 27.0), 0.0, () => {
+    pen.global_alpha = ramp(F64(age), 70.0, 45.0)
+    pen.scale(size * pop, 1.5 * size * pop)
+    sprite.stamp(pen)
+  })
 }
 
 // The red shoe has shifty eyes. When it's caught it looks to heaven, and whistles.

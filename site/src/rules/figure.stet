@@ -9,7 +9,7 @@ import ./props { Prop, Props }
 import ./red_shoe { red_pair }
 import ./rhythm { pair_count }
 import ./show { Show }
-import ./world { World }
+import ./world { Dent, World }
 
 // The floor is seen from a little above, so near shoes are this much lower, and far ones higher.
 pub const track = 10.0
@@ -131,6 +131,17 @@ fn pose_segment(world: World, pair: Int) -> Segment {
   }
 }
 
+// How far the drum's skin is pushed in by one beat, from 0 to 1.
+pub fn give_of(beat: Dent, now: Int) -> F64 {
+  age = F64(now - beat.made_at)
+  (0.4 + 0.6 * beat.strength) * ramp(age, 0.0, 4.0) * ramp(age, 50.0, 6.0)
+}
+
+// How far the top of the drum has sunk.
+pub fn drum_sag(world: World) -> F64 {
+  16.0 * (world.drumbeats.map(beat => give_of(beat, world.now)).max() else 0.0)
+}
+
 // How high a pair's shoes are drawn when they're down. They step onto a prop before she has been
 // lifted onto it, so they're never seen inside it.
 fn standing_level(world: World, pair: Int) -> F64 {
@@ -154,9 +165,11 @@ fn pose_shoe(world: World, pair: Int, span: Vector, side: F64, lift: F64) -> Sho
   thrash = (world.seconds() * 15.0 + F64(pair) * 1.3 + side).sin() * freedom
   leg = xy(0.0, standing_height).mix(loose_leg(body, pair, span, side), freedom)
   splay = max(-height - 16.0, 0.0) * side * xy(-0.3 * body.facing, 0.7)
+  is_on_the_drum = body.footings[pair + 1].ground.surface == :drum
+  sag = xy(0.0, if is_on_the_drum { drum_sag(world) * (1.0 - freedom) } else { 0.0 })
   sole = xy(hip.x + leg.x + 11.0 * thrash, min(hip.y + leg.y, -standing_level(world, pair)))
   Shoe {
-    sole: kept_out(props, sole, stance + splay, hip.x),
+    sole: kept_out(props, sole, stance + splay + sag, hip.x),
     tilt: 0.4 * thrash + 0.2 * freedom - lift / 130.0,
   }
 }

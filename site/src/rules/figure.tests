@@ -81,6 +81,24 @@ test "a prop that's slid under her never has a shoe inside it, or one hovering o
   }
 }
 
+test "the drum's skin gives under a landing, takes her shoes down with it, and springs back" {
+  var world = World(room)
+  world.toggle(:drum)
+  _ = world.grab(:bead(5), world.body.bead(5))
+  world.move_hand(xy(0.0, -430.0))
+  for _ in 0..400 { _ = world.tick() }
+  _ = world.release()
+  while world.show.landing.ticks_heard < 5 {
+    expect drum_sag(world) == 0.0 or world.show.landing.ticks_heard > 0
+    _ = world.tick()
+  }
+
+  expect drum_sag(world) > 12.0
+  expect Figure(world).segments[4].near.sole.y > track - 50.0 + 12.0
+  for _ in 0..50 { _ = world.tick() }
+  expect drum_sag(world) == 0.0 and world.dents.is_empty()
+}
+
 test "a press on her grabs her, and one on a prop beneath her grabs that, even with a finger's slack" {
   var world = World(room)
   world.toggle(:drum)

@@ -10,6 +10,7 @@ import ./show { Show }
 import ./spine { Room }
 
 const max_dents = 90
+const max_drumbeats = 10
 
 // A crash is over once she has had every shoe on the floor for this many ticks.
 const settling_time = 50
@@ -34,6 +35,8 @@ pub type World {
   // The prop that was last brought out, and when.
   pub readonly latest_arrival: (Prop, Int)? = none,
   pub readonly dents: List<Dent> = [],
+  // The drum's skin gives too, but it springs back.
+  pub readonly drumbeats: List<Dent> = [],
   ticks_on_feet: Int = 0,
   // How she carries herself in the latest crash.
   fall: Stance = :flailing,
@@ -221,7 +224,7 @@ fn World.perform(edit self, footfalls: [Step]) -> List<Step> {
   steps: List<Step> = if was_tumbling { footfalls } else { @show.steps() }
   for step in steps {
     @latest_taps[step.pair] = Tap { at: @now, step }
-    @dent_floor(step.pair, step.strength())
+    @leave_mark(step.pair, step.strength())
     if not was_tumbling { @step_toward_center(step.pair) }
   }
 
@@ -238,7 +241,7 @@ fn World.misbehave(edit self) -> Bool {
   @red_shoe.tick(@is_red_shoe_held())
   if @red_shoe.countdown(@show) != 0 { return false }
   @latest_extra_beat = @now
-  @dent_floor(red_pair, 0.3)
+  @leave_mark(red_pair, 0.3)
   true
 }
 
@@ -264,8 +267,18 @@ fn World.step_toward_center(edit self, pair: Int) {
   @body.push(pair + 1, xy((-1.5 * @body.bead(5).x).clamp(-350.0, 350.0), 0.0))
 }
 
-fn World.dent_floor(edit self, pair: Int, strength: F64) {
-  if not @body.is_down[pair] or @body.footings[pair + 1].ground.surface != :floor { return }
-  if @dents.size == max_dents { _ = @dents.remove(0) }
-  @dents.push(Dent { x: @body.bead(pair + 1).x, strength, made_at: @now })
+// This goes by what the pair is really on, whatever its tap sounds like.
+fn World.leave_mark(edit self, pair: Int, strength: F64) {
+  if not @body.is_down[pair] { return }
+  dent = Dent { x: @body.bead(pair + 1).x, strength, made_at: @now }
+  match @body.footings[pair + 1].ground.surface {
+    :floor => add_dent(edit @dents, dent, max_dents)
+    :drum => add_dent(edit @drumbeats, dent, max_drumbeats)
+    :stairs => {}
+  }
+}
+
+fn add_dent(edit dents: List<Dent>, dent: Dent, most: Int) {
+  if dents.size == most { _ = dents.remove(0) }
+  dents.push(dent)
 }
