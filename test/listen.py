@@ -124,6 +124,10 @@ def taps(phrase):
 # No landing is louder than a flat drop's, which has all ten pairs at once and at full force.
 record("Drop")
 
+# The drum rings for longer and the stairs knock harder, and neither may clip.
+record("Drop,Drum")
+record("Drop,Stairs")
+
 *_pulling, crash, _idea, dance, _applause = phrases(record("Whip"))
 
 # A whip lands her from head to tail, so its ten notes go up the scale.

@@ -1,6 +1,8 @@
 import test_tabs { BrowserTab, becomes_true, css, wait }
-import ./audience { cards, glide, grab, note, point, reload, take_seat, teach }
-import ./rules/rhythm { Tap }
+import ./audience {
+  cards, drag, glide, grab, has_drum_at, is_solid, note, point, reload, take_seat, teach,
+}
+import ./rules/rhythm { Surface, Tap }
 
 // The test's clock stands in for the sound card's. It only moves once a wait is over, so `ahead` is
 // the length of the wait that's under way. `delay` is how long the latest sound was held back.
@@ -215,4 +217,99 @@ test "after a reload on a phone, she dances the same taps, and goes on learning 
     left.remove_range(2 * place, 2 * place + 2)
     expect cards(tab) == left
   }
+}
+
+fn taps_on(taps: [Tap], surface: Surface) -> List<Tap> {
+  taps.filter(tap => tap.step.surface == surface)
+}
+
+// The red shoe may strike in a pause, so this listens up to her bow.
+fn debut() -> List<Tap> { taps_until(:applause) }
+
+test "she dances a Drum Solo's booms on the bare floor, and a roll's taps on the drum" {
+  set_time_limit(240s)
+  tab = take_seat()
+  tab.click("Drum")
+  solo = crash_after(tab, "Drop her flat")
+  expect cards(tab) == ["Drum Solo", "25 taps in 1.7 s"] and solo.size == 25
+  booms = taps_on(solo, :drum).filter(tap => tap.step.pair == 4)
+  expect booms.size == 4
+  for i in 1..4 { expect booms[i].step.force < booms[i - 1].step.force }
+  for i in 2..4 {
+    expect booms[i].at - booms[i - 1].at < booms[i - 1].at - booms[i - 2].at
+  }
+
+  tab.click("Drum")
+  expect debut() == solo and not has_drum_at(tab, 0.0)
+
+  roll = crash_after(tab, "Whip her tail")
+  so_far = Speaker.play.calls.size
+  listen_until(100ms, () => taps_since(so_far).size >= 3)
+  tab.click("Drum")
+  _ = debut()
+  expect taps_since(so_far) == roll and taps_on(roll, :floor).size == 10
+  expect is_solid(tab, 0.0, 135.0) and tab.texts(css("h2")) == ["Drum Solo", "Rattling Roll"]
+}
+
+test "towed off the stairs and back across them, she misses no step of her Stair Dance" {
+  set_time_limit(240s)
+  tab = take_seat()
+  tab.click("Stairs")
+  crash = crash_after(tab, "Drop her flat")
+  expect cards(tab) == ["Stair Dance", "10 taps in 0.3 s"]
+  expect crash[0].step.pair == 4 and taps_on(crash, :floor).size == 3
+  expect Set.of(crash.map(tap => tap.step.pair)).size == 10
+  _ = debut()
+  so_far = Speaker.play.calls.size
+  grab(tab, 0.0, 170.0)
+  var x = 0.0
+  for goal in [-340.0, 300.0] {
+    listen_until(100ms, () => {
+      x += (goal - x).clamp(-10.0, 10.0)
+      point(tab, x, 170.0)
+      x == goal
+    })
+
+    expect not is_solid(tab, -goal.sign() * 120.0, 120.0) and tab.count(css(".held")) == 1
+  }
+
+  tab.pointer_up()
+  listen_until(100ms, () => taps_since(so_far).size == 50)
+  for round in taps_since(so_far).chunks(10) {
+    expect round.map(tap => Tap { ..tap, at: tap.at - round[0].at }) == crash
+  }
+
+  expect cards(tab).size == 2
+}
+
+test "a drum at the curtain is missed, and one that's dragged under her in midair is heard" {
+  set_time_limit(240s)
+  tab = take_seat()
+  tab.click("Drum")
+  wait(300ms)
+  drag(tab, 0.0, 630.0)
+  stomp = crash_after(tab, "Drop her flat")
+  expect cards(tab) == ["Huge Stomp", "10 taps at once"] and taps_on(stomp, :floor) == stomp
+
+  // Taking hold of the drum doesn't send the glove away.
+  tab.click("Whip her tail")
+  grab(tab, 490.0, -10.0)
+  listen_until(100ms, () => tab.is_visible("Listen to her land…"))
+  point(tab, 50.0, -10.0)
+  tab.pointer_up()
+  crash = taps_until(:idea)
+  expect taps_on(crash, :drum).size >= 3 and debut() == crash
+}
+
+test "after a reload, every tap of a Drum Solo and a Stair Dance sounds as it did" {
+  set_time_limit(240s)
+  tab = take_seat()
+  tab.click("Drum")
+  solo = crash_after(tab, "Drop her flat")
+  drag(tab, 0.0, -420.0)
+  tab.click("Stairs")
+  dance = crash_after(tab, "Drop her flat")
+  drag(tab, 0.0, 410.0)
+  reload(tab)
+  expect taps_until(:extra_beat) == solo and taps_until(:extra_beat) == dance
 }

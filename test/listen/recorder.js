@@ -1,7 +1,8 @@
 // Runs before the page's own script. It presses the button that the address names, and sends
 // listen.py what Web Audio makes of that. Time is counted in frames, so a slow machine records the
-// same samples. If the address names "Reload", the page finds a routine, and no button is pressed.
-const trick = location.hash.slice(1);
+// same samples. A prop's name may follow, as in "#Drop,Drum", and that's brought out first. If the
+// address names "Reload", the page finds a routine, and no button is pressed.
+const [trick, prop] = location.hash.slice(1).split(",");
 const sampleRate = 48000;
 const seconds = 10;
 const tape = new OfflineAudioContext(1, seconds * sampleRate, sampleRate);
@@ -32,9 +33,9 @@ const requestRealFrame = window.requestAnimationFrame.bind(window);
 window.requestAnimationFrame = (callback) => requestRealFrame(() => callback(now));
 
 async function teach() {
-  const button = () =>
-    [...document.querySelectorAll("button")].find((button) => button.innerText.startsWith(trick));
-  while (!button()) await new Promise(requestRealFrame);
+  const button = (word) =>
+    [...document.querySelectorAll("button")].find((button) => button.innerText.startsWith(word));
+  while (!button(trick)) await new Promise(requestRealFrame);
 
   // The stage takes a frame or two to fit itself to the window.
   for (let i = 0; i < 5; i++) await new Promise(requestRealFrame);
@@ -50,7 +51,8 @@ async function teach() {
     await new Promise(requestRealFrame);
   }
 
-  button().click();
+  if (prop) button(prop).click();
+  button(trick).click();
   while (!document.querySelector(".caption").innerText.startsWith("Tug gently")) {
     await new Promise(requestRealFrame);
 
