@@ -42,7 +42,7 @@ fn Stance.is_falling(self) -> Bool { self is :flailing | :whipped }
 
 // What's under a bead. Its shoes are held up at `height`, which lags behind the ground's while
 // they're being lifted or lowered.
-pub data Footing { ground: Ground = bare_floor, height: F64 = 0.0 }
+pub data Footing { ground: Ground = bare_floor, height: F64 = 0.0 } where 0.0 <= height <= 90.0
 
 // Its height a tick from now.
 pub fn Footing.next_height(self) -> F64 {
@@ -61,7 +61,7 @@ pub type Body {
   // This is 1 if her head is to the right, and -1 if it's to the left.
   pub readonly facing: F64 = 1.0,
 }
-  claim @is_down.size == pair_count
+  claim @is_down.size == pair_count and @footings.size == bead_count
 
 pub fn Body.new(room: Room) -> Body {
   beads = List.filled_by(bead_count, i => xy(F64(pair_count / 2 - i) * spacing, -rest_height(i)))
@@ -141,6 +141,15 @@ pub fn Body.tick(edit self, room: Room, props: Props, stance: Stance) -> List<St
   }
 
   claim every pair in 0..pair_count { @accounts_for(pair, old @is_down, result) }
+
+  // Shoes that come from above meet the very top of what's under them, so their landing is heard.
+  claim every pair in 0..pair_count {
+    ground = props.ground_at(@bead(pair + 1).x)
+    if not (old @is_down)[pair]
+        and -(old @spine).beads[pair + 1].y - standing_height >= ground.height {
+      @footings[pair + 1] == Footing { ground, height: ground.height }
+    }
+  }
 
   @turn_if_reversed()
   @note_props()

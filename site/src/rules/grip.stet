@@ -207,6 +207,10 @@ pub fn Grip.trot_along(edit self, body: Body, room: Room) {
 
 // Lets go of her, and returns whether that was a throw.
 pub fn Grip.release(self, edit body: Body, props: Props, is_performing: Bool) -> Bool {
+  claim every bead in 1..bead_count {
+    if (old body).gap(bead) > shortest_twang { result }
+  }
+
   is_thrown = @let_fly(edit body, props, is_performing)
   if @has_cracked_her_tail() { toss(edit body) }
   is_thrown or @has_cracked_her_tail()
@@ -227,6 +231,8 @@ fn toss(edit body: Body) {
 // Throws her as far as her stretch and her speed call for, and returns whether she's in flight. A
 // tow can pull her thin too, so while she's performing that isn't enough.
 fn Grip.let_fly(self, edit body: Body, props: Props, is_performing: Bool) -> Bool {
+  claim if has_far_to_fall(old body) { result }
+
   if not @is_stuck() and not body.is_on_her_feet() { return true }
   draw = @draw(body)
   fling = body.velocities[@part.index()]
@@ -257,6 +263,10 @@ fn is_out_of_control(body: Body, props: Props) -> Bool {
 }
 
 fn has_far_to_fall(body: Body) -> Bool {
+  claim every bead in 1..bead_count {
+    if body.gap(bead) > shortest_twang { result }
+  }
+
   for bead in 1..bead_count {
     if body.gap(bead) > shortest_twang { return true }
   }

@@ -134,12 +134,17 @@ fn arranged(prop: Prop, place: Int?, other: Int?) -> Props {
 }
 
 // The top of whatever is at some place along the stage.
-pub data Ground { surface: Surface, height: F64 }
+pub data Ground { surface: Surface, height: F64 } where 0.0 <= height <= 90.0
 
 pub const bare_floor = Ground { surface: :floor, height: 0.0 }
 
 // A prop has its left edge but not its right, so there's no crack between two that touch.
 pub fn Props.ground_at(self, x: F64) -> Ground {
+  spec is_over_drum = @drum is some(middle) and F64(middle - 100) <= x < F64(middle + 100)
+  spec is_over_stairs = @stairs is some(middle) and F64(middle - 150) <= x < F64(middle + 150)
+  claim (result.surface == :drum) == is_over_drum
+  claim (result.surface == :stairs) == is_over_stairs
+
   if @depth_into(:drum, x) is not none { return Ground { surface: :drum, height: drum_height } }
   depth = @depth_into(:stairs, x) else return bare_floor
   Ground { surface: :stairs, height: tread_heights[(depth / tread_width).to_int_clamped(0, 4)] }

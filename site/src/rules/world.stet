@@ -172,6 +172,13 @@ pub fn World.tick(edit self) -> List<Cue> {
     steps_in(result) == if old @show.act == :tumbling { footfalls } else { @show.steps() }
   }
 
+  // Each footfall has the sound of whatever is under that pair now.
+  claim every Body.tick returned footfalls {
+    every step in footfalls {
+      step.surface == @props().ground_at(@body.bead(step.pair + 1).x).surface
+    }
+  }
+
   // Unless its ten seconds are up, a crash ends only when every shoe is down.
   claim if old @show.act == :tumbling and @show.act != :tumbling {
     @body.is_on_her_feet() or (old @show.clock + 1) * tick_ms >= 10_000
