@@ -9,8 +9,9 @@ Stretch and fling a plasticine centipede. She lands a pair of shoes at a time, d
 | Teach a roll | Whip her tail upward, or crack it up and down like a rope, and let go |
 | Tow her while she dances | Tug slowly. A yank stretches her instead |
 | Stop the extra beat | Grab the red shoe |
+| Set the stage | Press "Drum" or "Stairs", and drag that prop, or press ← or → on its button |
 
-The three buttons have a glove throw her for you, and work from the keyboard. Tabbing to them shows two more, which tug her along and catch the red shoe. The × on a score forgets that lesson. A reload keeps her routine, and whether the sound is on.
+The three gold buttons have a glove throw her for you, and work from the keyboard. Tabbing to them shows two more, which tug her along and catch the red shoe. The × on a score forgets that lesson. A reload keeps her routine, the props, and whether the sound is on.
 
 It's written in Stet, whose pages are experimental. It needs Node 22.15 or later, and its tests need Chromium, which is the only browser that it has been tried in. The script in test/ also needs Python 3.10 or later.
 
@@ -23,14 +24,14 @@ It's written in Stet, whose pages are experimental. It needs Node 22.15 or later
 Nearly all the proofs are about site/src/rules, and stop at the functions that the page calls. That the page calls them when it should, and draws and plays what they return, is only tested. The proofs say nothing of a call that panics: any index or sum that isn't proved safe is checked at run time.
 
 **Her dance matches her landing.** Both run on the same ticks of 5 ms.
-- Proved: a pair that has risen clear of the floor makes one footfall when it comes down, and no other pair does. In a crash, each footfall is given to the page to play, and is written down at its tick, in order and with its force. The silences between them are kept too.
-- Proved: when the crash ends, or she's caught after three taps or more, that's her newest lesson, and she goes on to dance it from the start. At each tick the page is given just the steps that were written for it, and she skips and repeats none, unless you throw her again or forget that lesson. Grabbing her as she dances, moving your hand and letting go without a throw don't change the show. Letting go is always a throw if a pair has been lifted more than 130 units, or if a crack of her tail has just been noticed.
-- Only tested: that a shoe is drawn landing at its footfall, that a higher drop lands harder, and that her pose, the dents and the scores follow the steps. So is the rest of what counts as a throw, that a flat drop from 220 units or more gives a stomp, that a whip of the tail by 180 or more gives a roll if it's within 45 degrees of straight up, that a crack is noticed and gives a roll of all ten pairs, and that each button does what it says whenever it's pressed.
+- Proved: a pair that has risen clear of the floor or a prop makes one footfall when it comes down on top of either, and no other pair does. That footfall has the surface that's under the pair. In a crash, each footfall is given to the page to play, and is written down at its tick, in order and with its force and surface. The silences between them are kept too.
+- Proved: when the crash ends, or she's caught after three taps or more, that's her newest lesson, and she goes on to dance it from the start. At each tick the page is given just the steps that were written for it, and she skips and repeats none, unless you throw her again or forget that lesson. Grabbing her as she dances, moving your hand, letting go without a throw, and bringing out, moving or putting away a prop don't change the show. Letting go is always a throw if a pair is more than 130 units above what it would stand on, or if a crack of her tail has just been noticed.
+- Only tested: that a shoe is drawn landing at its footfall, that a higher drop lands harder, and that her pose, the dents and the scores follow the steps. So is the rest of what counts as a throw. So, on a bare stage, is that a flat drop from 220 units or more gives a stomp, that a whip of the tail by 180 or more gives a roll if it's within 45 degrees of straight up, that a crack is noticed and gives a roll of all ten pairs, and that each button does what it says whenever it's pressed. Two hundred throws there still teach just what they did before there were props.
 
 **The sound keeps her time.** Ticks are run a frame at a time, so each tap is played 70 ms after its tick, or up to 140 ms after if frames have been slow.
 - Proved: no tap is scheduled in the past, or more than 180 ms ahead. Within a crash or a lesson, taps are scheduled exactly as far apart as their ticks, as long as no frame is longer than both 50 ms and the frame of the first tap, and the audio clock gains or loses no more than 20 ms on the page's after that frame.
 - The limit: a longer frame than that can put off the rest of that crash or lesson, by less than the frame's length, and so can split a stomp. Frames of over 120 ms slow the whole show. Neither changes what she learns.
-- Only tested: that the page plays each tap at its scheduled time, and that each pair has its own note. test/listen.py records the built page's sound for one whip, and finds the same notes at the same times in the crash and the dance. It also hears the sound join a reloaded dance. Its audio clock is a stand-in, and nobody has listened through a real speaker.
+- Only tested: that the page plays each tap at its scheduled time, and that each pair has its own note on each surface. test/listen.py records the built page's sound for one whip, and finds the same notes at the same times in the crash and the dance. It also hears the sound join a reloaded dance, and checks that a flat drop on either prop doesn't clip. Its audio clock is a stand-in, and nobody has listened through a real speaker.
 
 **Only the red shoe takes liberties.**
 - Proved: its beat changes nothing in the show, and in a lesson it's at least 120 ms from every real tap. It adds no beat during a crash, or while it's held, and its innocence runs down from 2.5 seconds once it's let go.
@@ -38,34 +39,44 @@ Nearly all the proofs are about site/src/rules, and stop at the functions that t
 
 **She stays in one piece, and finds her feet.**
 - Proved: whatever the physics works out, even an infinity or a NaN, she has all eleven beads, the middle of each is on the stage, and each is within 190 units of its neighbor, both across and down (they rest 46 apart). Places that already keep those rules are left alone. The hand that holds her is on the stage too, and so is each place where a shoe is stuck. A crash ends only when every shoe is down, she's caught, or ten seconds are up, and the show spends under 12 seconds on an accident.
-- Only tested: that by then she's standing on every shoe with her beads in order, after generated throws, that she's drawn with no gaps, and that the stage fits the window.
+- Only tested: that by then she's standing on every shoe with her beads in order, after generated throws, and within ten seconds after 1,200 throws at props that are moved or put away in mid-crash. So is that she's drawn with no gaps, and that the stage fits the window.
+
+**The props stay on the stage, and never overlap.**
+- Proved: on a stage of any width, each prop that's out is between the curtains, and the two don't overlap. A prop that's moved stops short only at a curtain, or once it has pushed the other to one. Neither passes through the other, which moves only if it's touched.
+- Proved: within a fall, each launch from the drum is slower than the landing that caused it, and at most 70% as fast as the launch before. There's a slowest launch, so they come to an end.
+- Only tested: that the props are drawn where they are, and follow a pointer or a key. So is all that her body does about them: that the bounces of a flat drop come softer and sooner, and last longer from higher up, that the stairs don't bounce her, that a side is silent, that only the floor dents, and that she's lifted, lowered and towed across them without learning anything.
 
 **She keeps her last four accidents.**
-- Proved: an accident in which a shoe lands makes exactly one lesson, unless she's caught after just one or two taps. Those change neither her routine nor its scores, and she starts again from the top. A new lesson goes at the end, and pushes out only the oldest, and only when there are already four. She dances it by itself and bows, and then loops through them all in order, with a bow after the last. Forgetting a lesson removes just that one, and doesn't disturb a crash or another lesson. No lesson is a "Huge Stomp" unless all ten pairs land at once, and hard.
+- Proved: an accident in which a shoe lands makes exactly one lesson, unless she's caught after just one or two taps. Those change neither her routine nor its scores, and she starts again from the top. A new lesson goes at the end, and pushes out only the oldest, and only when there are already four. She dances it by itself and bows, and then loops through them all in order, with a bow after the last. Forgetting a lesson removes just that one, and doesn't disturb a crash or another lesson. No lesson is a "Huge Stomp" unless all ten pairs land at once, and hard. A lesson is named for a prop just when it has three or more taps on it.
 - Only tested: that the cards show those lessons, and light up the one that she's dancing, and that a flat drop of 220 or more is hard, where one of 40 or less isn't.
 
 **A reload keeps her routine.**
-- Proved: a routine that's written as text reads back as the same lessons in the same order, with the same pairs, times and forces, unless she has had over a billion accidents. A show that opens with a routine starts at the top of it.
+- Proved: a routine that's written as text reads back as the same lessons in the same order, with the same pairs, times, forces and surfaces, unless she has had over a billion accidents. A show that opens with a routine starts at the top of it. The props' places read back too.
 - Only tested: that the page writes each change and reads it as it opens, that damage is noticed, and the rest of the list below.
 
 ## The drum and the stairs
 
 - The drum is 200 units wide and 50 high. The stairs are five treads of 60, at heights of 30, 60, 90, 60 and 30. A first visit has neither.
-- A prop comes out at center stage, and the two shuffle apart if they'd overlap. They never overlap or leave the stage: one pushes the other along, until that meets a curtain.
-- In a crash, a pair that comes down on a prop taps with that prop's sound. The drum bounces her, lower and sooner each time, and the stairs don't. Bumping a prop's side is silent, and only the floor dents.
-- At any other time, a prop that arrives or leaves lifts or lowers her quietly, and she climbs whatever she's towed across.
-- She dances each tap with the sound that it had, and a sign at that pair's shoes, wherever the props have gone.
-- Three or more drum taps make a "Drum Solo", three or more stair taps a "Stair Dance", and three or more of each a "Grand Finale".
+- A prop comes out at center stage. If the other is in its way, each gives half, and on a tie the drum goes to the left. For ten seconds the caption says how to move it, unless she's having an accident.
+- One pushes the other along, so to swap their order, put one away. An arrow key moves a prop by 25 units. A prop slides out from under her, and doesn't carry her.
+- A window that shrinks pushes them in. If it grows again before either is touched, they go back.
+- A press on her grabs her. One that's only near her, but on a prop, takes the prop. The glove carries on while a prop is dragged.
+- In a crash, a pair that comes down on a prop taps with that prop's sound: a boom an octave below its note, or a knock a fifth above. Only the floor dents.
+- The drum throws all of her up together, apart from pairs that have landed beside it. A landing as soft as most of a roll's booms without a bounce. The stairs never bounce her.
+- A prop's side turns back a pair that runs into it, in silence. One that's pushed against it, or that a moving prop scoops up from the side, climbs on without a tap. A pair that slips off an edge taps again where it lands.
+- Outside a crash, a prop that arrives or leaves lifts or lowers her quietly, and she climbs whatever she's towed across, whether the hand stays level or follows the steps.
+- She dances each tap with the sound that it had, wherever the props have gone, and a tiny drum or staircase pops up under that pair's shoe.
+- In a score, a floor tap is a dot, a drum tap a triangle and a stair tap a square. Three or more drum taps make a "Drum Solo", three or more stair taps a "Stair Dance", and three or more of each a "Grand Finale".
 
 ## After a reload
 
 - She's standing at center stage with the same cards, and dances the routine from the top. The dents are gone.
-- The props are where they were, as far as the window allows. If their places are damaged the stage is bare, and her routine is unharmed. A routine from before there were props comes back as floor taps.
+- The props are where they were, as far as the window allows. If their places can't be read, overlap or are off the widest stage, the stage is bare, and her routine is unharmed. A routine from before there were props comes back as floor taps.
 - A lesson is kept as soon as it's learned, which is when its card gets a title, and a forgotten one stays forgotten. A landing that's still under way, whose card reads "Crash!", is lost.
 - She dances in silence until the browser allows sound, which then joins in with no burst of missed taps.
-- If what was kept is damaged, or the browser keeps nothing, she starts with no lessons. Damage is anything that isn't up to four lessons, each of at most ten seconds, with one or more taps in order, and pairs and forces in range. A tap that's changed within those limits isn't noticed.
+- If what was kept is damaged, or the browser keeps nothing, she starts with no lessons. Damage is anything that isn't up to four lessons, each of at most ten seconds, with one or more taps in order, and pairs, forces and surfaces in range. A tap that's changed within those limits isn't noticed.
 - If the browser stops keeping things partway through a visit, she comes back with what it last kept. If you've forgotten a lesson since, she comes back with none.
-- Each tab has its own routine, and the one that changed last is kept.
+- Each tab has its own routine and its own props, and of each, the one that changed last is kept.
 
 ## Where the brief was silent
 
@@ -75,17 +86,17 @@ Nearly all the proofs are about site/src/rules, and stop at the functions that t
 - If she's squeezed against a curtain she isn't flat, and dropping her may not give a stomp. On a phone that starts about 75 pixels off center.
 - A throw is a whip if one of her last two beads was pulled up by about 30 degrees or more. She then comes down head first.
 - It's a whip too if one of those beads was cracked: raised by 180 units within 300 ms and 45 degrees of straight up, and let go within 400 ms of reaching the top, however far the hand has come back. Those limits have 2 units and 20 ms of slack, since a pointer is read once a frame. A crack tosses all of her into the air. A very wild one, slanted and far off the stage, can bring some pairs down twice and be a "Runaway Gallop", as 2 in about 230,000 random cracks did.
-- Taps that all come within 60 ms are a "Huge Stomp" if all ten pairs land, with an average force of 60 or more out of 100. That takes a flat drop of about 75 units. Otherwise they're a "Little Stamp". A title has no effect on the dance.
+- Unless they're named for a prop, taps that all come within 60 ms are a "Huge Stomp" if all ten pairs land, with an average force of 60 or more out of 100. That takes a flat drop of about 75 units. Otherwise they're a "Little Stamp". A title has no effect on the dance.
 - Leaving the window lets go of her, unless it's the glove that has her.
 - If she's lifted while she dances, she goes on tapping in the air.
 - Only shoes make a rhythm, so she bounces off the curtains in silence.
 
 ## The code
 
-In site/src, rules/ has the physics and the show, with no vars or views, and is best read from show.stet and world.stet. paint/ draws on the canvas. theater.stet has the state and the input, memory.stet what's kept, sound.stet and synth.stet the sound, and the other files the views.
+In site/src, rules/ has the physics and the show, with no vars or views, and is best read from show.stet and world.stet. There props.stet places the props, and bounce.stet is the drum's spring. paint/ draws on the canvas. theater.stet has the state and the input, memory.stet what's kept, sound.stet and synth.stet the sound, and the other files the views.
 
 It uses Stet's look and icons, and leaves out these parts:
 - extra/sortable, since the routine's order is the order of her accidents.
 - extra/gestures, which pans and zooms a picture, where this follows one hand that's holding her.
 - widgets/toasts, since the caption is always there, and changes too often for notices.
-- widgets/shortcuts and widgets/tooltips, since there are only a few plain buttons.
+- widgets/shortcuts and widgets/tooltips, since there are only a few plain buttons, and the arrow keys belong to the one that has the focus.
