@@ -61,6 +61,12 @@ test "the red shoe kicks out of line, and comes down at its beat" {
   expect soles.any(y => y < 0.0) and soles.last() == soles.max()
 }
 
+// The drum's top is lower while its skin gives, as it does when the red shoe fidgets.
+fn top_at(world: World, x: F64) -> F64 {
+  ground = world.props().ground_at(x)
+  if ground.surface == :drum { ground.height - drum_sag(world) } else { ground.height }
+}
+
 test "a prop that's slid under her never has a shoe inside it, or one hovering over it for long" {
   prop = each(Prop.all)
   var world = World(room)
@@ -70,11 +76,11 @@ test "a prop that's slid under her never has a shoe inside it, or one hovering o
     for tick in 0..20 {
       _ = world.tick()
       for pair, segment in Figure(world).segments {
-        (sole, props) = (segment.far.sole + xy(0.0, track), world.props())
-        expect [-1.0, 1.0].any(aside => props.ground_at(sole.x + aside).height <= 0.001 - sole.y)
+        sole = segment.far.sole + xy(0.0, track)
+        expect [-1.0, 1.0].any(aside => top_at(world, sole.x + aside) <= 0.001 - sole.y)
         hip = world.body.bead(pair + 1).x
         if tick == 19 {
-          expect [-1.0, 1.0].any(aside => props.ground_at(hip + aside).height.is_near(-sole.y, 8.0))
+          expect [-1.0, 1.0].any(aside => top_at(world, hip + aside).is_near(-sole.y, 8.0))
         }
       }
     }
