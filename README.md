@@ -26,7 +26,7 @@ Nearly all the proofs are about site/src/rules, and stop at the functions that t
 **Her dance matches her landing.** Both run on the same ticks of 5 ms.
 - Proved: a pair that has risen clear of the floor or a prop makes one footfall when it comes down on top of either, and no other pair does. That footfall has the surface that's under the pair. In a crash, each footfall is given to the page to play, and is written down at its tick, in order and with its force and surface. The silences between them are kept too.
 - Proved: when the crash ends, or she's caught after three taps or more, that's her newest lesson, and she goes on to dance it from the start. At each tick the page is given just the steps that were written for it, and she skips and repeats none, unless you throw her again or forget that lesson. Grabbing her as she dances, moving your hand, letting go without a throw, and bringing out, moving or putting away a prop don't change the show. Letting go is always a throw if a pair is more than 130 units above what it would stand on, or if a crack of her tail has just been noticed.
-- Only tested: that a shoe is drawn landing at its footfall, that a higher drop lands harder, and that her pose, the dents and the scores follow the steps. So is the rest of what counts as a throw. So, on a bare stage, is that a flat drop from 220 units or more gives a stomp, that a whip of the tail by 180 or more gives a roll if it's within 45 degrees of straight up, that a crack is noticed and gives a roll of all ten pairs, and that each button does what it says whenever it's pressed. Two hundred throws there still teach just what they did before there were props.
+- Only tested: that a shoe is drawn landing at its footfall, that a higher drop lands harder, and that her pose, the dents and the scores follow the steps. So is the rest of what counts as a throw. On a bare stage, the tests show that a flat drop from 220 units or more gives a stomp, that a whip of the tail by 180 or more gives a roll if it's within 45 degrees of straight up, that a crack is noticed and gives a roll of all ten pairs, and that each button does what it says whenever it's pressed. Two hundred recorded throws there still teach just what they did before there were props.
 
 **The sound keeps her time.** Ticks are run a frame at a time, so each tap is played 70 ms after its tick, or up to 140 ms after if frames have been slow.
 - Proved: no tap is scheduled in the past, or more than 180 ms ahead. Within a crash or a lesson, taps are scheduled exactly as far apart as their ticks, as long as no frame is longer than both 50 ms and the frame of the first tap, and the audio clock gains or loses no more than 20 ms on the page's after that frame.
@@ -39,7 +39,7 @@ Nearly all the proofs are about site/src/rules, and stop at the functions that t
 
 **She stays in one piece, and finds her feet.**
 - Proved: whatever the physics works out, even an infinity or a NaN, she has all eleven beads, the middle of each is on the stage, and each is within 190 units of its neighbor, both across and down (they rest 46 apart). Places that already keep those rules are left alone. The hand that holds her is on the stage too, and so is each place where a shoe is stuck. A crash ends only when every shoe is down, she's caught, or ten seconds are up, and the show spends under 12 seconds on an accident.
-- Only tested: that by then she's standing on every shoe with her beads in order, after generated throws, and within ten seconds after 1,200 throws at props that are moved or put away in mid-crash. So is that she's drawn with no gaps, and that the stage fits the window.
+- Only tested: that by then she's standing on every shoe with her beads in order, after generated throws, that she's drawn with no gaps, and that the stage fits the window. After each of 1,200 throws at the props, some of which are moved or put away in mid-crash, she's standing within ten seconds.
 
 **The props stay on the stage, and never overlap.**
 - Proved: on a stage of any width, each prop that's out is between the curtains, and the two don't overlap. A prop that's moved stops short only at a curtain, or once it has pushed the other to one. Neither passes through the other, which moves only if it's touched.
