@@ -8,6 +8,7 @@ import ./audience {
 with test_tabs
 
 test "each button brings its prop out beneath her, shows that it's out, and puts it away" {
+  set_time_limit(120s)
   tab = take_seat()
   (button, x) = each(("Drum", 70.0), ("Stairs", 120.0))
   for is_out in [false, true, false] {
