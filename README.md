@@ -54,6 +54,18 @@ Nearly all the proofs are about site/src/rules, and stop at the functions that t
 - Proved: a routine that's written as text reads back as the same lessons in the same order, with the same pairs, times, forces and surfaces, unless she has had over a billion accidents. A show that opens with a routine starts at the top of it. The props' places read back too.
 - Only tested: that the page writes each change and reads it as it opens, that damage is noticed, and the rest of the list below.
 
+## Stars
+
+**An open question for the owner: what should a fourth star do?** With all four cards starred, a new accident would have to push out a starred lesson, go unlearned, or make a fifth card, and each of those breaks a rule above. So she takes at most three stars. The fourth is dimmed, and pressing it only has the caption say why, for five seconds.
+
+- The star on a card stars that lesson, or takes its star off. A new lesson has none, and a card that reads "Crash!" has no star button.
+- When a new lesson needs room, she gives up her oldest lesson that has no star. The others keep their order, and the new one goes at the end.
+- That's settled when its card makes way for "Crash!". Taking a star off an older lesson after that doesn't change which one goes. Forgetting a lesson then makes room, so the card that made way comes back.
+- A star doesn't move its card, interrupt her, or change how or when she dances. The × forgets a lesson, starred or not.
+- A starred card is teal, and its star is filled in. The card that she's dancing has a gold ring, starred or not.
+- The star is to the left of the ×. In a window up to 1,000 pixels wide, where a title needs that room, it's below the ×, and the score is narrower.
+- A reload keeps the stars. A routine from before there were stars comes back with none.
+
 ## The drum and the stairs
 
 - The drum is 200 units wide and 50 high. The stairs are five treads of 60, at heights of 30, 60, 90, 60 and 30. A first visit has neither.
