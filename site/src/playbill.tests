@@ -88,7 +88,7 @@ test "floor, drum and stair taps each have their own shape, which lights up as s
     rhythm.hear([Step { pair, force: 60, surface }])
   }
 
-  routine.learn(rhythm)
+  routine.learn(rhythm, none)
   tab = take_seat()
   tab.store(:local, "routine", json.encode(routine))
   reload(tab)

@@ -4,6 +4,9 @@ import ./rhythm { Rhythm, longest_tumble, pair_count, tick_ms }
 
 pub const max_lessons = 4
 
+// One lesson has to stay free to make way for her next accident.
+const max_stars = max_lessons - 1
+
 // Only damage could give a higher count, and adding to it might overflow.
 const most_ever_taught = 1_000_000_000
 
@@ -13,11 +16,14 @@ const hard_force = 60
 // A lesson is named for a prop if it has this many taps on it.
 const featured_taps = 3
 
-pub data Lesson { key id: Int, rhythm: Rhythm }
+// A lesson that was kept before there were stars has none.
+pub data Lesson { key id: Int, rhythm: Rhythm, is_starred: Bool = false }
 Lesson is Json
 
 pub type Routine { pub readonly lessons: List<Lesson>, pub readonly taught: Size }
   claim @lessons.size <= 4
+  // There's always room for another, or a lesson that she can give up.
+  claim @lessons.size < 4 or @lessons.any(lesson => not lesson.is_starred)
   // Each has a tap, and is no longer than a crash.
   claim every lesson in @lessons { 0 < lesson.rhythm.ticks_heard <= longest_tumble }
   // No two have the same id, so forgetting one can't take another.
@@ -41,21 +47,72 @@ pub proof fn reads_back(routine: Routine) {
   claim if routine.taught <= 1_000_000_000 { read_routine(json.encode(routine)) == routine }
 }
 
-// This is `before` with one more lesson at the end, and without its oldest if it already had four.
-pub spec fn Routine.has_added(self, rhythm: Rhythm, before: Routine) -> Bool {
-  forgotten = if before.lessons.size == 4 { 1 } else { 0 }
-  @taught == before.taught + 1
-    and @lessons == before.lessons[forgotten..] + [Lesson { id: @taught, rhythm }]
+// The place of the lesson that she'd give up for a new one: her oldest that has no star. It's none
+// if there's room.
+pub fn Routine.next_to_go(self) -> Int? {
+  claim @can_give_up(result)
+  claim if result is some(place) {
+    every older in 0..place { @lessons[older].is_starred }
+  }
+
+  if @lessons.size < max_lessons { return none }
+  @lessons.find_where(lesson => not lesson.is_starred)
 }
 
-// Adds a lesson at the end. If there's no room for it, she forgets the oldest.
-pub fn Routine.learn(edit self, rhythm: Rhythm) {
-  require 0 < rhythm.ticks_heard <= longest_tumble
-  claim @has_added(rhythm, old self)
+// She gives up a lesson only if she has four, and then it's one that has no star.
+pub fn Routine.can_give_up(self, leaving: Int?) -> Bool {
+  place = leaving else return @lessons.size < 4
+  @lessons.size == 4 and 0 <= place < 4 and not @lessons[place].is_starred
+}
 
-  if @lessons.size == max_lessons { _ = @lessons.remove(0) }
+// This is `before` without the lesson at `leaving`, and with one more at the end, which has no
+// star.
+pub spec fn Routine.has_added(self, rhythm: Rhythm, before: Routine, leaving: Int?) -> Bool {
+  if not before.can_give_up(leaving) or @taught != before.taught + 1 { return false }
+  newest = Lesson { id: @taught, rhythm, is_starred: false }
+  place = leaving else return @lessons == before.lessons + [newest]
+  @lessons == before.lessons[..place] + before.lessons[place + 1..] + [newest]
+}
+
+// Every lesson that had a star is still there, just as it was.
+pub spec fn Routine.has_the_starred_of(self, before: Routine) -> Bool {
+  every lesson in before.lessons { not lesson.is_starred or @lessons.has(lesson) }
+}
+
+// Adds a lesson at the end, and gives up the one at `leaving` to make room.
+pub fn Routine.learn(edit self, rhythm: Rhythm, leaving: Int?) {
+  require 0 < rhythm.ticks_heard <= longest_tumble
+  require @can_give_up(leaving)
+  claim @has_added(rhythm, old self, leaving)
+  claim @has_the_starred_of(old self)
+
+  if leaving is some(place) { _ = @lessons.remove(place) }
   @taught += 1
   @lessons.push(Lesson { id: @taught, rhythm })
+}
+
+// Whether this lesson can't have a star, because three others do.
+pub fn Routine.refuses_star(self, id: Int) -> Bool {
+  @lessons.count(lesson => lesson.is_starred and lesson.id != id) >= max_stars
+}
+
+// Only this lesson's star has changed. It has gone off if it was on, and on unless it'd be a
+// fourth.
+pub spec fn Routine.has_toggled_star(self, id: Int, before: Routine) -> Bool {
+  stars = before.lessons.count(lesson => lesson.is_starred)
+  @taught == before.taught
+    and @lessons.size == before.lessons.size
+    and every place, was in before.lessons {
+      is_starred = if was.id == id { not was.is_starred and stars < 3 } else { was.is_starred }
+      @lessons[place] == Lesson { ..was, is_starred }
+    }
+}
+
+pub fn Routine.toggle_star(edit self, id: Int) {
+  claim @has_toggled_star(id, old self)
+
+  index = @lessons.find_where(lesson => lesson.id == id) else return
+  if not @refuses_star(id) { @lessons[index].is_starred = not @lessons[index].is_starred }
 }
 
 pub fn Routine.forget(edit self, index: Int) {

@@ -3,11 +3,43 @@ import ./rhythm { Force, Pair, Step, Surface }
 
 test "a fifth accident pushes out the first" {
   var routine = Routine()
-  for pair in 0..5 { routine.learn(rhythm_of([(0, pair)])) }
+  for pair in 0..5 { routine.learn(rhythm_of([(0, pair)]), routine.next_to_go()) }
   expect routine.lessons.map(lesson => lesson.id) == [2, 3, 4, 5]
   expect routine.lessons[0].rhythm == rhythm_of([(0, 1)])
   routine.forget(1)
   expect routine.lessons.map(lesson => lesson.id) == [2, 4, 5]
+}
+
+fn teach(edit routine: Routine, lessons: Int) {
+  for _ in 0..lessons { routine.learn(rhythm_of([(0, 0)]), routine.next_to_go()) }
+}
+
+fn listing(routine: Routine) -> Text {
+  routine.lessons.map(lesson => "{lesson.id}{if lesson.is_starred { "*" } else { "" }}").join(" ")
+}
+
+test "she gives up her oldest lesson that has no star" {
+  var routine = Routine()
+  teach(edit routine, 4)
+  for id in [1, 3] { routine.toggle_star(id) }
+  teach(edit routine, 1)
+  expect listing(routine) == "1* 3* 4 5"
+  teach(edit routine, 1)
+  expect listing(routine) == "1* 3* 5 6"
+  routine.toggle_star(1)
+  teach(edit routine, 1)
+  expect listing(routine) == "3* 5 6 7"
+}
+
+test "a fourth star is refused until another comes off, so she can always learn" {
+  var routine = Routine()
+  teach(edit routine, 4)
+  for id in 1..=4 { routine.toggle_star(id) }
+  expect listing(routine) == "1* 2* 3* 4"
+  teach(edit routine, 2)
+  expect listing(routine) == "1* 2* 3* 6"
+  for id in [2, 6] { routine.toggle_star(id) }
+  expect listing(routine) == "1* 2 3* 6*"
 }
 
 fn style_of(count: Int, tap: fn(Int) -> (Int, Int)) -> Style {
@@ -68,7 +100,7 @@ test "a routine that was kept is read, and its next lesson gets a new id" {
   var routine = read_routine(kept) else panic("it wasn't read")
   expect routine.lessons == [Lesson { id: 2, rhythm: rhythm_of([(0, 9), (30, 4)]) }]
   expect routine.lessons[0].rhythm.taps_on(:floor) == 2
-  routine.learn(rhythm_of([(0, 0)]))
+  routine.learn(rhythm_of([(0, 0)]), routine.next_to_go())
   expect routine.lessons.map(lesson => lesson.id) == [2, 4]
 }
 
@@ -84,6 +116,7 @@ test "a routine with a damaged part isn't read" {
     (`}}],"ticks`, `}},{"at":29,"step":{"pair":0,"force":80}}],"ticks`),
     (`"ticks_heard":31`, `"ticks_heard":2001`),
     (`[{"id"`, `[{"id":1,"rhythm":{"taps":[],"ticks_heard":0}},{"id"`),
+    (`"id":2`, `"id":2,"is_starred":"yes"`),
     (`"taught":3`, `"taught":1`),
     (`"taught":3`, `"taught":9007199254740991`),
     (`,"taught":3`, ""),
@@ -103,4 +136,12 @@ fn is_readable(ids: [Int]) -> Bool {
 test "a routine isn't read if it has five lessons, or two with one id" {
   expect is_readable([1, 2, 3, 4])
   expect not is_readable([1, 2, 3, 4, 5]) and not is_readable([1, 2, 2])
+}
+
+test "a routine is read with three stars, but not with four" {
+  stars = each(3, 4)
+  lessons =
+    List.filled_by(4, id => Lesson { id, rhythm: rhythm_of([(0, 0)]), is_starred: id < stars })
+  routine = read_routine(json.fill(`{"lessons":?,"taught":9}`, lessons))
+  expect routine?.lessons == if stars == 3 { some(lessons) } else { none }
 }

@@ -117,7 +117,7 @@ spec fn Show.recovery_left(self) -> Int {
 // no shoe landed, there was nothing to add.
 pub spec fn Show.has_learned_her_landing(self, before: Routine) -> Bool {
   if @landing.taps.is_empty() { return @routine == before }
-  @routine.has_added(@landing, before)
+  @routine.has_added(@landing, before, before.next_to_go())
     and @act == :dazed
     and @is_debut
     and @number == @routine.lessons.size - 1
@@ -267,7 +267,7 @@ fn Show.end_tumble(edit self) {
   proved require @act == :tumbling
 
   if @landing.taps.is_empty() { return @start_from_the_top() }
-  @routine.learn(@landing)
+  @routine.learn(@landing, @routine.next_to_go())
   @number = @routine.lessons.size - 1
   @is_debut = true
   @begin(:dazed)
