@@ -22,7 +22,7 @@ pub fn scores(world: World) -> List<Score> {
   }
 
   var routine = copy world.show.routine
-  if world.show.is_sure_to_learn() { routine.learn(world.show.landing, routine.next_to_go()) }
+  if world.show.is_sure_to_learn() { routine.learn(world.show.landing, world.show.leaving) }
   routine.lessons.map(lesson => {
     is_learned = lesson.id <= world.show.routine.taught
     title = if is_learned { lesson.style().title } else { "Crash!" }

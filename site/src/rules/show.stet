@@ -23,6 +23,8 @@ pub type Show {
   pub readonly clock: Size = 0,
   // What's been heard of the latest crash.
   pub readonly landing: Rhythm = Rhythm(),
+  // In a crash, the place in the routine of the lesson that she'll give up for it, if any.
+  pub readonly leaving: Int? = none,
   // The place in the routine of the lesson that she's on.
   pub readonly number: Size = 0,
   // A new lesson is danced once by itself, and gets a bow of its own.
@@ -31,6 +33,9 @@ pub type Show {
 }
   claim @act == :waiting or @act == :tumbling or @number < @routine.lessons.size
   claim if @act == :waiting { @routine.lessons.is_empty() }
+  // The lesson that's leaving never has a star. Until a crash has its card, it's the oldest such.
+  claim if @act == :tumbling { @routine.can_give_up(@leaving) }
+  claim if @act == :tumbling and @landing.taps.size < 3 { @leaving == @routine.next_to_go() }
 
 pub fn Show.new(routine: Routine = Routine()) -> Show {
   claim result.is_at_the_top_of(routine)
@@ -97,6 +102,7 @@ pub fn Show.throw(edit self) {
   claim @act == :tumbling and @clock == 0 and @landing.taps.is_empty() and @routine == old @routine
 
   @landing = Rhythm()
+  @leaving = @routine.next_to_go()
   @begin(:tumbling)
 }
 
@@ -117,7 +123,7 @@ spec fn Show.recovery_left(self) -> Int {
 // no shoe landed, there was nothing to add.
 pub spec fn Show.has_learned_her_landing(self, before: Routine) -> Bool {
   if @landing.taps.is_empty() { return @routine == before }
-  @routine.has_added(@landing, before, before.next_to_go())
+  @routine.has_added(@landing, before, @leaving)
     and @act == :dazed
     and @is_debut
     and @number == @routine.lessons.size - 1
@@ -163,6 +169,9 @@ pub fn Show.tick(edit self, footfalls: [Step], has_settled: Bool) {
   } else {
     @routine == old @routine
   }
+
+  // No accident pushes out a starred lesson, or any but the one that was leaving.
+  claim @routine.has_the_starred_of(old @routine) and @leaving == old @leaving
 
   // She goes on to dance that same lesson, from its start.
   claim if old @act is :dazed | :rising | :inspired {
@@ -210,6 +219,7 @@ pub spec fn Show.has_been_caught(self, before: Routine) -> Bool {
 pub fn Show.catch_her(edit self) {
   claim if old @act != :tumbling { self == old self }
   claim @act != :tumbling and @landing == old @landing
+  claim @routine.has_the_starred_of(old @routine) and @leaving == old @leaving
   claim if old @act == :tumbling { @clock == 0 and @has_been_caught(old @routine) }
 
   if @act != :tumbling { return }
@@ -233,7 +243,9 @@ pub fn Show.forget(edit self, id: Int) {
   index = @routine.lessons.find_where(lesson => lesson.id == id) else return
   var routine = copy @routine
   routine.forget(index)
-  if @act == :tumbling or index > @number {
+  if @act == :tumbling {
+    self = Show { ..self, routine, leaving: none }
+  } else if index > @number {
     @routine = routine
   } else if index < @number {
     self = Show { ..self, routine, number: @number - 1 }
@@ -242,6 +254,27 @@ pub fn Show.forget(edit self, id: Int) {
     number = if index < routine.lessons.size { index } else { 0 }
     self = Show { ..self, routine, act, number, clock: 0, is_debut: false }
   }
+}
+
+// Just that star has changed, and she's at the same moment of the same act.
+pub spec fn Show.has_toggled_star(self, id: Int, before: Show) -> Bool {
+  @routine.has_toggled_star(id, before.routine)
+    and self == Show { ..before, routine: @routine, leaving: @leaving }
+}
+
+pub fn Show.toggle_star(edit self, id: Int) {
+  claim @has_toggled_star(id, old self)
+  claim @steps() == (old self).steps()
+
+  // Once a card has made way for a crash, a star on any other doesn't change which one goes.
+  claim if (old self).is_sure_to_learn() and old @leaving is some(place) {
+    @leaving == place or @routine.lessons[place].id == id
+  }
+
+  var routine = copy @routine
+  routine.toggle_star(id)
+  is_settled = @is_sure_to_learn() and routine.can_give_up(@leaving)
+  self = Show { ..self, routine, leaving: if is_settled { @leaving } else { routine.next_to_go() } }
 }
 
 fn Show.end_act(edit self) {
@@ -267,7 +300,7 @@ fn Show.end_tumble(edit self) {
   proved require @act == :tumbling
 
   if @landing.taps.is_empty() { return @start_from_the_top() }
-  @routine.learn(@landing, @routine.next_to_go())
+  @routine.learn(@landing, @leaving)
   @number = @routine.lessons.size - 1
   @is_debut = true
   @begin(:dazed)

@@ -112,3 +112,48 @@ test "a crash that runs out its ten seconds is learned, and can be kept" {
   expect show.routine.lessons[0].rhythm.taps.size == 2000
   expect read_routine(json.encode(show.routine)) == show.routine
 }
+
+fn ids(show: Show) -> List<Int> { show.routine.lessons.map(lesson => lesson.id) }
+
+// She has four lessons with a star on the first, and is this many taps into a crash.
+fn mid_crash(taps: Int) -> Show {
+  var show = show_of(4)
+  show.toggle_star(1)
+  show.throw()
+  for pair in 0..taps { show.tick([step(pair)], false) }
+  show
+}
+
+test "a star that changes in a crash counts until a card has made way" {
+  (taps, id, kept) = each(
+    (2, 1, [2, 3, 4, 5]),
+    (2, 2, [1, 2, 4, 5]),
+    (3, 1, [1, 3, 4, 5]),
+    (3, 3, [1, 3, 4, 5]),
+    // The lesson that has made way has no button, but even a late star saves it.
+    (3, 2, [1, 2, 4, 5]),
+  )
+  var show = mid_crash(taps)
+  show.toggle_star(id)
+  show.tick([], true)
+  expect ids(show) == kept
+}
+
+test "forgetting a lesson in a crash spares the one that had made way" {
+  var show = mid_crash(3)
+  show.forget(1)
+  show.catch_her()
+  expect ids(show) == [2, 3, 4, 5]
+}
+
+test "stars that go on and off at any tick change no tap of her dance" (presses: List<(u8, u8)>) {
+  var plain = show_of(4), starred = show_of(4)
+  for (id, ticks) in presses {
+    starred.toggle_star(1 + id % 4)
+    for _ in 0..ticks {
+      plain.tick([], true)
+      starred.tick([], true)
+      expect (starred.act, starred.steps()) == (plain.act, plain.steps())
+    }
+  }
+}

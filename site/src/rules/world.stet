@@ -146,6 +146,13 @@ pub fn World.forget(edit self, lesson_id: Int) {
   @show.forget(lesson_id)
 }
 
+pub fn World.toggle_star(edit self, lesson_id: Int) {
+  claim @show.has_toggled_star(lesson_id, old @show)
+  claim identical(self, World { ..old self, show: @show })
+
+  @show.toggle_star(lesson_id)
+}
+
 spec fn steps_in(cues: [Cue]) -> [Step] {
   cues.filter_map(cue => if cue is :step(step) { some(step) } else { none })
 }
