@@ -7,6 +7,7 @@
   --font-heading: var(--font-sans);
   --stalls: #24142a;
   --plum: #432649;
+  --teal: #14494f;
   --gold: #f3bd3f;
   --cream: #faeed1;
   --lilac: #cdb3d2;
@@ -122,6 +123,14 @@ footer {
 .lesson h2 { margin: 0; font-size: 0.9rem; line-height: 1.25 }
 .lesson small { color: var(--lilac); font-size: 0.72rem; line-height: 1.2 }
 .lesson button { position: absolute; top: 0.15rem; right: 0.15rem; border-radius: 50%; color: var(--lilac) }
+.lesson .star { right: 2.9rem }
+.star svg { width: 1.15rem; height: 1.15rem }
+
+/* Gold is kept for the card that she's dancing. */
+.starred { background: var(--teal) }
+.starred .star { background: none; color: var(--cream) }
+.starred .star svg { fill: currentColor }
+
 .lesson > svg { width: 100%; height: 100% }
 .lesson line { stroke: var(--gold); stroke-width: 2; stroke-linecap: round }
 .staff { stroke: #ffffff18 }

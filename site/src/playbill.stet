@@ -28,12 +28,20 @@ pub view Playbill() {
 }
 
 view Card(score: Score, playhead: Playhead?) {
-  <li class="lesson" aria-current={playhead is not none}>
+  <li class="lesson" class.starred={score.is_starred} aria-current={playhead is not none}>
     <h2>{score.title}</h2>
     <small>{score.summary()}</small>
     if score.is_learned {
       <button
-        class="ghost icon small"
+        class="star ghost icon small"
+        aria-label="Star {score.title}, lesson {score.id}"
+        aria-pressed={score.is_starred}
+        on.click={theater.toggle_star(score.id)}
+      >
+        <Icon name={icons.star}/>
+      </button>
+      <button
+        class="forget ghost icon small"
         aria-label="Forget {score.title}, lesson {score.id}"
         on.click={theater.forget(score.id)}
       >

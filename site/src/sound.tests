@@ -251,6 +251,23 @@ test "she dances a Drum Solo's booms on the bare floor, and a roll's taps on the
   expect is_solid(tab, 0.0, 135.0) and tab.texts(css("h2")) == ["Drum Solo", "Rattling Roll"]
 }
 
+test "a star that goes on, off and on in the middle of a Drum Solo changes no tap of it" {
+  set_time_limit(240s)
+  tab = take_seat()
+  tab.click("Drum")
+  solo = crash_after(tab, "Drop her flat")
+  (so_far, extra_beats) = (Speaker.play.calls.size, times_heard(:extra_beat))
+  for (taps, is_on) in [(1, true), (6, false), (11, true)] {
+    listen_until(100ms, () => taps_since(so_far).size >= taps)
+    tab.click("Star Drum Solo, lesson 1")
+    expect tab.attribute("Star Drum Solo, lesson 1", "aria-pressed") == "{is_on}"
+    expect taps_since(so_far).size < solo.size
+  }
+
+  _ = debut()
+  expect taps_since(so_far) == solo and times_heard(:extra_beat) == extra_beats + 1
+}
+
 test "towed off the stairs and back across them, she misses no step of her Stair Dance" {
   set_time_limit(240s)
   tab = take_seat()

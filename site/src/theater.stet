@@ -65,6 +65,8 @@ pub fn call_stagehand(trick: Trick) {
 
 pub fn forget(lesson_id: Int) { @world.forget(lesson_id) }
 
+pub fn toggle_star(lesson_id: Int) { @world.toggle_star(lesson_id) }
+
 pub fn toggle(prop: Prop) {
   @world.toggle(prop)
   memory.keep_props(@world.arrangement)

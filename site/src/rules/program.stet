@@ -11,14 +11,14 @@ const shortest_score = 340
 // For this many ticks after a prop comes out, the caption says how to move it.
 const hint_time = 2000
 
-pub data Score { key id: Int, title: Text, rhythm: Rhythm, is_learned: Bool }
+pub data Score { key id: Int, title: Text, rhythm: Rhythm, is_learned: Bool, is_starred: Bool }
 
 // A crash gets its score once it's sure to be learned, and that's filled in as the rest of it
 // lands.
 pub fn scores(world: World) -> List<Score> {
   // One or two taps neither get a card nor push one out.
   claim if world.show.act != :tumbling or world.show.landing.taps.size < 3 {
-    result.map(score => Lesson { id: score.id, rhythm: score.rhythm }) == world.show.routine.lessons
+    result.map(score => Lesson { id: score.id, rhythm: score.rhythm, is_starred: score.is_starred }) == world.show.routine.lessons
   }
 
   var routine = copy world.show.routine
@@ -26,7 +26,7 @@ pub fn scores(world: World) -> List<Score> {
   routine.lessons.map(lesson => {
     is_learned = lesson.id <= world.show.routine.taught
     title = if is_learned { lesson.style().title } else { "Crash!" }
-    Score { id: lesson.id, title, rhythm: lesson.rhythm, is_learned }
+    Score { id: lesson.id, title, rhythm: lesson.rhythm, is_learned, is_starred: lesson.is_starred }
   })
 }
 

@@ -2,7 +2,7 @@ import ./helpers { rhythm_of }
 import ./spine { Room }
 
 fn summary_of(taps: [(Int, Int)]) -> Text {
-  Score { id: 1, title: "", rhythm: rhythm_of(taps), is_learned: true }.summary()
+  Score { id: 1, title: "", rhythm: rhythm_of(taps), is_learned: true, is_starred: false }.summary()
 }
 
 test "a summary counts the taps, and gives their time if there are several" {

@@ -1,0 +1,117 @@
+import test_tabs { BrowserTab, becomes_true, css, open_tab, wait }
+import ./audience { happens_soon, teach }
+
+with test_tabs
+
+// Lessons are lettered in the order in which they're taught.
+const letters: List<Text> = ["A", "B", "C", "D", "E", "F", "G"]
+
+fn first_visit() -> BrowserTab {
+  tab = open_tab("/")
+  tab.resize(1280, 800)
+  tab.set_frame_rate(10)
+  tab
+}
+
+fn teach_lessons(tab: BrowserTab, count: Int) {
+  for _ in 0..count { teach(tab, "Drop her flat") }
+}
+
+// The button of a lettered lesson, among those that `selector` finds.
+fn button(selector: Str, letter: Str) -> Text {
+  index = letters.find_where(other => other == letter) else panic("there's no such letter")
+  css("{selector}[aria-label$='lesson {index + 1}']")
+}
+
+fn star(letter: Str) -> Text { button(".star", letter) }
+
+fn is_lit(tab: BrowserTab, letter: Str) -> Bool {
+  tab.count(button("[aria-current=true] .star", letter)) == 1
+}
+
+// The cards as a screen reader finds them, as in "A* C Crash!", where A has a star.
+fn playbill(tab: BrowserTab) -> Text {
+  var cards = List<Text>()
+  for place, title in tab.texts(css(".lesson h2")) {
+    card = ".lesson:nth-child({place + 1})"
+    if tab.count(css("{card} button")) == 0 {
+      cards.push(title)
+      continue
+    }
+
+    id = tab.name_of(css("{card} .star")).strip_prefix("Star {title}, lesson ")?.to_int()
+    is_starred = tab.attribute(css("{card} .star"), "aria-pressed") == "true"
+    expect tab.count(css("{card}.starred")) == if is_starred { 1 } else { 0 }
+    cards.push(
+      letters[(id else panic("a star is misnamed")) - 1] + if is_starred { "*" } else { "" }
+    )
+  }
+
+  cards.join(" ")
+}
+
+// The next cards that light up, with a dash each time that none is lit, as when she bows.
+fn watch(tab: BrowserTab, count: Int) -> Text {
+  var seen = List<Text>()
+  while seen.size < count {
+    lit = letters.first_where(letter => is_lit(tab, letter)) else "-"
+    if seen.last() != lit { seen.push(lit) }
+    wait(300ms)
+  }
+
+  seen.join(" ")
+}
+
+test "the oldest card without a star makes way for a crash, and she loops through the rest" {
+  set_time_limit(240s)
+  tab = first_visit()
+  teach_lessons(tab, 4)
+  tab.click(star("A"))
+  expect playbill(tab) == "A* B C D"
+  tab.click("Whip her tail")
+  expect happens_soon(() => tab.is_visible("Crash!"))
+  expect playbill(tab) == "A* C D Crash!"
+  expect becomes_true(5s, () => tab.is_visible("Rattling Roll"))
+  expect playbill(tab) == "A* C D E"
+  expect watch(tab, 9) == "- E - A C D E - A"
+}
+
+test "two stars outlast two accidents, and a lesson whose star is taken off goes next" {
+  set_time_limit(240s)
+  tab = first_visit()
+  teach_lessons(tab, 4)
+  for letter in ["A", "C"] { tab.click(star(letter)) }
+  teach_lessons(tab, 1)
+  expect playbill(tab) == "A* C* D E"
+  teach_lessons(tab, 1)
+  expect playbill(tab) == "A* C* E F"
+  tab.click(star("A"))
+  teach_lessons(tab, 1)
+  expect playbill(tab) == "C* E F G"
+}
+
+test "a starred lesson is forgotten at once, and its star goes with it" {
+  set_time_limit(240s)
+  tab = first_visit()
+  teach_lessons(tab, 2)
+  tab.click(star("A"))
+  teach_lessons(tab, 2)
+  expect playbill(tab) == "A* B C D"
+  tab.click(button(".forget", "A"))
+  expect playbill(tab) == "B C D"
+  teach_lessons(tab, 1)
+  expect playbill(tab) == "B C D E"
+}
+
+test "taking a star off during a crash moves no card" {
+  set_time_limit(240s)
+  tab = first_visit()
+  teach_lessons(tab, 4)
+  tab.click(star("A"))
+  tab.click("Whip her tail")
+  expect happens_soon(() => tab.is_visible("Crash!"))
+  tab.click(star("A"))
+  expect playbill(tab) == "A C D Crash!"
+  expect becomes_true(5s, () => tab.is_visible("Rattling Roll"))
+  expect playbill(tab) == "A C D E"
+}
