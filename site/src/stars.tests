@@ -1,5 +1,5 @@
 import test_tabs { BrowserTab, becomes_true, css, open_tab, wait }
-import ./audience { happens_soon, teach }
+import ./audience { cards, happens_soon, reload, shapes, teach }
 
 with test_tabs
 
@@ -31,23 +31,23 @@ fn is_lit(tab: BrowserTab, letter: Str) -> Bool {
 
 // The cards as a screen reader finds them, as in "A* C Crash!", where A has a star.
 fn playbill(tab: BrowserTab) -> Text {
-  var cards = List<Text>()
+  var found = List<Text>()
   for place, title in tab.texts(css(".lesson h2")) {
     card = ".lesson:nth-child({place + 1})"
     if tab.count(css("{card} button")) == 0 {
-      cards.push(title)
+      found.push(title)
       continue
     }
 
     id = tab.name_of(css("{card} .star")).strip_prefix("Star {title}, lesson ")?.to_int()
     is_starred = tab.attribute(css("{card} .star"), "aria-pressed") == "true"
     expect tab.count(css("{card}.starred")) == if is_starred { 1 } else { 0 }
-    cards.push(
+    found.push(
       letters[(id else panic("a star is misnamed")) - 1] + if is_starred { "*" } else { "" }
     )
   }
 
-  cards.join(" ")
+  found.join(" ")
 }
 
 // The next cards that light up, with a dash each time that none is lit, as when she bows.
@@ -114,4 +114,48 @@ test "taking a star off during a crash moves no card" {
   expect playbill(tab) == "A C D Crash!"
   expect becomes_true(5s, () => tab.is_visible("Rattling Roll"))
   expect playbill(tab) == "A C D E"
+}
+
+test "a reload keeps a star, which still saves its lesson" {
+  set_time_limit(240s)
+  tab = first_visit()
+  teach_lessons(tab, 4)
+  before = cards(tab)
+  tab.click(star("A"))
+  reload(tab)
+  expect playbill(tab) == "A* B C D" and cards(tab) == before
+  teach_lessons(tab, 1)
+  expect playbill(tab) == "A* C D E"
+}
+
+// This is the form in which the page kept a routine before there were stars.
+const starless = `{"lessons":[{"id":2,"rhythm":{"taps":[`
+  + `{"at":0,"step":{"pair":4,"force":90,"surface":"drum"}},`
+  + `{"at":60,"step":{"pair":5,"force":40,"surface":"stairs"}}],"ticks_heard":110}},`
+  + `{"id":3,"rhythm":{"taps":[{"at":0,"step":{"pair":9,"force":20,"surface":"floor"}}],`
+  + `"ticks_heard":50}}],"taught":3}`
+
+fn visit_with(routine: Str) -> BrowserTab {
+  tab = first_visit()
+  tab.store(:local, "routine", routine)
+  reload(tab)
+  tab
+}
+
+test "a routine from before there were stars comes back whole, with none" {
+  tab = visit_with(starless)
+  expect playbill(tab) == "B C" and shapes(tab) == (1, 1, 1)
+  expect cards(tab) == ["Quick Shuffle", "2 taps in 0.3 s", "Little Stamp", "1 tap"]
+  for _ in 0..2 { tab.click(star("B")) }
+  expect tab.stored(:local, "routine")?.replace(`,"is_starred":false`, "") == starless
+}
+
+test "a star that's put back as it was when the page opened is kept that way" {
+  set_time_limit(120s)
+  tab = visit_with(starless)
+  for (presses, kept) in [(2, "B C"), (1, "B* C"), (2, "B* C"), (1, "B C")] {
+    for _ in 0..presses { tab.click(star("B")) }
+    reload(tab)
+    expect playbill(tab) == kept
+  }
 }

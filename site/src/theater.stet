@@ -19,8 +19,9 @@ const nudge_length = 25
 
 const first_camera = Camera { width: 1280.0, height: 660.0 }
 
-var opening_routine = memory.recall()
-pub var world = World(first_camera.room(), @opening_routine, memory.recall_props())
+// Her routine as this tab last read or kept it.
+var kept_routine = memory.recall()
+pub var world = World(first_camera.room(), @kept_routine, memory.recall_props())
 var camera = first_camera
 var unspent_ms = 0.0
 
@@ -132,15 +133,16 @@ fn let_go() {
 
 // Only a change is kept, so a tab that just opens or dances can't undo what another has learned.
 task keep_her_routine {
-  run while @world.show.routine != @opening_routine
   restart on @world.show.routine
 
-  memory.keep(@world.show.routine)
+  if @world.show.routine == @kept_routine { return }
+  @kept_routine = @world.show.routine
+  memory.keep(@kept_routine)
 }
 
 // She may be dancing before anything is pressed, and some browsers allow sound even so.
 task ask_for_sound {
-  if not @opening_routine.lessons.is_empty() { sound.wake() }
+  if not @kept_routine.lessons.is_empty() { sound.wake() }
 }
 
 // A button that's released in another window may never be reported.
