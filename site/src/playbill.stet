@@ -36,6 +36,7 @@ view Card(score: Score, playhead: Playhead?) {
         class="star ghost icon small"
         aria-label="Star {score.title}, lesson {score.id}"
         aria-pressed={score.is_starred}
+        aria-disabled={theater.world.show.routine.refuses_star(score.id)}
         on.click={theater.toggle_star(score.id)}
       >
         <Icon name={icons.star}/>

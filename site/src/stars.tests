@@ -159,3 +159,26 @@ test "a star that's put back as it was when the page opened is kept that way" {
     expect playbill(tab) == kept
   }
 }
+
+test "a fourth star is refused, the caption says why, and she goes on learning" {
+  set_time_limit(240s)
+  refusal = "Three stars at most: she needs one card for her next accident."
+  tab = first_visit()
+  teach_lessons(tab, 4)
+  for letter in ["A", "B", "D"] { tab.click(star(letter)) }
+  expect tab.is_disabled(star("C")) and tab.is_enabled(star("D")) and not tab.is_visible(refusal)
+  tab.point_at(star("C"), 14.0, 14.0)
+  tab.pointer_down()
+  tab.pointer_up()
+  wait(4800ms)
+  expect playbill(tab) == "A* B* C D*" and tab.texts(css("[role=status].caption")) == [refusal]
+  wait(400ms)
+  expect not tab.is_visible(refusal)
+
+  teach_lessons(tab, 1)
+  expect playbill(tab) == "A* B* D* E"
+  tab.press_in(star("E"), "enter")
+  expect tab.is_visible(refusal) and tab.is_focused(star("E"))
+  for letter in ["B", "E"] { tab.click(star(letter)) }
+  expect playbill(tab) == "A* B D* E*" and not tab.is_visible(refusal)
+}

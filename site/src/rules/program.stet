@@ -11,6 +11,9 @@ const shortest_score = 340
 // For this many ticks after a prop comes out, the caption says how to move it.
 const hint_time = 2000
 
+// For this many ticks after a star is refused, the caption says why.
+const refusal_time = 1000
+
 pub data Score { key id: Int, title: Text, rhythm: Rhythm, is_learned: Bool, is_starred: Bool }
 
 // A crash gets its score once it's sure to be learned, and that's filled in as the rest of it
@@ -55,6 +58,10 @@ pub fn playhead(world: World) -> Playhead? {
 
 pub fn caption(world: World) -> Str {
   if world.is_red_shoe_held() { return "The red shoe has no idea what you mean." }
+  if world.star_refused_at is some(tick) and world.now - tick <= refusal_time {
+    return "Three stars at most: she needs one card for her next accident."
+  }
+
   if prop_hint(world) is some(hint) { return hint }
   match world.show.act {
     :waiting => "Grab her anywhere, pull until she goes thin, and let fly."

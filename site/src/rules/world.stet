@@ -34,6 +34,8 @@ pub type World {
   pub readonly latest_extra_beat: Int? = none,
   // The prop that was last brought out, and when.
   pub readonly latest_arrival: (Prop, Int)? = none,
+  // When a star was last pressed, if that one was refused.
+  pub readonly star_refused_at: Int? = none,
   pub readonly dents: List<Dent> = [],
   // The drum's skin gives too, but it springs back.
   pub readonly drumbeats: List<Dent> = [],
@@ -148,8 +150,9 @@ pub fn World.forget(edit self, lesson_id: Int) {
 
 pub fn World.toggle_star(edit self, lesson_id: Int) {
   claim @show.has_toggled_star(lesson_id, old @show)
-  claim identical(self, World { ..old self, show: @show })
+  claim identical(self, World { ..old self, show: @show, star_refused_at: @star_refused_at })
 
+  @star_refused_at = if @show.routine.refuses_star(lesson_id) { @now } else { none }
   @show.toggle_star(lesson_id)
 }
 
