@@ -63,7 +63,7 @@ Nearly all the proofs are about site/src/rules, and stop at the functions that t
 - That's settled when its card makes way for "Crash!". Taking a star off an older lesson after that doesn't change which one goes. Forgetting a lesson then makes room, so the card that made way comes back.
 - A star doesn't move its card, interrupt her, or change how or when she dances. The × forgets a lesson, starred or not.
 - A starred card is teal, and its star is filled in. The card that she's dancing has a gold ring, starred or not.
-- The star is to the left of the ×. In a window up to 1,000 pixels wide, where a title needs that room, it's below the ×, and the score is narrower.
+- The star is to the left of the ×. In a window up to 1,000 pixels wide, where a title needs that room, it's below the ×, and the score is narrower. On a phone that's on its side there's no room there either, so it's to the left of the score.
 - A reload keeps the stars. A routine from before there were stars comes back with none.
 
 ## The drum and the stairs

@@ -120,7 +120,7 @@ footer {
 }
 
 .lesson[aria-current="true"] { box-shadow: 0 0 0 2px var(--gold), var(--clay-edge) }
-.lesson h2 { margin: 0; font-size: 0.9rem; line-height: 1.25 }
+.lesson h2 { justify-self: start; margin: 0; font-size: 0.9rem; line-height: 1.25 }
 .lesson small { color: var(--lilac); font-size: 0.72rem; line-height: 1.2 }
 .lesson button { position: absolute; top: 0.15rem; right: 0.15rem; border-radius: 50%; color: var(--lilac) }
 .lesson .star { right: 2.9rem }
@@ -137,6 +137,12 @@ footer {
 .tap { stroke: var(--stalls); stroke-width: 0.7 }
 .tap.to-come { opacity: 0.4 }
 .extra { fill: #f5202a; stroke: var(--cream); stroke-width: 1.2 }
+
+/* The title needs the top of a narrow card, so the star goes in the corner below the ×. */
+@media (max-width: 1000px) {
+  .lesson .star { top: auto; right: 0; bottom: 0; width: 2.55rem; height: 2.25rem; min-height: 0 }
+  .lesson > svg { width: calc(100% - 1.8rem) }
+}
 
 @media (max-width: 900px) {
   .caption { font-size: 0.85rem }
@@ -164,4 +170,10 @@ footer {
   .caption { font-size: 0.75rem }
   .controls button { min-height: 0; height: 2.1rem }
   .lesson small { visibility: hidden; height: 0 }
+}
+
+/* A card that's low as well as narrow has no room below the ×, so the star takes the other corner. */
+@media (max-width: 1000px) and (max-height: 520px) and (orientation: landscape) {
+  .lesson .star { right: auto; left: 0; width: 2.25rem; height: 2rem }
+  .lesson > svg { justify-self: end }
 }

@@ -1,5 +1,8 @@
-import test_tabs { BrowserTab, becomes_true, css, open_tab, wait }
+import json
+import test_tabs { BoundingBox, BrowserTab, becomes_true, css, open_blank_tab, open_tab, wait }
 import ./audience { cards, happens_soon, reload, shapes, teach }
+import ./rules/helpers { rhythm_of }
+import ./rules/routine { Routine }
 
 with test_tabs
 
@@ -143,6 +146,7 @@ fn visit_with(routine: Str) -> BrowserTab {
 }
 
 test "a routine from before there were stars comes back whole, with none" {
+  set_time_limit(120s)
   tab = visit_with(starless)
   expect playbill(tab) == "B C" and shapes(tab) == (1, 1, 1)
   expect cards(tab) == ["Quick Shuffle", "2 taps in 0.3 s", "Little Stamp", "1 tap"]
@@ -181,4 +185,70 @@ test "a fourth star is refused, the caption says why, and she goes on learning" 
   expect tab.is_visible(refusal) and tab.is_focused(star("E"))
   for letter in ["B", "E"] { tab.click(star(letter)) }
   expect playbill(tab) == "A* B D* E*" and not tab.is_visible(refusal)
+}
+
+// Four Runaway Gallops, which have the longest title.
+fn gallops() -> Text {
+  var routine = Routine()
+  for _ in 0..4 {
+    routine.learn(rhythm_of(List.filled_by(20, i => (i * 15, i % 10))), none)
+  }
+
+  json.encode(routine)
+}
+
+fn grown(box: BoundingBox, by: F64) -> BoundingBox {
+  BoundingBox {
+    x: box.x - by,
+    y: box.y - by,
+    width: box.width + 2.0 * by,
+    height: box.height + 2.0 * by,
+  }
+}
+
+test "on a touch screen, each star is clear of its title and its ×, and takes a finger" {
+  set_time_limit(240s)
+  tab = open_blank_tab()
+  tab.add_touch_screen()
+  tab.visit("/")
+  tab.store(:local, "routine", gallops())
+  reload(tab)
+  tab.set_frame_rate(2)
+  for (width, height) in [(390, 800), (320, 568), (667, 375), (721, 900), (1001, 700)] {
+    tab.resize(width, height)
+    (footer, places) = (tab.bounding_box(css("footer")), tab.bounding_boxes(css(".lesson")))
+    expect footer.y + footer.height <= F64(height)
+    expect not tab.overflows_horizontally(css("html, .lesson"))
+    for place, letter in letters[..4] {
+      box = tab.bounding_box(star(letter))
+      expect box.width >= 36.0 and box.height >= 32.0
+      expect not box.overlaps(tab.bounding_boxes(css(".lesson h2"))[place])
+      expect tab.bounding_boxes(css(".forget")).all(cross => not grown(box, 7.0).overlaps(cross))
+      tab.tap(star(letter))
+      expect playbill(tab) == "A B C D".replace(letter, "{letter}*")
+      expect tab.bounding_boxes(css(".lesson")) == places
+
+      // On a phone, there's an × above the star, and in the top row another below it. These
+      // keep just inside the edges, since a button shrinks by a pixel while it's pressed.
+      for (y, mark) in [(3.0, ""), (box.height - 3.0, "*"), (box.height / 2.0, "")] {
+        tab.finger_down(star(letter), box.width / 2.0, y)
+        tab.finger_up()
+        expect playbill(tab) == "A B C D".replace(letter, letter + mark)
+      }
+    }
+  }
+}
+
+test "the keyboard puts a star on and takes it off, and the focus stays on it" {
+  set_time_limit(120s)
+  tab = visit_with(gallops())
+  (width, height) = each((390, 800), (320, 568))
+  tab.resize(width, height)
+  tab.focus("Sound")
+  for _ in 0..3 { tab.press("tab") }
+  for (key, expected) in [("enter", "A B* C D"), ("space", "A B C D")] {
+    tab.press(key)
+    wait(2s)
+    expect playbill(tab) == expected and tab.is_focused(star("B"))
+  }
 }
