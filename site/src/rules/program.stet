@@ -21,7 +21,25 @@ pub data Score { key id: Int, title: Text, rhythm: Rhythm, is_learned: Bool, is_
 pub fn scores(world: World) -> List<Score> {
   // One or two taps neither get a card nor push one out.
   claim if world.show.act != :tumbling or world.show.landing.taps.size < 3 {
-    result.map(score => Lesson { id: score.id, rhythm: score.rhythm, is_starred: score.is_starred }) == world.show.routine.lessons
+    result.map(score => Lesson { id: score.id, rhythm: score.rhythm, is_starred: score.is_starred })
+      == world.show.routine.lessons
+  }
+
+  // After that, the card that makes way is the one that's leaving, and the crash's is the last.
+  claim if world.show.act == :tumbling and world.show.landing.taps.size >= 3 {
+    staying = if world.show.leaving is some(place) {
+      world.show.routine.lessons[..place] + world.show.routine.lessons[place + 1..]
+    } else {
+      world.show.routine.lessons
+    }
+
+    result.size == staying.size + 1
+      and not result[staying.size].is_learned
+      and not result[staying.size].is_starred
+      and every i, lesson in staying {
+        result[i].is_learned
+          and (result[i].id, result[i].is_starred) == (lesson.id, lesson.is_starred)
+      }
   }
 
   var routine = copy world.show.routine

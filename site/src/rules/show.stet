@@ -101,9 +101,13 @@ pub fn Show.progress(self) -> F64 { F64(@clock) / F64(@duration()) }
 pub fn Show.throw(edit self) {
   claim @act == :tumbling and @clock == 0 and @landing.taps.is_empty() and @routine == old @routine
 
-  @landing = Rhythm()
-  @leaving = @routine.next_to_go()
-  @begin(:tumbling)
+  self = Show {
+    ..self,
+    act: :tumbling,
+    clock: 0,
+    landing: Rhythm(),
+    leaving: @routine.next_to_go(),
+  }
 }
 
 // The most ticks that she can still spend on an accident, which is under 12 seconds' worth.
@@ -303,7 +307,8 @@ fn Show.end_tumble(edit self) {
   @routine.learn(@landing, @leaving)
   @number = @routine.lessons.size - 1
   @is_debut = true
-  @begin(:dazed)
+  @act = :dazed
+  @clock = 0
 }
 
 fn Show.start_from_the_top(edit self) {
@@ -313,7 +318,7 @@ fn Show.start_from_the_top(edit self) {
 }
 
 fn Show.begin(edit self, act: Act) {
-  proved require act == :waiting or act == :tumbling or @number < @routine.lessons.size
+  proved require act == :waiting or (act != :tumbling and @number < @routine.lessons.size)
   proved require act != :waiting or @routine.lessons.is_empty()
 
   @act = act

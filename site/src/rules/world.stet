@@ -169,6 +169,28 @@ fn ticked(show: Show, footfalls: [Step], has_settled: Bool) -> Show {
   next
 }
 
+// Two shows that are at the same moment of the same dance, whatever their stars.
+spec fn are_in_step(a: Show, b: Show) -> Bool {
+  (a.act, a.clock, a.number) == (b.act, b.clock, b.number)
+    and (a.is_debut, a.bows_taken) == (b.is_debut, b.bows_taken)
+    and a.routine.lessons.size == b.routine.lessons.size
+    and every i, lesson in a.routine.lessons { lesson.rhythm == b.routine.lessons[i].rhythm }
+}
+
+// A star leaves a show in step with one that didn't get it. Until her next accident, they stay in
+// step, and she dances the same taps in both.
+pub proof fn stars_change_no_tap(a: Show, b: Show, id: Int, footfalls: [Step], has_settled: Bool) {
+  claim if a.has_toggled_star(id, b) { are_in_step(a, b) }
+  claim if are_in_step(a, b) { a.steps() == b.steps() }
+
+  // The bounds only keep her counts from overflowing, which would take millions of years.
+  claim if are_in_step(a, b)
+      and a.act != :tumbling
+      and max(a.clock, a.bows_taken) < Size.largest() {
+    are_in_step(ticked(a, footfalls, has_settled), ticked(b, footfalls, has_settled))
+  }
+}
+
 // Moves on by one tick, and returns what's heard in it.
 pub fn World.tick(edit self) -> List<Cue> {
   // The show moves on by just one tick, and is told of every footfall that the physics reports.
