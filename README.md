@@ -1,6 +1,6 @@
 # Tap Lessons for a Centipede
 
-Stretch and fling a plasticine centipede. She lands a pair of shoes at a time, decides that this was choreography, and dances it back to you. Her last four accidents become a looping routine, which is written out as little scores under the stage. It's best with the sound on, since each pair of shoes has its own note.
+Stretch and fling a plasticine centipede. She lands a pair of shoes at a time, decides that this was choreography, and dances it back to you. Her last four accidents become a looping routine, which is written out as little scores under the stage, and a star keeps a favorite in it. It's best with the sound on, since each pair of shoes has its own note.
 
 | To | Do this |
 |-|-|
@@ -9,9 +9,10 @@ Stretch and fling a plasticine centipede. She lands a pair of shoes at a time, d
 | Teach a roll | Whip her tail upward, or crack it up and down like a rope, and let go |
 | Tow her while she dances | Tug slowly. A yank stretches her instead |
 | Stop the extra beat | Grab the red shoe |
+| Keep a favorite | Press the star on its card |
 | Set the stage | Press "Drum" or "Stairs", and drag that prop, or press ← or → on its button |
 
-The three gold buttons have a glove throw her for you, and work from the keyboard. Tabbing to them shows two more, which tug her along and catch the red shoe. The × on a score forgets that lesson. A reload keeps her routine, the props, and whether the sound is on.
+The three gold buttons have a glove throw her for you, and work from the keyboard. Tabbing to them shows two more, which tug her along and catch the red shoe. The × on a score forgets that lesson. A reload keeps her routine, its stars, the props, and whether the sound is on.
 
 It's written in Stet, whose pages are experimental. It needs Node 22.15 or later, and its tests need Chromium, which is the only browser that it has been tried in. The script in test/ also needs Python 3.10 or later.
 
@@ -46,12 +47,16 @@ Nearly all the proofs are about site/src/rules, and stop at the functions that t
 - Proved: within a fall, each launch from the drum is slower than the landing that caused it, and at most 70% as fast as the launch before. There's a slowest launch, so they come to an end.
 - Only tested: that the props are drawn where they are, and follow a pointer or a key. So is all that her body does about them: that the bounces of a flat drop come softer and sooner, and last longer from higher up, that the stairs don't bounce her, that a side is silent, that only the floor dents, and that she's lifted, lowered and towed across them without learning anything.
 
-**She keeps her last four accidents.**
-- Proved: an accident in which a shoe lands makes exactly one lesson, unless she's caught after just one or two taps. Those change neither her routine nor its scores, and she starts again from the top. A new lesson goes at the end, and pushes out only the oldest, and only when there are already four. She dances it by itself and bows, and then loops through them all in order, with a bow after the last. Forgetting a lesson removes just that one, and doesn't disturb a crash or another lesson. No lesson is a "Huge Stomp" unless all ten pairs land at once, and hard. A lesson is named for a prop just when it has three or more taps on it.
+**She keeps four accidents: those with a star, and the latest of the rest.**
+- Proved: an accident in which a shoe lands makes exactly one lesson, unless she's caught after just one or two taps. Those change neither her routine nor its scores, and she starts again from the top. A new lesson goes at the end, without a star. It pushes out just one, and only when there are already four. That's the oldest that had no star at the crash's third tap, or at its end if it had fewer, and its card is the one that makes way for "Crash!". She dances it by itself and bows, and then loops through them all in order, with a bow after the last. Forgetting a lesson removes just that one, and doesn't disturb a crash or another lesson. No lesson is a "Huge Stomp" unless all ten pairs land at once, and hard. A lesson is named for a prop just when it has three or more taps on it.
 - Only tested: that the cards show those lessons, and light up the one that she's dancing, and that a flat drop of 220 or more is hard, where one of 40 or less isn't.
 
+**A star keeps a lesson, and does nothing else.**
+- Proved: no accident pushes out a starred lesson, whether it runs its course or she's caught. A star goes on whenever it's asked for, unless it would be the fourth, and always comes off. That changes no other lesson, no tap, and nothing about her body, the hand or the red shoe. Until her next accident, she dances the same taps at the same ticks as she would have without it. Once a card has made way for a crash, a star on another doesn't change which one goes.
+- Only tested: that the button stars its own lesson by mouse, finger and keyboard, keeps the focus, and gives a screen reader its name and state. So is that a fourth star is marked as unavailable and explained, and that in five windows from 320 to 1,001 pixels wide, each star is clear of its title and at least 7 pixels from every ×. The colors were only looked at.
+
 **A reload keeps her routine.**
-- Proved: a routine that's written as text reads back as the same lessons in the same order, with the same pairs, times, forces and surfaces, unless she has had over a billion accidents. A show that opens with a routine starts at the top of it. The props' places read back too.
+- Proved: a routine that's written as text reads back as the same lessons in the same order, with the same stars, pairs, times, forces and surfaces, unless she has had over a billion accidents. A show that opens with a routine starts at the top of it. The props' places read back too.
 - Only tested: that the page writes each change and reads it as it opens, that damage is noticed, and the rest of the list below.
 
 ## Stars
@@ -86,9 +91,9 @@ Nearly all the proofs are about site/src/rules, and stop at the functions that t
 - The props are where they were, as far as the window allows. If their places can't be read, overlap or are off the widest stage, the stage is bare, and her routine is unharmed. A routine from before there were props comes back as floor taps.
 - A lesson is kept as soon as it's learned, which is when its card gets a title, and a forgotten one stays forgotten. A landing that's still under way, whose card reads "Crash!", is lost.
 - She dances in silence until the browser allows sound, which then joins in with no burst of missed taps.
-- If what was kept is damaged, or the browser keeps nothing, she starts with no lessons. Damage is anything that isn't up to four lessons, each of at most ten seconds, with one or more taps in order, and pairs, forces and surfaces in range. A tap that's changed within those limits isn't noticed.
+- If what was kept is damaged, or the browser keeps nothing, she starts with no lessons. Damage is anything that isn't up to four lessons with up to three stars, each lesson of at most ten seconds, with one or more taps in order, and pairs, forces and surfaces in range. A tap that's changed within those limits isn't noticed.
 - If the browser stops keeping things partway through a visit, she comes back with what it last kept. If you've forgotten a lesson since, she comes back with none.
-- Each tab has its own routine and its own props, and of each, the one that changed last is kept.
+- Each tab has its own routine and its own props, and of each, the one that changed last is kept. A star counts as a change, and doesn't reach a tab that's already open, whose next change replaces what was kept.
 
 ## Where the brief was silent
 
