@@ -22,33 +22,44 @@ It's written in Stet, whose pages are experimental. It needs Node 22.15 or later
 
 ## The rules that it keeps
 
-Nearly all the proofs are about site/src/rules, and stop at the functions that the page calls. That the page calls them when it should, and draws and plays what they return, is only tested. The proofs say nothing of a call that panics: any index or sum that isn't proved safe is checked at run time.
+Nearly all the proofs are about site/src/rules. That the page calls those rules when it should, and draws and plays what they return, is only tested. The proofs say nothing of a call that panics: any index or sum that isn't proved safe is checked at run time.
+
+The proofs cover one open tab. With two, a change in one replaces the routine that the other kept, starred lessons included.
+
+She has a head and ten beads, and each bead has a pair of shoes. They rest 46 units apart, and in a window of 1280 by 800 a unit is about a pixel.
 
 **Her dance matches her landing.** Both run on the same ticks of 5 ms.
-- Proved: a pair that has risen clear of the floor or a prop makes one footfall when it comes down on top of either, and no other pair does. That footfall has the surface that's under the pair. In a crash, each footfall is given to the page to play, and is written down at its tick, in order and with its force and surface. The silences between them are kept too.
-- Proved: when the crash ends, or she's caught after three taps or more, that's her newest lesson, and she goes on to dance it from the start. At each tick the page is given just the steps that were written for it, and she skips and repeats none, unless you throw her again or forget that lesson. Grabbing her as she dances, moving your hand, letting go without a throw, and bringing out, moving or putting away a prop don't change the show. Letting go is always a throw if a pair is more than 130 units above what it would stand on, or if a crack of her tail has just been noticed.
-- Only tested: that a shoe is drawn landing at its footfall, that a higher drop lands harder, and that her pose, the dents and the scores follow the steps. So is the rest of what counts as a throw. On a bare stage, the tests show that a flat drop from 220 units or more gives a stomp, that a whip of the tail by 180 or more gives a roll if it's within 45 degrees of straight up, that a crack is noticed and gives a roll of all ten pairs, and that each button does what it says whenever it's pressed. Two hundred recorded throws there still teach just what they did before there were props.
+- Proved: in a crash, a pair taps once each time that it rises clear and comes down on top of the floor or a prop, and at no other time. One that gets onto a prop from the side doesn't tap. Each tap is given to the page to play, and she remembers its time, order, force and surface.
+- Proved: when the crash ends, or she's caught after three taps or more, that's her newest lesson. She dances it from the start, with the same taps and silences, unless you throw her again or forget that lesson.
+- Proved: holding her as she dances, letting go without a throw, and changing the props don't change a tap of her dance.
+- Proved: letting go is always a throw if a pair is more than 130 units above what it would stand on, or if a crack of her tail has just been noticed.
+- Only tested: that a shoe is drawn landing at its tap, that a higher drop lands harder, and that her pose, the dents and the scores follow the taps. So is the rest of what counts as a throw. On a bare stage, the tests show that a flat drop from 220 units or more gives a stomp if she's clear of the curtains, that a whip of the tail by 180 or more gives a roll if it's within 45 degrees of straight up, that a crack is noticed and gives a roll of all ten pairs, and that each button does what it says whenever it's pressed. Two hundred recorded throws there still teach just what they did before there were props.
 
 **The sound keeps her time.** Ticks are run a frame at a time, so each tap is played 70 ms after its tick, or up to 140 ms after if frames have been slow.
-- Proved: no tap is scheduled in the past, or more than 180 ms ahead. Within a crash or a lesson, taps are scheduled exactly as far apart as their ticks, as long as no frame is longer than both 50 ms and the frame of the first tap, and the audio clock gains or loses no more than 20 ms on the page's after that frame.
+- Proved: no tap is scheduled in the past, or more than 180 ms ahead.
+- Proved: within a crash or a lesson, taps are scheduled exactly as far apart as their ticks, on two conditions. Each frame takes at most 50 ms, or no longer than the first tap's did. And from then on, the audio clock gains or loses no more than 20 ms on the page's.
 - The limit: a longer frame than that can put off the rest of that crash or lesson, by less than the frame's length, and so can split a stomp. Frames of over 120 ms slow the whole show. Neither changes what she learns.
 - Only tested: that the page plays each tap at its scheduled time, and that each pair has its own note on each surface. test/listen.py records the built page's sound for one whip, and finds the same notes at the same times in the crash and the dance. It also hears the sound join a reloaded dance, and checks that a flat drop on either prop doesn't clip. Its audio clock is a stand-in, and nobody has listened through a real speaker.
 
 **Only the red shoe takes liberties.**
-- Proved: its beat changes nothing in the show, and in a lesson it's at least 120 ms from every real tap. It adds no beat during a crash, or while it's held, and its innocence runs down from 2.5 seconds once it's let go.
-- Only tested: that it adds just one beat each time round, is seen to kick, and starts again after it's let go.
+- Proved: its beat changes nothing in the show, and in a lesson it's at least 120 ms from every real tap. It adds no beat during a crash, or while it's held.
+- Only tested: that it adds just one beat each time round, and is seen to kick. So is that once it's let go, it behaves for 2.5 seconds and then starts again.
 
 **She stays in one piece, and finds her feet.**
-- Proved: whatever the physics works out, even an infinity or a NaN, she has all eleven beads, the middle of each is on the stage, and each is within 190 units of its neighbor, both across and down (they rest 46 apart). Places that already keep those rules are left alone. The hand that holds her is on the stage too, and so is each place where a shoe is stuck. A crash ends only when every shoe is down, she's caught, or ten seconds are up, and the show spends under 12 seconds on an accident.
+- Proved: whatever the physics works out, even an infinity or a NaN, her head and every bead have their middles on the stage, each within 190 units of the next, both across and down. The hand that holds her is on the stage too, and so is each shoe that's stuck to the ground.
+- Proved: a crash ends only when every shoe is down, she's caught, or ten seconds are up. The show moves on within 12 seconds of a throw, whether she's standing or not.
 - Only tested: that by then she's standing on every shoe with her beads in order, after generated throws, that she's drawn with no gaps, and that the stage fits the window. After each of 1,200 throws at the props, some of which are moved or put away in mid-crash, she's standing within ten seconds.
 
 **The props stay on the stage, and never overlap.**
 - Proved: on a stage of any width, each prop that's out is between the curtains, and the two don't overlap. A prop that's moved stops short only at a curtain, or once it has pushed the other to one. Neither passes through the other, which moves only if it's touched.
-- Proved: within a fall, each launch from the drum is slower than the landing that caused it, and at most 70% as fast as the launch before. There's a slowest launch, so they come to an end.
-- Only tested: that the props are drawn where they are, and follow a pointer or a key. So is all that her body does about them: that the bounces of a flat drop come softer and sooner, and last longer from higher up, that the stairs don't bounce her, that a side is silent, that only the floor dents, and that she's lifted, lowered and towed across them without learning anything.
+- The drum's bounces die away. Proved: the speed that it picks for a bounce is less than that of the landing, and at most 70% of the bounce before. Below a set speed it picks none.
+- Only tested: that the props are drawn where they are, and follow a pointer or a key. So is all that her body does about them: that the drum's bounces really do die away, that those of a flat drop come softer and sooner, and last longer from higher up, that the stairs don't bounce her, that a side is silent, that only the floor dents, and that she's lifted, lowered and towed across them without learning anything.
 
 **She keeps four accidents: those with a star, and the latest of the rest.**
-- Proved: an accident in which a shoe lands makes exactly one lesson, unless she's caught after just one or two taps. Those change neither her routine nor its scores, and she starts again from the top. A new lesson goes at the end, without a star. It pushes out just one, and only when there are already four. That's the oldest that had no star at the crash's third tap, or at its end if it had fewer, and its card is the one that makes way for "Crash!". She dances it by itself and bows, and then loops through them all in order, with a bow after the last. Forgetting a lesson removes just that one, and doesn't disturb a crash or another lesson. No lesson is a "Huge Stomp" unless all ten pairs land at once, and hard. A lesson is named for a prop just when it has three or more taps on it.
+- Proved: an accident in which a shoe lands makes exactly one lesson, unless she's caught after just one or two taps. Those change neither her routine nor its scores, and she starts again from the top.
+- Proved: a new lesson goes at the end, without a star. If there are already four, the oldest without a star goes. That's settled at the crash's third tap, when its card makes way for "Crash!", or at the end of a shorter crash.
+- Proved: she dances a new lesson by itself and bows, and then loops through them all in order, with a bow after the last. Forgetting a lesson removes just that one, and doesn't disturb a crash or another lesson.
+- Proved: no lesson is a "Huge Stomp" unless all ten pairs land within 60 ms, and on average land hard. A lesson is named for a prop just when it has three or more taps on it.
 - Only tested: that the cards show those lessons, and light up the one that she's dancing, and that a flat drop of 220 or more is hard, where one of 40 or less isn't.
 
 **A star keeps a lesson, and does nothing else.**
@@ -57,7 +68,7 @@ Nearly all the proofs are about site/src/rules, and stop at the functions that t
 
 **A reload keeps her routine.**
 - Proved: a routine that's written as text reads back as the same lessons in the same order, with the same stars, pairs, times, forces and surfaces, unless she has had over a billion accidents. A show that opens with a routine starts at the top of it. The props' places read back too.
-- Only tested: that the page writes each change and reads it as it opens, that damage is noticed, and the rest of the list below.
+- Only tested: that the page writes each change and reads it as it opens, that damage is noticed, and the rest of "After a reload", below. That also says what's lost if the browser stops keeping things.
 
 ## Stars
 
