@@ -1,5 +1,47 @@
 # Reviews
 
+## 2027-01-08, a second review, of commit c67a411
+
+Four bugs, worst first. Each was seen in the built page, in Chromium. The code is the same as in the review below, whose bug and questions are still open.
+
+### The bugs
+
+**1. A plain click on her as she gets up from a crash teaches a lesson, and pushes a real one out.**
+
+- Input: with four cards, star the first three, and press "Whip her tail". A quarter of a second after the caption changes to "She has decided that this was choreography", click her waist without moving the mouse.
+- The right answer: she keeps the new "Rattling Roll", and dances it. Her crash was over, and nobody pulled, lifted or threw her. A click teaches nothing just before that moment or just after it.
+- What it did: she learned a "Little Stamp", which replaced the roll before she had danced it once. A reload didn't bring the roll back. With no stars, the oldest card goes.
+- It happened with clicks 150 to 300 ms after the caption changed, and not at 100 or 350. That's when she hops onto her feet, as she does after every crash. A finger at 390 by 800 does it too, and so does a click after "Drop her flat". In the rules, it happens with any bead, the head or the red shoe, with or without props.
+
+**2. The Back button can lose a starred lesson, with only one tab open.**
+
+- Input: on a first visit, press "Drop her flat". In the same tab, go to another page, and then open the toy's address again. Press "Whip her tail", and star the roll. Press Back twice, press "Twang her", and reload.
+- The right answer: three cards, with the roll still starred. The ticket says that no accident ever pushes out a starred lesson, and she had room for two more. README.md allows such a loss only between two tabs.
+- What it did: after Back, the page showed just the stomp. After the twang and the reload, it had the stomp and the twang, and the starred roll was gone for good, without a warning.
+
+**3. If the browser restarts its graphics, the stage goes blank and stays blank.**
+
+- Input: while she dances, send Chromium the DevTools command `Browser.crashGpuProcess`. That stands in for a reset of the graphics driver. Both canvases get `contextlost`, and then `contextrestored`.
+- The right answer: the stage is drawn again, as the rest of the page is.
+- What it did: 40 seconds later there was still no scenery, no props and no centipede, while the cards played on and the caption said to tug her. Resizing the window brought them back, but without the clay's grain.
+
+**4. With larger text set in the browser, the controls don't fit, and a tap on a title can forget its lesson.** This is like the bug below, but in windows of ordinary shapes.
+
+- Input: set the browser's default font size to 24 pixels (I used `Page.setFontSizes`), on a touch screen of 390 by 800, with four cards. Tap the title "Grand Stagger" 70% of the way along, with a finger 20 pixels wide.
+- The right answer: the tap does nothing, and every button is in the window, as with 16 pixels.
+- What it did: the lesson was forgotten. The × overlapped every title, "Stairs" was cut off, and the Sound button was off the screen.
+- With 20 pixels, at 1024 by 768, the caption runs over the footlights and ends behind a card, and a star covers the end of "Grand Stagger".
+
+### What I tried
+
+- The rules, in a scratch program, on three widths of stage, with and without props:
+  - 52,000 still presses on her as she's drawn, in every act but a crash. Of the 1,836 that came as she was getting up, 442 were throws, which is bug 1. No other was.
+  - 45,000 presses of the glove's five buttons. It never got stuck, each throw threw her, and no tug or catch of the red shoe did.
+  - 22,000 slow tows by a bead, a shoe, the red shoe, her head or an antenna. None was a throw.
+- On Chromium's own audio clock, after it was suspended and woken: two rounds of a kept routine, while I held her and changed props and stars. Every lesson's taps kept their gaps, to the millisecond.
+- A pen, simulated screens of 30, 144 and 240 Hz, high contrast, a browser with no storage and no Web Audio, the focus when its card goes, and memory over 40 accidents. I found nothing wrong there.
+- Not tried: a real phone, speaker, screen reader or graphics card, or any other browser. Chromium's simulated graphics card garbled even plain buttons here, so I used its software drawing.
+
 ## 2027-01-08, of commit 0e5d25e
 
 One bug, in the layout of small windows. I found none in the dance, the physics or the stars' rules.
