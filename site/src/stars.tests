@@ -1,57 +1,10 @@
-import json
-import test_tabs { BoundingBox, BrowserTab, becomes_true, css, open_blank_tab, open_tab, wait }
+import test_tabs { BoundingBox, BrowserTab, becomes_true, css, open_blank_tab, wait }
 import ./audience { cards, happens_soon, reload, shapes, teach }
-import ./rules/helpers { rhythm_of }
-import ./rules/routine { Routine }
+import ./lettered {
+  cross, first_visit, gallops, is_lit, letters, playbill, star, teach_lessons, visit_with,
+}
 
 with test_tabs
-
-// Lessons are lettered in the order in which they're taught.
-const letters: List<Text> = ["A", "B", "C", "D", "E", "F", "G"]
-
-fn first_visit() -> BrowserTab {
-  tab = open_tab("/")
-  tab.resize(1280, 800)
-  tab.set_frame_rate(10)
-  tab
-}
-
-fn teach_lessons(tab: BrowserTab, count: Int) {
-  for _ in 0..count { teach(tab, "Drop her flat") }
-}
-
-// The button of a lettered lesson, among those that `selector` finds.
-fn button(selector: Str, letter: Str) -> Text {
-  index = letters.find_where(other => other == letter) else panic("there's no such letter")
-  css("{selector}[aria-label$='lesson {index + 1}']")
-}
-
-fn star(letter: Str) -> Text { button(".star", letter) }
-
-fn is_lit(tab: BrowserTab, letter: Str) -> Bool {
-  tab.count(button("[aria-current=true] .star", letter)) == 1
-}
-
-// The cards as a screen reader finds them, as in "A* C Crash!", where A has a star.
-fn playbill(tab: BrowserTab) -> Text {
-  var found = List<Text>()
-  for place, title in tab.texts(css(".lesson h2")) {
-    card = ".lesson:nth-child({place + 1})"
-    if tab.count(css("{card} button")) == 0 {
-      found.push(title)
-      continue
-    }
-
-    id = tab.name_of(css("{card} .star")).strip_prefix("Star {title}, lesson ")?.to_int()
-    is_starred = tab.attribute(css("{card} .star"), "aria-pressed") == "true"
-    expect tab.count(css("{card}.starred")) == if is_starred { 1 } else { 0 }
-    found.push(
-      letters[(id else panic("a star is misnamed")) - 1] + if is_starred { "*" } else { "" }
-    )
-  }
-
-  found.join(" ")
-}
 
 // The next cards that light up, with a dash each time that none is lit, as when she bows.
 fn watch(tab: BrowserTab, count: Int) -> Text {
@@ -100,7 +53,7 @@ test "a starred lesson is forgotten at once, and its star goes with it" {
   tab.click(star("A"))
   teach_lessons(tab, 2)
   expect playbill(tab) == "A* B C D"
-  tab.click(button(".forget", "A"))
+  tab.click(cross("A"))
   expect playbill(tab) == "B C D"
   teach_lessons(tab, 1)
   expect playbill(tab) == "B C D E"
@@ -137,13 +90,6 @@ const starless = `{"lessons":[{"id":2,"rhythm":{"taps":[`
   + `{"at":60,"step":{"pair":5,"force":40,"surface":"stairs"}}],"ticks_heard":110}},`
   + `{"id":3,"rhythm":{"taps":[{"at":0,"step":{"pair":9,"force":20,"surface":"floor"}}],`
   + `"ticks_heard":50}}],"taught":3}`
-
-fn visit_with(routine: Str) -> BrowserTab {
-  tab = first_visit()
-  tab.store(:local, "routine", routine)
-  reload(tab)
-  tab
-}
 
 test "a routine from before there were stars comes back whole, with none" {
   set_time_limit(120s)
@@ -187,16 +133,6 @@ test "a fourth star is refused, the caption says why, and she goes on learning" 
   expect playbill(tab) == "A* B D* E*" and not tab.is_visible(refusal)
 }
 
-// Four Runaway Gallops, which have the longest title.
-fn gallops() -> Text {
-  var routine = Routine()
-  for _ in 0..4 {
-    routine.learn(rhythm_of(List.filled_by(20, i => (i * 15, i % 10))), none)
-  }
-
-  json.encode(routine)
-}
-
 fn grown(box: BoundingBox, by: F64) -> BoundingBox {
   BoundingBox {
     x: box.x - by,
@@ -223,7 +159,7 @@ test "on a touch screen, each star is clear of its title and its ×, and takes a
       box = tab.bounding_box(star(letter))
       expect box.width >= 36.0 and box.height >= 32.0
       expect not box.overlaps(tab.bounding_boxes(css(".lesson h2"))[place])
-      expect tab.bounding_boxes(css(".forget")).all(cross => not grown(box, 7.0).overlaps(cross))
+      expect tab.bounding_boxes(css(".forget")).all(other => not grown(box, 7.0).overlaps(other))
       tab.tap(star(letter))
       expect playbill(tab) == "A B C D".replace(letter, "{letter}*")
       expect tab.bounding_boxes(css(".lesson")) == places
