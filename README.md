@@ -32,7 +32,8 @@ She has a head and ten beads, and each bead has a pair of shoes. They rest 46 un
 - Proved: in a crash, a pair taps once each time that it rises clear and comes down on top of the floor or a prop, and at no other time. One that gets onto a prop from the side doesn't tap. Each tap is given to the page to play, and she remembers its time, order, force and surface.
 - Proved: when the crash ends, or she's caught after three taps or more, that's her newest lesson. She dances it from the start, with the same taps and silences, unless you throw her again or forget that lesson.
 - Proved: holding her as she dances, letting go without a throw, and changing the props don't change a tap of her dance.
-- Proved: letting go is always a throw if a pair is more than 130 units above what it would stand on, or if a crack of her tail has just been noticed.
+- Proved: outside a crash, a press on her that stays less than 5 pixels from where it came down is only a click. However long it lasts, it isn't a throw and doesn't change her routine.
+- Proved: except after a click, letting go is always a throw if a pair is more than 130 units above what it would stand on, or if a crack of her tail has just been noticed.
 - Only tested: that a shoe is drawn landing at its tap, that a higher drop lands harder, and that her pose, the dents and the scores follow the taps. So is the rest of what counts as a throw. On a bare stage, the tests show that a flat drop from 220 units or more gives a stomp if she's clear of the curtains, that a whip of the tail by 180 or more gives a roll if it's within 45 degrees of straight up, that a crack is noticed and gives a roll of all ten pairs, and that each button does what it says whenever it's pressed. Two hundred recorded throws there still teach just what they did before there were props.
 
 **The sound keeps her time.** Ticks are run a frame at a time, so each tap is played 70 ms after its tick, or up to 140 ms after if frames have been slow.
@@ -109,6 +110,7 @@ She has a head and ten beads, and each bead has a pair of shoes. They rest 46 un
 ## Where the brief was silent
 
 - Catching her after three or more taps of a landing teaches as much of it as there was. After only one or two, it's as if she'd been caught in midair, so a crash gets no card until its third tap. If she's then dropped, that's another accident. A landing that nobody interrupts is learned, however short.
+- A click that takes her from the glove isn't a throw either, even in midair. She drops to her feet in silence, and learns nothing.
 - While she performs, going thin isn't enough for a twang, since a tow thins her too. It takes a pull of 130 units, so on a phone a level yank outward only tows her. Yank her upward or across the stage.
 - A tow stops at the curtain, and pulling on from there stretches her.
 - If she's squeezed against a curtain she isn't flat, and dropping her may not give a stomp. On a phone that starts about 75 pixels off center.

@@ -26,8 +26,7 @@ fn catch_her_getting_up(tab: BrowserTab, button: Str) {
   wait(250ms)
 }
 
-fn expect_her_to_dance_it(tab: BrowserTab, before: [Text]) {
-  expect happens_soon(() => is_lit(tab, "E"))
+fn expect_the_same_cards(tab: BrowserTab, before: [Text]) {
   wait(1s)
   expect playbill(tab) == "A* B* C* E" and cards(tab) == before
   reload(tab)
@@ -44,7 +43,8 @@ test "a click as she gets up teaches nothing, and she dances her new roll" {
   tab.pointer_down()
   expect tab.count(css(".held")) == 1 and before[6] == "Rattling Roll"
   tab.pointer_up()
-  expect_her_to_dance_it(tab, before)
+  expect happens_soon(() => is_lit(tab, "E"))
+  expect_the_same_cards(tab, before)
 }
 
 test "nor does a finger on a phone, even if it slips by 4 pixels or stays for two seconds" {
@@ -56,9 +56,17 @@ test "nor does a finger on a phone, even if it slips by 4 pixels or stays for tw
   (x, y) = spot(tab, 0.0, 80.0)
   tab.finger_down(canvas(), x, y)
   expect tab.count(css(".held")) == 1
-  if each(false, true) { wait(2s) } else { tab.finger_move(canvas(), x, y - 4.0) }
-  tab.finger_up()
-  expect_her_to_dance_it(tab, before)
+  is_held = each(false, true)
+  if not is_held {
+    tab.finger_move(canvas(), x, y - 4.0)
+    tab.finger_up()
+  }
+
+  wait(1200ms)
+  expect is_lit(tab, "E")
+  wait(800ms)
+  if is_held { tab.finger_up() }
+  expect_the_same_cards(tab, before)
 }
 
 test "grabbed as she gets up, lifted and dropped, she learns a stomp" {

@@ -2,7 +2,7 @@
 import ./memory
 import ./rules/camera { Camera }
 import ./rules/figure { Target, target_at }
-import ./rules/geometry { Vector }
+import ./rules/geometry { Vector, xy }
 import ./rules/grip { Part }
 import ./rules/props { Prop }
 import ./rules/rhythm { tick_ms }
@@ -92,15 +92,17 @@ pub fn press(event: PointerEvent) {
   point = @camera.to_stage(event.x, event.y)
   target = target_of(point) else return
   match target {
-    :her(part) => if not @is_held { grab(event.id, part, point) }
+    :her(part) => if not @is_held { grab(event, part, point) }
     :prop(prop) => start_drag(event.id, prop, point)
   }
 }
 
-fn grab(pointer_id: Int, part: Part, point: Vector) {
-  @holder = pointer_id
+fn pixel_of(event: PointerEvent) -> Vector { xy(event.client_x, event.client_y) }
+
+fn grab(event: PointerEvent, part: Part, point: Vector) {
+  @holder = event.id
   @stunt = none
-  cues = @world.grab(part, point)
+  cues = @world.grab(part, point, pixel_of(event))
   sound.play_now(cues)
 }
 
@@ -114,7 +116,7 @@ fn start_drag(pointer_id: Int, prop: Prop, point: Vector) {
 pub fn move(event: PointerEvent) {
   point = @camera.to_stage(event.x, event.y)
   @pointer = point
-  if @holder == event.id { @world.move_hand(point) }
+  if @holder == event.id { @world.move_hand(point, pixel_of(event)) }
   if @drags.first_where(drag => drag.pointer_id == event.id) is some(drag) {
     move_prop(drag.prop, (point.x + drag.offset).round().to_int_clamped())
   }

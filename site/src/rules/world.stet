@@ -15,6 +15,9 @@ const max_drumbeats = 10
 // A crash is over once she has had every shoe on the floor for this many ticks.
 const settling_time = 50
 
+// A press is only a click until it has moved this many pixels.
+const shortest_drag = 5.0
+
 // Something that can be heard.
 pub type Cue = step(Step) | extra_beat | peel(Int) | twang | whistle | idea | applause
 
@@ -39,12 +42,15 @@ pub type World {
   pub readonly dents: List<Dent> = [],
   // The drum's skin gives too, but it springs back.
   pub readonly drumbeats: List<Dent> = [],
+  // Where in the window she was pressed, for as long as that's only a click. A catch never is.
+  click: Vector? = none,
   ticks_on_feet: Int = 0,
   // How she carries herself in the latest crash.
   fall: Stance = :flailing,
 }
   // She's never crashing while she's held, so a throw can't wipe out a landing before it's learned.
   claim @grip is none or @show.act != :tumbling
+  claim @click is none or @grip is not none
 
 pub fn World.new(room: Room, routine: Routine = Routine(), arrangement: Props = Props()) -> World {
   claim result.show.is_at_the_top_of(routine) and result.arrangement == arrangement
@@ -91,7 +97,9 @@ pub fn World.is_shaking(self) -> Bool {
     >= 8
 }
 
-pub fn World.grab(edit self, part: Part, hand: Vector) -> List<Cue> {
+// `pixel` is where a pointer is in the window, which stays put even if the stage shakes. The glove
+// has none.
+pub fn World.grab(edit self, part: Part, hand: Vector, pixel: Vector? = none) -> List<Cue> {
   claim @grip?.part == part and @show.landing == old @show.landing
   claim if old @show.act == :tumbling {
     @show.has_been_caught(old @show.routine)
@@ -99,17 +107,28 @@ pub fn World.grab(edit self, part: Part, hand: Vector) -> List<Cue> {
     @show == old @show
   }
 
+  claim if old @show.act == :tumbling { @click is none } else { identical(@click, pixel) }
   claim every cue in result { cue == :whistle }
 
+  @click = if @show.act == :tumbling { none } else { pixel }
   @show.catch_her()
   @grip = Grip(@body, part, @room.nearest(hand))
   if part == :red_shoe { [:whistle] } else { [] }
 }
 
-pub fn World.move_hand(edit self, hand: Vector) {
+pub fn World.move_hand(edit self, hand: Vector, pixel: Vector? = none) {
   claim @show == old @show and @grip?.part == (old @grip)?.part
   claim if @grip is some(grip) and @room.holds(hand) { identical(grip.hand, hand) }
 
+  // A click lasts until the pointer is 5 pixels from where it came down, and never starts again.
+  claim if old @click is some(start) and pixel is some(now) and (now - start).length() < 5.0 {
+    identical(@click, old @click)
+  } else {
+    @click is none
+  }
+
+  is_near = @click is some(start) and pixel is some(now) and (now - start).length() < shortest_drag
+  if not is_near { @click = none }
   if edit @grip is some(grip) { grip.move_to(hand, @body, @room) }
 }
 
@@ -122,19 +141,29 @@ pub fn World.release(edit self) -> List<Cue> {
     @show == old @show
   }
 
-  // If any shoe has more than 130 units to fall, it's a throw, so that its landing is heard.
+  // A click is never a throw, whatever her body is doing.
+  spec is_click = old @click is not none
+  claim if is_click {
+    result.is_empty() and identical(self, World { ..old self, grip: none, click: none })
+  }
+
+  // Otherwise it's a throw if any shoe has more than 130 units to fall, so that its landing is
+  // heard.
   claim every bead in 1..=pair_count {
-    if old @grip is not none and old @body.gap(bead) > 130.0 { @show.act == :tumbling }
+    if old @grip is not none and not is_click and old @body.gap(bead) > 130.0 {
+      @show.act == :tumbling
+    }
   }
 
   // A tail that has just been cracked is whipped, wherever it is now and whatever she's doing.
-  claim if old @grip is some(grip) and grip.has_cracked_her_tail() {
+  claim if old @grip is some(grip) and not is_click and grip.has_cracked_her_tail() {
     @show.act == :tumbling and @fall == :whipped
   }
 
   claim every cue in result { cue == :twang }
 
   grip = @grip.take() else return []
+  if @click.take() is not none { return [] }
   if not grip.release(edit @body, @props(), @show.is_performing()) { return [] }
   @show.throw()
   @fall = grip.fall(@body)
@@ -221,6 +250,9 @@ pub fn World.tick(edit self) -> List<Cue> {
   claim extra_beats_in(result) == if @red_shoe.countdown(@show) == 0 { 1 } else { 0 }
   claim if @grip?.part == Part.red_shoe or @show.act == :tumbling { extra_beats_in(result) == 0 }
   claim if extra_beats_in(result) > 0 { has_elbow_room(@show) }
+
+  // However long a click lasts, it's still a click, and it teaches nothing.
+  claim identical(@click, old @click) and (@click is none or @show.routine == old @show.routine)
 
   // The stage that she stays on is the present one, even if the window has just shrunk.
   claim every bead in @body.spine.beads { @room.holds(bead) }

@@ -749,8 +749,8 @@ fn expect_no_effect(edit world: World, click: Click) {
   var undisturbed = copy world.show
   start = world.body.bead(click.part.index())
   slipped = start + xy(F64(click.x), F64(click.y))
-  _ = world.grab(click.part, start)
-  world.move_hand(slipped)
+  _ = world.grab(click.part, start, start)
+  world.move_hand(slipped, slipped)
   for tick in 0..click.ticks + 50 {
     if tick == click.ticks { expect world.release().is_empty() }
     _ = world.tick()
@@ -808,4 +808,16 @@ test "a click that takes her from another hand in midair teaches nothing, and sh
   expect_no_effect(edit world, click)
   idle(edit world, 600)
   expect is_standing(world)
+}
+
+test "a press that has gone 5 pixels and come back, or that caught her in a crash, can throw her" {
+  (is_a_catch, slip, is_thrown) = each((false, 4.9, false), (false, 5.0, true), (true, 0.0, true))
+  var world = World(wide)
+  pull(edit world, :bead(5), xy(0.0, -350.0), 200)
+  if is_a_catch { _ = world.release() }
+  hand = world.body.bead(5)
+  _ = world.grab(:bead(5), hand, xy(0.0, 0.0))
+  for x in [slip, 0.0] { world.move_hand(hand, xy(x, 0.0)) }
+  _ = world.release()
+  expect (world.show.act == :tumbling) == is_thrown
 }
