@@ -24,13 +24,11 @@ It's written in Stet, whose pages are experimental. It needs Node 22.15 or later
 
 Nearly all the proofs are about site/src/rules. That the page calls those rules when it should, and draws and plays what they return, is only tested. The proofs say nothing of a call that panics: any index or sum that isn't proved safe is checked at run time.
 
-The proofs cover one open tab. With two, a change in one replaces the routine that the other kept, starred lessons included.
-
 She has a head and ten beads, and each bead has a pair of shoes. They rest 46 units apart, and in a window of 1280 by 800 a unit is about a pixel.
 
 **Her dance matches her landing.** Both run on the same ticks of 5 ms.
 - Proved: in a crash, a pair taps once each time that it rises clear and comes down on top of the floor or a prop, and at no other time. One that gets onto a prop from the side doesn't tap. Each tap is given to the page to play, and she remembers its time, order, force and surface.
-- Proved: when the crash ends, or she's caught after three taps or more, that's her newest lesson. She dances it from the start, with the same taps and silences, unless you throw her again or forget that lesson.
+- Proved: when the crash ends, or she's caught after three taps or more, that's her newest lesson. She dances it from the start, with the same taps and silences, unless you throw her again or that lesson goes.
 - Proved: holding her as she dances, letting go without a throw, and changing the props don't change a tap of her dance.
 - Proved: outside a crash, a press on her that stays less than 5 pixels from where it came down is only a click. However long it lasts, it isn't a throw and doesn't change her routine.
 - Proved: except after a click, letting go is always a throw if a pair is more than 130 units above what it would stand on, or if a crack of her tail has just been noticed.
@@ -67,17 +65,21 @@ She has a head and ten beads, and each bead has a pair of shoes. They rest 46 un
 - Proved: no accident pushes out a starred lesson, whether it runs its course or she's caught. A star goes on whenever it's asked for, unless it would be the fourth, and always comes off. That changes no other lesson, no tap, and nothing about her body, the hand or the red shoe. Until her next accident, she dances the same taps at the same ticks as she would have without it. Once a card has made way for a crash, a star on another doesn't change which one goes.
 - Only tested: that the button stars its own lesson by mouse, finger and keyboard, keeps the focus, and gives a screen reader its name and state. So is that a fourth star is marked as unavailable and explained, and that in five windows from 320 to 1,001 pixels wide, each star is clear of its title and at least 7 pixels from every ×. The colors were only looked at.
 
+**She has one routine in a browser.** A page that you come back to, by Back, Forward or from another tab, shows it as it was last kept, and every change builds on that.
+- Proved: a page that takes up another's routine has exactly that routine. A crash that's under way carries on, and won't push out a lesson that's starred there. She carries on with any lesson that's still there, so a star doesn't interrupt her, and otherwise she starts from the top.
+- Only tested: that a page finds what another has kept, before each press and each frame. What's proved of that is only that it has looked, earlier in the same handler or task. test/back.py goes Back and Forward to pages that Chromium has frozen.
+- The limit: browsers have no lock on what they keep, so if two pages change her routine within a few milliseconds, one of those changes may be lost, even if it's a star or a new lesson.
+
 **A reload keeps her routine.**
 - Proved: a routine that's written as text reads back as the same lessons in the same order, with the same stars, pairs, times, forces and surfaces, unless she has had over a billion accidents. A show that opens with a routine starts at the top of it. The props' places read back too.
 - Only tested: that the page writes each change and reads it as it opens, that damage is noticed, and the rest of "After a reload", below. That also says what's lost if the browser stops keeping things.
 
 ## Stars
 
-**An open question for the owner: what should a fourth star do?** With all four cards starred, a new accident would have to push out a starred lesson, go unlearned, or make a fifth card, and each of those breaks a rule above. So she takes at most three stars. The fourth is dimmed, and pressing it only has the caption say why, for five seconds.
-
+- She takes three stars at most, since she needs one card for her next accident. A fourth is dimmed, and pressing it only has the caption say why, for five seconds.
 - The star on a card stars that lesson, or takes its star off. A new lesson has none, and a card that reads "Crash!" has no star button.
 - When a new lesson needs room, she gives up her oldest lesson that has no star. The others keep their order, and the new one goes at the end.
-- That's settled when its card makes way for "Crash!". Taking a star off an older lesson after that doesn't change which one goes. Forgetting a lesson then makes room, so the card that made way comes back.
+- That's settled when its card makes way for "Crash!". Taking a star off an older lesson after that doesn't change which one goes. Forgetting a lesson then makes room, so the card that made way comes back. It also comes back if another tab stars it, and the oldest without a star makes way instead.
 - A star doesn't move its card, interrupt her, or change how or when she dances. The × forgets a lesson, starred or not.
 - A starred card is teal, and its star is filled in. The card that she's dancing has a gold ring, starred or not.
 - The star is to the left of the ×. In a window up to 1,000 pixels wide, where a title needs that room, it's below the ×, and the score is narrower. On a phone that's on its side there's no room there either, so it's to the left of the score.
@@ -105,7 +107,8 @@ She has a head and ten beads, and each bead has a pair of shoes. They rest 46 un
 - She dances in silence until the browser allows sound, which then joins in with no burst of missed taps.
 - If what was kept is damaged, or the browser keeps nothing, she starts with no lessons. Damage is anything that isn't up to four lessons with up to three stars, each lesson of at most ten seconds, with one or more taps in order, and pairs, forces and surfaces in range. A tap that's changed within those limits isn't noticed.
 - If the browser stops keeping things partway through a visit, she comes back with what it last kept. If you've forgotten a lesson since, she comes back with none.
-- Each tab has its own routine and its own props, and of each, the one that changed last is kept. A star counts as a change, and doesn't reach a tab that's already open, whose next change replaces what was kept.
+- A page that's already open keeps its lessons if what was kept is damaged or erased, and its next change keeps them again. Changes that it couldn't keep give way to any routine that another page does keep.
+- Each tab has its own props, and those that changed last are kept.
 
 ## Where the brief was silent
 

@@ -33,3 +33,15 @@ with launch() as browser:
     assert tab.playbill() == "A B* C", tab.playbill()
     tab.visit()
     assert tab.playbill() == "A B* C", tab.playbill()
+
+    # A press can come before the frame that would show another page's change. Here that stars A,
+    # which a press on A's hollow star mustn't undo, and then C, which A's × mustn't lose.
+    for place, button, expected in [(0, ".star", "A* B* C"), (2, ".forget", "B* C*")]:
+        tab.run(f"""{{
+          const routine = JSON.parse(localStorage.routine);
+          routine.lessons[{place}].is_starred = true;
+          localStorage.routine = JSON.stringify(routine);
+          document.querySelector("{button}").click();
+        }}""")
+        tab.visit()
+        assert tab.playbill() == expected, tab.playbill()

@@ -1,13 +1,22 @@
 import icons { Icon }
+import ./memory
 import ./playbill { Playbill }
 import ./rules/program { caption }
 import ./rules/props { Prop }
 import ./rules/stunt { Trick }
+import ./rules/world { World }
 import ./sound { Speaker, WebAudio }
 import ./stage { Stage }
 import ./theater
 
 with Speaker = WebAudio {}
+
+// No page changes her routine, or keeps one, without first looking at what another may have kept.
+claim before World.tick(_) { memory.news called }
+claim before World.grab(_, _, _, _) { memory.news called }
+claim before World.forget(_, _) { memory.news called }
+claim before World.toggle_star(_, _) { memory.news called }
+claim before memory.keep(_, _) { memory.news called }
 
 view Page() {
   <main

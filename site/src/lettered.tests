@@ -6,7 +6,8 @@ import ./rules/helpers { rhythm_of }
 import ./rules/routine { Routine }
 
 // Lessons are lettered in the order in which they're taught.
-pub const letters: List<Text> = "A B C D E F G H I J K L M N O P Q R S T U V W X Y Z".words().list().map(word => "{word}")
+pub const letters: List<Text> =
+  "A B C D E F G H I J K L M N O P Q R S T U V W X Y Z".words().list().map(word => "{word}")
 
 pub fn first_visit() -> BrowserTab {
   tab = open_tab("/")

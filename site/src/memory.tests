@@ -85,23 +85,28 @@ test "if the browser fills up, what it has is still kept, but a forgotten lesson
   expect is_waiting(tab)
 }
 
-test "two tabs each have their own routine, and the one that changed last is kept" {
+test "a tab whose save has failed still builds on what another keeps" {
   set_time_limit(120s)
   (first, second) = (take_seat(), take_seat())
+  first.set_storage_full(true)
   teach(first, "Drop her flat")
+  first.set_storage_full(false)
   teach(second, "Whip her tail")
-  wait(2s)
-  expect titles(first) == [stomp] and titles(second) == [roll]
-  reload(first)
-  expect titles(first) == [roll]
-
-  // The drop takes longer than the forgetting, so it's the later change.
-  first.click("Drop her flat")
-  second.click("Forget {roll}, lesson 1")
-  wait(4s)
-  expect is_waiting(second)
+  second.click("Star {roll}, lesson 1")
+  teach(first, "Drop her flat")
   reload(second)
-  expect titles(second) == [roll, stomp]
+  expect titles(second) == [roll, stomp] and second.texts(css(".starred h2")) == [roll]
+}
+
+test "an open page keeps its lessons if what was kept is damaged or erased" {
+  set_time_limit(120s)
+  tab = take_seat()
+  teach(tab, "Drop her flat")
+  for text in [some("nonsense"), none] {
+    tab.store(:local, storage_key, text)
+    wait(300ms)
+    expect titles(tab) == [stomp]
+  }
 }
 
 fn is_bare(tab: BrowserTab) -> Bool {

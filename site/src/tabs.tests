@@ -21,8 +21,8 @@ test "what's starred, taught or forgotten in one tab is so in the other, and aft
   first.hide()
   second.show()
   teach(second, "Whip her tail")
-  first.show()
   for tab in [first, second] { expect playbill(tab) == "A* C D E" }
+  first.show()
   first.click(cross("C"))
   second.click(star("E"))
   for tab in [first, second] {
@@ -102,10 +102,10 @@ test "however three pages take turns, each change builds on the last, and both t
   var rng = random.new(each(1, 2))
   for _ in 0..24 {
     tab = tabs[rng.below(2)]
-    shown = copy model.cards.get(rng.below(5))
     is_meddled_with = rng.below(2) == 0
+    if is_meddled_with { change_unheard(tab, edit model, edit rng) }
+    shown = copy model.cards.get(rng.below(5))
     if shown is some(card) {
-      if is_meddled_with { change_unheard(tab, edit model, edit rng) }
       if rng.below(4) == 0 {
         tab.click(cross(letters[card.id - 1]))
         model.forget(card.id)

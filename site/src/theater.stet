@@ -1,4 +1,5 @@
 // The page's state: the world, the clock that drives it, and whose hand is on her.
+import storage
 import ./memory
 import ./rules/camera { Camera }
 import ./rules/figure { Target, target_at }
@@ -44,12 +45,39 @@ pub fn look_through(camera: Camera) {
   @world.room = camera.room()
 }
 
+// Makes a change that may touch her routine. It builds on the one that was last kept, by whichever
+// page, and is kept at once.
+fn revise(change: fn()) {
+  catch_up()
+  change()
+
+  // Only a change is kept, so a page that just dances can't undo what another is keeping.
+  if @world.show.routine == @kept_routine { return }
+  memory.keep(@world.show.routine, @kept_routine)
+  @kept_routine = @world.show.routine
+}
+
+fn catch_up() {
+  @kept_routine = memory.news() else return
+  @world.adopt(@kept_routine)
+}
+
+// A hidden tab has no frames in which to catch up.
+live _other_tabs = storage.watch(memory.storage_key, on.outside_change: catch_up())
+
 pub fn advance(elapsed_ms: F64) {
   @unspent_ms += elapsed_ms.clamp(0.0, F64(longest_frame))
   ticks = (@unspent_ms / F64(tick_ms)).floor().to_int_clamped(0, longest_frame / tick_ms)
   @unspent_ms -= F64(ticks * tick_ms)
-  sound.begin_frame(Frame { start: @world.now, ticks, is_mid_rhythm: @world.show.is_mid_rhythm() })
-  for _ in 0..ticks { tick() }
+  revise(() => {
+    sound.begin_frame(Frame {
+      start: @world.now,
+      ticks,
+      is_mid_rhythm: @world.show.is_mid_rhythm(),
+    })
+
+    for _ in 0..ticks { tick() }
+  })
 }
 
 fn tick() {
@@ -64,9 +92,15 @@ pub fn call_stagehand(trick: Trick) {
   if not @is_held and @stunt is none { @stunt = Stunt(trick, @world) }
 }
 
-pub fn forget(lesson_id: Int) { @world.forget(lesson_id) }
+pub fn forget(lesson_id: Int) { revise(() => @world.forget(lesson_id)) }
 
-pub fn toggle_star(lesson_id: Int) { @world.toggle_star(lesson_id) }
+// Another page may have just done what this press asks for, and toggling would then undo it.
+pub fn toggle_star(lesson_id: Int) {
+  had_star = @world.show.routine.has_star(lesson_id)
+  revise(() => if @world.show.routine.has_star(lesson_id) == had_star {
+    @world.toggle_star(lesson_id)
+  })
+}
 
 pub fn toggle(prop: Prop) {
   @world.toggle(prop)
@@ -102,8 +136,10 @@ fn pixel_of(event: PointerEvent) -> Vector { xy(event.client_x, event.client_y) 
 fn grab(event: PointerEvent, part: Part, point: Vector) {
   @holder = event.id
   @stunt = none
-  cues = @world.grab(part, point, pixel_of(event))
-  sound.play_now(cues)
+  revise(() => {
+    cues = @world.grab(part, point, pixel_of(event))
+    sound.play_now(cues)
+  })
 }
 
 // The glove carries on, so that a prop can be moved to where she'll land.
@@ -131,15 +167,6 @@ fn let_go() {
   @holder = none
   cues = @world.release()
   sound.play_now(cues)
-}
-
-// Only a change is kept, so a tab that just opens or dances can't undo what another has learned.
-task keep_her_routine {
-  restart on @world.show.routine
-
-  if @world.show.routine == @kept_routine { return }
-  @kept_routine = @world.show.routine
-  memory.keep(@kept_routine)
 }
 
 // She may be dancing before anything is pressed, and some browsers allow sound even so.

@@ -91,6 +91,15 @@ pub fn Routine.learn(edit self, rhythm: Rhythm, leaving: Int?) {
   @lessons.push(Lesson { id: @taught, rhythm })
 }
 
+// Where this lesson is, whether or not its star has changed.
+pub fn Routine.place_of(self, lesson: Lesson) -> Int? {
+  @lessons.find_where(other => other.id == lesson.id and other.rhythm == lesson.rhythm)
+}
+
+pub fn Routine.has_star(self, id: Int) -> Bool {
+  @lessons.any(lesson => lesson.id == id and lesson.is_starred)
+}
+
 // Whether this lesson can't have a star, because three others do.
 pub fn Routine.refuses_star(self, id: Int) -> Bool {
   @lessons.count(lesson => lesson.is_starred and lesson.id != id) >= max_stars

@@ -281,6 +281,41 @@ pub fn Show.toggle_star(edit self, id: Int) {
   self = Show { ..self, routine, leaving: if is_settled { @leaving } else { routine.next_to_go() } }
 }
 
+// She has this routine now. That hasn't disturbed a crash, or a lesson that's still in it.
+pub spec fn Show.has_adopted(self, routine: Routine, before: Show) -> Bool {
+  if before.act == :waiting { return @is_at_the_top_of(routine) }
+  if before.act == :tumbling { return self == Show { ..before, routine, leaving: @leaving } }
+  current = before.routine.lessons[before.number]
+  if routine.lessons.any(lesson => (lesson.id, lesson.rhythm) == (current.id, current.rhythm)) {
+    self == Show { ..before, routine, number: @number }
+      and routine.lessons[@number].id == current.id
+  } else {
+    @is_at_the_top_of(routine)
+  }
+}
+
+// Takes up the routine that another page has kept.
+pub fn Show.adopt(edit self, routine: Routine) {
+  claim @routine == routine and @has_adopted(routine, old self)
+
+  // A star from elsewhere doesn't interrupt her.
+  claim every id: Int {
+    if routine.has_toggled_star(id, old @routine) and old @act != :waiting {
+      @has_toggled_star(id, old self)
+    }
+  }
+
+  if @act == :tumbling {
+    place = if @leaving is some(was) { routine.place_of(@routine.lessons[was]) } else { none }
+    is_settled = @is_sure_to_learn() and routine.can_give_up(place)
+    self = Show { ..self, routine, leaving: if is_settled { place } else { routine.next_to_go() } }
+  } else if @act != :waiting and routine.place_of(@routine.lessons[@number]) is some(number) {
+    self = Show { ..self, routine, number }
+  } else {
+    self = Show(routine)
+  }
+}
+
 fn Show.end_act(edit self) {
   match @act {
     :waiting => return

@@ -157,3 +157,34 @@ test "stars that go on and off at any tick change no tap of her dance" (presses:
     }
   }
 }
+
+// Another page makes a change to her routine, and this show hears of it.
+fn elsewhere(edit show: Show, change: fn(edit Show)) {
+  var other = Show(show.routine)
+  change(edit other)
+  show.adopt(other.routine)
+}
+
+test "after a change from elsewhere she carries on, unless the lesson that she's on has gone" {
+  (id, expected) = each((1, "2 bow 1 2"), (2, "0 2 bow 0"), (3, "bow 0 1 bow"))
+  var show = show_of(3)
+  expect watch(edit show, 4) == "2 bow 0 1"
+  elsewhere(edit show, other => other.forget(id))
+  expect watch(edit show, 4) == expected
+}
+
+test "a crash is learned after a lesson that another page learns meanwhile" {
+  var show = mid_crash(each(2, 3))
+  elsewhere(edit show, other => crash(edit other, [[step(9)]]))
+  show.tick([], true)
+  expect ids(show) == [1, 4, 5, 6] and show.routine.lessons[3].rhythm == show.landing
+}
+
+test "a star from elsewhere changes which card makes way just as one from here does" {
+  var here = mid_crash(each(2, 3))
+  var there = copy here
+  id = each(1, 2, 3)
+  here.toggle_star(id)
+  elsewhere(edit there, other => other.toggle_star(id))
+  expect there == here
+}

@@ -185,6 +185,13 @@ pub fn World.toggle_star(edit self, lesson_id: Int) {
   @show.toggle_star(lesson_id)
 }
 
+pub fn World.adopt(edit self, routine: Routine) {
+  claim @show.routine == routine and @show.has_adopted(routine, old @show)
+  claim identical(self, World { ..old self, show: @show })
+
+  @show.adopt(routine)
+}
+
 spec fn steps_in(cues: [Cue]) -> [Step] {
   cues.filter_map(cue => if cue is :step(step) { some(step) } else { none })
 }
