@@ -96,9 +96,16 @@ class Tab:
         marks = {"true": "*", "false": ""}
         return " ".join("ABCDEFG"[int(name.split()[-1]) - 1] + marks[state] for name, state in stars)
 
-    def resize(self, width, height):
-        metrics = {"width": width, "height": height, "deviceScaleFactor": 1, "mobile": False}
-        self.send("Emulation.setDeviceMetricsOverride", **metrics)
+    def keep_gallops(self):
+        """Has her know four Runaway Gallops, which have the longest title."""
+        taps = [{"at": 15 * i, "step": {"pair": i % 10, "force": 80}} for i in range(20)]
+        lessons = [{"id": id, "rhythm": {"taps": taps, "ticks_heard": 300}} for id in range(1, 5)]
+        self.run(f"localStorage.routine = JSON.stringify({json.dumps({'lessons': lessons, 'taught': 4})})")
+        self.visit()
+
+    def resize(self, width, height, text_size=16, is_phone=False):
+        self.send("Emulation.setDeviceMetricsOverride", width=width, height=height, deviceScaleFactor=1, mobile=is_phone)
+        self.send("Page.setFontSizes", fontSizes={"standard": text_size})
 
 
 @contextlib.contextmanager
