@@ -12,7 +12,7 @@ Stretch and fling a plasticine centipede. She lands a pair of shoes at a time, d
 | Keep a favorite | Press the star on its card |
 | Set the stage | Press "Drum" or "Stairs", and drag that prop, or press ← or → on its button |
 
-The three gold buttons have a glove throw her for you, and work from the keyboard. Tabbing to them shows two more, which tug her along and catch the red shoe. The × on a score forgets that lesson. A reload keeps her routine, its stars, the props, and whether the sound is on.
+The three gold buttons have a glove throw her for you, and work from the keyboard. Tabbing on from them shows two more in their place, which tug her along and catch the red shoe. The × on a score forgets that lesson. A reload keeps her routine, its stars, the props, and whether the sound is on.
 
 It's written in Stet, whose pages are experimental. It needs Node 22.15 or later, and its tests need Chromium, which is the only browser that it has been tried in. The script in test/ also needs Python 3.10 or later.
 
@@ -74,6 +74,9 @@ She has a head and ten beads, and each bead has a pair of shoes. They rest 46 un
 - Proved: a routine that's written as text reads back as the same lessons in the same order, with the same stars, pairs, times, forces and surfaces, unless she has had over a billion accidents. A show that opens with a routine starts at the top of it. The props' places read back too.
 - Only tested: that the page writes each change and reads it as it opens, that damage is noticed, and the rest of "After a reload", below. That also says what's lost if the browser stops keeping things.
 
+**The page fits any window from 320 by 320 up, with text of 16 to 24 pixels.** Every caption and title can be read whole. They, the stage and the buttons don't overlap, and a finger on a title does nothing. The page never scrolls sideways. It may scroll down, except with 16-pixel text in a window of at least 320 by 568 or 568 by 320.
+- Only tested: test/layout.py measures all that on about a thousand screens, in the one font that its machine has. test/fingers.py taps the titles and the buttons on eleven, with a finger 20 pixels wide.
+
 ## Stars
 
 - She takes three stars at most, since she needs one card for her next accident. A fourth is dimmed, and pressing it only has the caption say why, for five seconds.
@@ -82,7 +85,7 @@ She has a head and ten beads, and each bead has a pair of shoes. They rest 46 un
 - That's settled when its card makes way for "Crash!". Taking a star off an older lesson after that doesn't change which one goes. Forgetting a lesson then makes room, so the card that made way comes back. It also comes back if another tab stars it, and the oldest without a star makes way instead.
 - A star doesn't move its card, interrupt her, or change how or when she dances. The × forgets a lesson, starred or not.
 - A starred card is teal, and its star is filled in. The card that she's dancing has a gold ring, starred or not.
-- The star is to the left of the ×. In a window up to 1,000 pixels wide, where a title needs that room, it's below the ×, and the score is narrower. On a phone that's on its side there's no room there either, so it's to the left of the score.
+- The star is to the left of the ×. In a window up to 1,000 pixels wide, where a title needs that room, it's below the ×, and the score is narrower. On a card that's narrower still, or in a window up to 520 pixels high, the star and the × are below the title, on either side of the score. Larger text moves those widths up in proportion.
 - A reload keeps the stars. A routine from before there were stars comes back with none.
 
 ## The drum and the stairs

@@ -16,8 +16,8 @@
 
 main {
   display: grid;
-  grid-template: minmax(200px, 1fr) auto / minmax(0, 1fr);
-  height: 100dvh;
+  grid-template: minmax(max(200px, 40svh), 1fr) auto / minmax(0, 1fr);
+  min-height: 100dvh;
   background: var(--stalls);
   color: var(--cream);
 }
@@ -38,11 +38,11 @@ main {
   .shaking { animation: shake 180ms ease-out }
 }
 
-/* Every row has a fixed height, so that the stage never changes size under a hand. */
+/* No row's height depends on what it says now, so the stage never changes size under a hand. */
 footer {
   position: relative;
   display: grid;
-  grid-template: 2.6rem 6.6rem / minmax(0, 1fr) auto;
+  grid-template: minmax(2.6rem, auto) auto / minmax(0, 1fr) auto;
   align-items: center;
   gap: 0.6rem 1rem;
   width: min(100%, 72rem);
@@ -50,23 +50,18 @@ footer {
   padding: 0.6rem 0.9rem 0.8rem;
 }
 
-.caption { margin: 0; font-size: 1rem; line-height: 1.25 }
+.caption-room { display: grid; align-items: center; font-size: 1rem; line-height: 1.25 }
+.caption-room::before { content: attr(data-longest); grid-area: 1 / 1; visibility: hidden }
+.caption { grid-area: 1 / 1; margin: 0 }
 
 .controls { display: flex; gap: 0.5rem }
+.tricks { display: grid; flex: auto; gap: inherit }
+.tricks > div { grid-area: 1 / 1; display: flex; gap: inherit }
+.tricks button { flex: auto }
 
-/* A pointer needs no help with these, so they show only while the keyboard is on the buttons. */
-.for-keyboards {
-  position: absolute;
-  right: 0.4rem;
-  bottom: calc(100% - 0.3rem);
-  display: flex;
-  gap: inherit;
-  padding: 0.4rem 0.5rem 0.2rem;
-  border-radius: 1.4rem 1.4rem 0 0;
-  background: var(--stalls);
-}
-
-.controls:not(:has(:focus-visible)) .for-keyboards:not(:focus-within) { clip-path: inset(50%) }
+/* A pointer needs no help with two of the tricks, so they take the throws' place only while the
+   keyboard is on them. */
+.for-keyboards:not(:focus-within), .tricks:has(.for-keyboards:focus-within) .throws { clip-path: inset(50%) }
 
 .controls button {
   min-height: 2.5rem;
@@ -90,9 +85,8 @@ footer {
   grid-column: 1 / -1;
   display: grid;
   grid-template-columns: repeat(4, minmax(0, 1fr));
-  grid-auto-rows: minmax(0, 1fr);
+  grid-auto-rows: 6.6rem;
   gap: 0.6rem;
-  height: 100%;
   margin: 0;
   padding: 0;
   outline: 0;
@@ -111,6 +105,7 @@ footer {
 }
 
 .lesson {
+  container-type: size;
   position: relative;
   display: grid;
   grid-template: auto auto minmax(0, 1fr) / minmax(0, 1fr);
@@ -138,42 +133,61 @@ footer {
 .tap.to-come { opacity: 0.4 }
 .extra { fill: #f5202a; stroke: var(--cream); stroke-width: 1.2 }
 
+/* Widths are in rems, so that larger text gets the layout of a smaller window. A finger is steered
+   to any button that it touches, so each layout keeps a title over 10 pixels from them all. */
+
 /* The title needs the top of a narrow card, so the star goes in the corner below the ×. */
-@media (max-width: 1000px) {
+@media (max-width: 62.5rem) {
   .lesson .star { top: auto; right: 0; bottom: 0; width: 2.55rem; height: 2.25rem; min-height: 0 }
   .lesson > svg { width: calc(100% - 1.8rem) }
 }
 
-@media (max-width: 900px) {
-  .caption { font-size: 0.85rem }
+@media (max-width: 56.25rem) {
+  .caption-room { font-size: 0.85rem }
   .playbill li { padding-inline: 0.55rem }
   .lesson h2 { font-size: 0.72rem }
   .controls { gap: 0.35rem }
-  .controls > button { max-width: 4.6rem }
+  .controls > button, .throws button { max-width: 4.6rem }
+  .for-keyboards { contain: inline-size }
   .controls button { padding-inline: 0.4rem; font-size: 0.75rem; line-height: 1; white-space: normal }
 }
 
-@media (max-width: 720px) and (orientation: portrait) {
-  footer { grid-template: 2.2rem 2.6rem 11rem / minmax(0, 1fr); padding-inline: 0.6rem }
-  .caption { text-align: center }
+@media (max-width: 45rem) and (orientation: portrait), (width < 35.5rem) {
+  footer { grid-template: minmax(2.2rem, auto) minmax(2.6rem, auto) auto / minmax(0, 1fr); padding-inline: 0.6rem }
+  .caption-room { text-align: center }
   .controls button { flex: auto; min-width: min-content; max-width: none; padding-inline: 0.3rem }
-  .playbill { grid-template-columns: repeat(2, minmax(0, 1fr)) }
+  .playbill { grid-template-columns: repeat(2, minmax(0, 1fr)); grid-auto-rows: 5.2rem }
 }
 
-@media (max-width: 360px) {
+@media (max-width: 22.5rem) {
   .controls { gap: 0.2rem }
   .controls button { padding-inline: 0.2rem; font-size: 0.7rem }
 }
 
-@media (max-height: 520px) and (orientation: landscape) {
-  footer { grid-template-rows: 2.2rem 3.4rem; gap: 0.3rem 0.6rem; padding-block: 0.3rem }
-  .caption { font-size: 0.75rem }
+@media (width < 20rem) {
+  .controls { flex-wrap: wrap }
+  .tricks { flex-basis: 100% }
+}
+
+@media (max-width: 18rem) {
+  .playbill { grid-template-columns: minmax(0, 1fr) }
+}
+
+@media (max-height: 520px) and (min-width: 35.5rem) {
+  main { grid-template-rows: minmax(170px, 1fr) auto }
+  footer { grid-template-rows: minmax(2.2rem, auto) auto; gap: 0.35rem 0.6rem; padding-block: 0.3rem }
+  .caption-room { font-size: 0.75rem }
   .controls button { min-height: 0; height: 2.1rem }
+  .playbill { grid-auto-rows: 4.1rem }
+  .lesson h2, .vacant { font-size: 0.72rem; line-height: 1.25 }
   .lesson small { visibility: hidden; height: 0 }
 }
 
-/* A card that's low as well as narrow has no room below the ×, so the star takes the other corner. */
-@media (max-width: 1000px) and (max-height: 520px) and (orientation: landscape) {
-  .lesson .star { right: auto; left: 0; width: 2.25rem; height: 2rem }
-  .lesson > svg { justify-self: end }
+/* A card that's narrower still, or low, gives its whole top to the title, and has the star and the
+   × on either side of the score. */
+@container (width < 9.1rem) or (height < 4rem) {
+  .lesson :is(.star, .forget) { top: auto; bottom: 0; width: 2.25rem; height: 2rem; min-height: 0 }
+  .lesson .star { right: auto; left: 0 }
+  .lesson .forget { right: 0 }
+  .lesson > svg { justify-self: center; width: calc(100% - 3rem) }
 }

@@ -1,6 +1,7 @@
 #!/usr/bin/env python3
 """Taps the cards with a finger 20 pixels wide, which Chromium steers to any button that it touches."""
 import sys
+import time
 
 sys.dont_write_bytecode = True
 from devtools.chromium import launch
@@ -12,6 +13,7 @@ SCREENS += [(*size, text) for size in [(390, 800), (1024, 768)] for text in [20,
 
 def tap(tab, selector, along=0.5):
     """Taps an element this far along it, or along its text if it has any."""
+    scrolled = tab.run("scrollY")
     x, y = tab.run(f"""{{
       const element = document.querySelector("{selector}"), text = new Range();
       element.scrollIntoView({{ block: "center", behavior: "instant" }});
@@ -19,7 +21,10 @@ def tap(tab, selector, along=0.5):
       const box = (element.innerText ? text : element).getBoundingClientRect();
       [box.x + box.width * {along}, box.y + box.height / 2]
     }}""")
-    tab.wait_for_frames(1)
+
+    # Stet ignores the second half of a double tap, if another button has come under the finger.
+    if tab.run("scrollY") != scrolled:
+        time.sleep(0.5)
     clicks = tab.run("clicks")
     finger = {"x": x, "y": y, "radiusX": 10, "radiusY": 10}
     tab.send("Input.dispatchTouchEvent", type="touchStart", touchPoints=[finger])

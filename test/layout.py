@@ -1,5 +1,5 @@
 #!/usr/bin/env python3
-"""Measures the page in thousands of windows and sizes of text, with every caption and title."""
+"""Measures the page in many windows and sizes of text, with every caption and title."""
 import json
 import pathlib
 import random
@@ -40,6 +40,8 @@ with launch() as browser:
         tab = browser.open_window()
         tab.send("Emulation.setTouchEmulationEnabled", enabled=is_phone)
         tab.keep_gallops()
+        if not is_phone:
+            tab.click(".forget")
 
         # With no more frames the scenery isn't painted at each size, and the words can be swapped.
         tab.run("new Promise(done => { window.requestAnimationFrame = () => done() })")

@@ -1,7 +1,7 @@
 import icons { Icon }
 import ./memory
 import ./playbill { Playbill }
-import ./rules/program { caption }
+import ./rules/program { caption, longest_caption }
 import ./rules/props { Prop }
 import ./rules/stunt { Trick }
 import ./rules/world { World }
@@ -28,7 +28,9 @@ view Page() {
     <h1 class="sr-only">"Tap Lessons for a Centipede"</h1>
     <Stage/>
     <footer>
-      <p class="caption" role="status">{caption(theater.world)}</p>
+      <div class="caption-room" data-longest={longest_caption}>
+        <p class="caption" role="status">{caption(theater.world)}</p>
+      </div>
       <Controls/>
       <Playbill/>
     </footer>
@@ -37,8 +39,10 @@ view Page() {
 
 view Controls() {
   <div class="controls">
-    <TrickButtons are_throws={true}/>
-    <div class="for-keyboards"><TrickButtons are_throws={false}/></div>
+    <div class="tricks">
+      <div class="throws"><TrickButtons are_throws={true}/></div>
+      <div class="for-keyboards"><TrickButtons are_throws={false}/></div>
+    </div>
     for prop in Prop.all { <PropButton prop={prop}/> }
     <button class="sound" aria-label="Sound" aria-pressed={sound.is_on} on.click={sound.toggle()}>
       <Icon name={if sound.is_on { icons.volume_2 } else { icons.volume_x }}/>

@@ -137,7 +137,7 @@ test "the page fits a small phone, either way up, and the stage keeps its size" 
   tab.resize(width, height)
   stage = tab.bounding_box(canvas())
   teach(tab, "Twang her")
-  expect not tab.overflows_horizontally(css("html, .controls, .controls > button, .lesson"))
+  expect not tab.overflows_horizontally(css("html, .controls, .controls button, .lesson"))
   expect tab.bounding_box(canvas()) == stage
   expect stage.height + tab.bounding_box(css("footer")).height <= F64(height)
 }

@@ -104,7 +104,7 @@ test "on a phone, every button and card fits, and a finger drags the drum from u
     expect box.x >= 0.0 and box.x + box.width <= 390.0 and box.width >= 40.0
   }
 
-  expect not tab.overflows_horizontally(css("html, .controls, .controls > button, .lesson"))
+  expect not tab.overflows_horizontally(css("html, .controls, .controls button, .lesson"))
   last = tab.bounding_box(css(".lesson:last-child"))
   expect last.y + last.height <= 800.0
   wait(1s)

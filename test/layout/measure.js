@@ -61,9 +61,9 @@ function findFaults(width, textSize, mayScroll, captions, titles) {
       }
     }
 
-    for (const button of buttons) {
-      expect(holds(boxOf(button), textBox(button)), `${nameOf(button)} spills out of its button`);
-      expect(Math.min(button.offsetWidth, button.offsetHeight) >= 24, `${nameOf(button)} is tiny`);
+    for (const part of [...buttons, ...all(".vacant")]) {
+      expect(holds(boxOf(part), textBox(part)), `${nameOf(part)} spills out of its box`);
+      expect(Math.min(part.offsetWidth, part.offsetHeight) >= 24, `${nameOf(part)} is tiny`);
     }
   }
 

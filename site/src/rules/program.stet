@@ -14,6 +14,8 @@ const hint_time = 2000
 // For this many ticks after a star is refused, the caption says why.
 const refusal_time = 1000
 
+pub const longest_caption = "Tug gently to tow her, yank for a new lesson, or catch that red shoe."
+
 pub data Score { key id: Int, title: Text, rhythm: Rhythm, is_learned: Bool, is_starred: Bool }
 
 // A crash gets its score once it's sure to be learned, and that's filled in as the rest of it
@@ -75,6 +77,8 @@ pub fn playhead(world: World) -> Playhead? {
 }
 
 pub fn caption(world: World) -> Str {
+  claim result.size <= longest_caption.size
+
   if world.is_red_shoe_held() { return "The red shoe has no idea what you mean." }
   if world.star_refused_at is some(tick) and world.now - tick <= refusal_time {
     return "Three stars at most: she needs one card for her next accident."
@@ -86,7 +90,7 @@ pub fn caption(world: World) -> Str {
     :tumbling | :dazed => "Listen to her land…"
     :rising | :inspired => "She has decided that this was choreography."
     :dancing | :bowing if world.show.is_debut => "Her crash, danced back to you tap for tap."
-    :dancing | :bowing => "Tug gently to tow her, yank for a new lesson, or catch that red shoe."
+    :dancing | :bowing => longest_caption
   }
 }
 
