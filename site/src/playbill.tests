@@ -1,6 +1,7 @@
 import json
-import test_tabs { css, wait }
+import test_tabs { BrowserTab, css, wait }
 import ./audience { cards, glide, grab, happens_soon, note, reload, shapes, take_seat, teach }
+import ./lettered { first_visit, playbill, star, teach_lessons }
 import ./rules/rhythm { Rhythm, Step, Surface }
 import ./rules/routine { Routine }
 
@@ -95,4 +96,22 @@ test "floor, drum and stair taps each have their own shape, which lights up as s
   expect cards(tab) == ["Stair Dance", "6 taps at once"] and shapes(tab) == (1, 2, 3)
   expect tab.count(css(".to-come")) == 6
   expect happens_soon(() => tab.count(css(".to-come")) == 0)
+}
+
+fn tap_the_first_cross(tab: BrowserTab) {
+  tab.finger_down(css(".lesson:first-child .forget"), 13.0, 13.0)
+  tab.finger_up()
+}
+
+test "a slow double tap on an × forgets one lesson, and spares the one that slides under it" {
+  set_time_limit(240s)
+  tab = first_visit()
+  tab.resize(390, 800)
+  teach_lessons(tab, 4)
+  tab.click(star("B"))
+  for expected in ["B* C D", "B* C D", "B* C D", "C D"] {
+    tap_the_first_cross(tab)
+    expect playbill(tab) == expected
+    wait(400ms)
+  }
 }
