@@ -1,7 +1,10 @@
 import json
+import random
 import test_tabs { BrowserTab, css, wait }
 import ./audience { cards, glide, grab, happens_soon, note, reload, shapes, take_seat, teach }
-import ./lettered { first_visit, playbill, star, teach_lessons }
+import ./lettered {
+  cross, first_visit, gallops, letters, playbill, star, teach_lessons, visit_with,
+}
 import ./rules/rhythm { Rhythm, Step, Surface }
 import ./rules/routine { Routine }
 
@@ -98,8 +101,8 @@ test "floor, drum and stair taps each have their own shape, which lights up as s
   expect happens_soon(() => tab.count(css(".to-come")) == 0)
 }
 
-fn tap_the_first_cross(tab: BrowserTab) {
-  tab.finger_down(css(".lesson:first-child .forget"), 13.0, 13.0)
+fn tap_cross(tab: BrowserTab, place: Int) {
+  tab.finger_down(css(".lesson:nth-child({place + 1}) .forget"), 13.0, 13.0)
   tab.finger_up()
 }
 
@@ -110,8 +113,43 @@ test "a slow double tap on an × forgets one lesson, and spares the one that sli
   teach_lessons(tab, 4)
   tab.click(star("B"))
   for expected in ["B* C D", "B* C D", "B* C D", "C D"] {
-    tap_the_first_cross(tab)
+    tap_cross(tab, 0)
     expect playbill(tab) == expected
     wait(400ms)
+  }
+}
+
+test "however and whenever the ×s are pressed, they rest for just a second after each lesson goes" {
+  set_time_limit(240s)
+  tab = visit_with(gallops())
+  tab.resize(390, 600)
+  var rng = random.new(4), left = letters[..4].list(), rest_left = 0
+  for _ in 0..50 {
+    if left.size == 1 {
+      tab.store(:local, "routine", gallops())
+      left = letters[..4].list()
+    }
+
+    for letter in left { expect tab.is_disabled(cross(letter)) == (rest_left > 0) }
+    place = rng.below(left.size)
+    match rng.below(3) {
+      0 => tap_cross(tab, place)
+      1 => {
+        tab.point_at(cross(left[place]), 13.0, 13.0)
+        tab.pointer_down()
+        tab.pointer_up()
+      }
+      else => tab.press_in(cross(left[place]), "enter")
+    }
+
+    if rest_left <= 0 {
+      _ = left.remove(place)
+      rest_left = 1000
+    }
+
+    expect playbill(tab) == left.join(" ")
+    pause = [10, 330, 660, 990][rng.below(4)]
+    wait(Duration.from_ms(pause))
+    rest_left -= pause
   }
 }
