@@ -12,7 +12,7 @@ Stretch and fling a plasticine centipede. She lands a pair of shoes at a time, d
 | Keep a favorite | Press the star on its card |
 | Set the stage | Press "Drum" or "Stairs", and drag that prop, or press ← or → on its button |
 
-The three gold buttons have a glove throw her for you, and work from the keyboard. Tabbing on from them shows two more in their place, which tug her along and catch the red shoe. The × on a score forgets that lesson. A reload keeps her routine, its stars, the props, and whether the sound is on.
+The three gold buttons have a glove throw her for you, and work from the keyboard. Tabbing on from them shows two more in their place, which tug her along and catch the red shoe. The × on a score forgets that lesson, and then every × is dimmed and does nothing for one second. A reload keeps her routine, its stars, the props, and whether the sound is on.
 
 It's written in Stet, whose pages are experimental. It needs Node 22.15 or later, and its tests need Chromium, which is the only browser that it has been tried in. The script in test/ also needs Python 3.10 or later.
 
@@ -59,7 +59,7 @@ She has a head and ten beads, and each bead has a pair of shoes. They rest 46 un
 - Proved: a new lesson goes at the end, without a star. If there are already four, the oldest without a star goes. That's settled at the crash's third tap, when its card makes way for "Crash!", or at the end of a shorter crash.
 - Proved: she dances a new lesson by itself and bows, and then loops through them all in order, with a bow after the last. Forgetting a lesson removes just that one, and doesn't disturb a crash or another lesson.
 - Proved: no lesson is a "Huge Stomp" unless all ten pairs land within 60 ms, and on average land hard. A lesson is named for a prop just when it has three or more taps on it.
-- Only tested: that the cards show those lessons, and light up the one that she's dancing, and that a flat drop of 220 or more is hard, where one of 40 or less isn't.
+- Only tested: that after an × forgets a lesson, every × on that page rests for just one second, however it's pressed meanwhile. So is that the cards show those lessons, and light up the one that she's dancing, and that a flat drop of 220 or more is hard, where one of 40 or less isn't.
 
 **A star keeps a lesson, and does nothing else.**
 - Proved: no accident pushes out a starred lesson, whether it runs its course or she's caught. A star goes on whenever it's asked for, unless it would be the fourth, and always comes off. That changes no other lesson, no tap, and nothing about her body, the hand or the red shoe. Until her next accident, she dances the same taps at the same ticks as she would have without it. Once a card has made way for a crash, a star on another doesn't change which one goes.

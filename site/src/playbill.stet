@@ -44,6 +44,7 @@ view Card(score: Score, playhead: Playhead?) {
       <button
         class="forget ghost icon small"
         aria-label="Forget {score.title}, lesson {score.id}"
+        aria-disabled={theater.forget.running}
         on.click={theater.forget(score.id)}
       >
         <Icon name={icons.x}/>

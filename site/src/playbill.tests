@@ -68,7 +68,11 @@ test "she keeps four lessons, and any of them can be forgotten" {
   teach(tab, "Whip her tail")
   stomp = "Huge Stomp"
   expect tab.texts(css("h2")) == [stomp, stomp, stomp, "Rattling Roll"]
-  for id in [3, 2, 4] { tab.click("Forget {stomp}, lesson {id}") }
+  for id in [3, 2, 4] {
+    tab.click("Forget {stomp}, lesson {id}")
+    wait(1s)
+  }
+
   expect tab.texts(css("h2")) == ["Rattling Roll"]
   tab.click("Forget Rattling Roll, lesson 5")
   wait(300ms)

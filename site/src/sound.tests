@@ -216,6 +216,7 @@ test "after a reload on a phone, she dances the same taps, and goes on learning 
     tab.click("Forget {left[2 * place]}, lesson {id}")
     left.remove_range(2 * place, 2 * place + 2)
     expect cards(tab) == left
+    wait(1s)
   }
 }
 

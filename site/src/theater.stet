@@ -92,7 +92,13 @@ pub fn call_stagehand(trick: Trick) {
   if not @is_held and @stunt is none { @stunt = Stunt(trick, @world) }
 }
 
-pub fn forget(lesson_id: Int) { revise(() => @world.forget(lesson_id)) }
+// The next card slides under the finger, so for a second nothing more is forgotten.
+pub action forget(lesson_id: Int) {
+  skip if running
+
+  revise(() => @world.forget(lesson_id))
+  await sleep(1s)
+}
 
 // Another page may have just done what this press asks for, and toggling would then undo it.
 pub fn toggle_star(lesson_id: Int) {
