@@ -1,0 +1,52 @@
+#!/usr/bin/env python3
+"""Restarts Chromium's graphics, which wipes every canvas, and checks that the stage comes back."""
+import pathlib
+import sys
+
+sys.dont_write_bytecode = True
+from devtools.chromium import launch
+
+WATCHER = pathlib.Path(__file__).parent / "graphics" / "watcher.js"
+
+
+def restart_graphics(meanwhile=lambda: None):
+    """Returns a few frames after the stage's canvases are restored."""
+    tab.run("restored.clear()")
+    browser.send("Browser.crashGpuProcess")
+    meanwhile()
+    tab.wait_for("restored.has('scenery') && restored.has('show')")
+    tab.wait_for_frames(10)
+
+
+def mouse(event, x, height):
+    x, y = tab.run(f"place({x}, {height})")
+    tab.send("Input.dispatchMouseEvent", type=event, x=x, y=y, button="left", clickCount=1)
+
+
+with launch("--disable-gpu-process-crash-limit") as browser:
+    tab = browser.open_window()
+    tab.send("Page.enable")
+    tab.send("Page.addScriptToEvaluateOnNewDocument", source=WATCHER.read_text())
+    tab.visit()
+    tab.teach("Drop her flat")
+    tab.click(".prop")
+    tab.wait_for("document.querySelector('[aria-current=true]')")
+    scenery = tab.run("fingerprint('scenery')")
+
+    restart_graphics()
+    assert tab.run("fingerprint('scenery')") == scenery, "the scenery isn't as it was"
+    for what, x, height in [("a dent", 184, -12), ("the drum", 65, 2)]:
+        assert tab.run(f"isSolid({x}, {height})"), f"{what} is missing"
+
+    # She's drawn, and can be grabbed and thrown.
+    tab.wait_for("isSolid(0, 130)")
+    mouse("mousePressed", 0, 130)
+    mouse("mouseMoved", 0, 450)
+    tab.wait_for("isSolid(-184, 450)")
+    mouse("mouseReleased", 0, 450)
+    tab.wait_for("document.querySelectorAll('.star').length == 2")
+
+    for width in [900, 1280]:
+        tab.resize(width, 800)
+        tab.wait_for_frames()
+    assert tab.run("fingerprint('scenery')") == scenery, "a resize has lost the grain"

@@ -1,0 +1,20 @@
+// Runs before the page's own script, and lets graphics.py look at its canvases.
+const restored = new Set();
+addEventListener("contextrestored", (event) => restored.add(event.target.id), true);
+
+async function fingerprint(id) {
+  const picture = new TextEncoder().encode(document.getElementById(id).toDataURL());
+  return new Uint32Array(await crypto.subtle.digest("SHA-1", picture)).join();
+}
+
+// A place is given by how far it's to the right of center stage, and how far above the floor.
+function place(x, height) {
+  const { clientWidth, clientHeight } = document.getElementById("show");
+  const zoom = Math.min(clientWidth / 780, clientHeight / 660);
+  return [clientWidth / 2 + x * zoom, clientHeight - (104 + height) * zoom];
+}
+
+function isSolid(x, height) {
+  const pen = document.getElementById("show").getContext("2d");
+  return pen.getImageData(...place(x, height), 1, 1).data[3] === 255;
+}
