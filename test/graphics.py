@@ -1,5 +1,6 @@
 #!/usr/bin/env python3
 """Restarts Chromium's graphics, which wipes every canvas, and checks that the stage comes back."""
+import functools
 import pathlib
 import sys
 
@@ -15,7 +16,19 @@ def restart_graphics(meanwhile=lambda: None):
     browser.send("Browser.crashGpuProcess")
     meanwhile()
     tab.wait_for("restored.has('scenery') && restored.has('show')")
-    tab.wait_for_frames(10)
+    tab.wait_for_frames(20)
+
+
+def wipe(index):
+    """Does to one of the canvases in use what a restart does to them all."""
+    tab.run(f"[...pens].at({index}).reset()")
+    tab.wait_for_frames(20)
+
+
+def resize_and_back():
+    for width in [900, 1280]:
+        tab.resize(width, 800)
+        tab.wait_for_frames(20)
 
 
 def mouse(event, x, height):
@@ -23,11 +36,7 @@ def mouse(event, x, height):
     tab.send("Input.dispatchMouseEvent", type=event, x=x, y=y, button="left", clickCount=1)
 
 
-with launch("--disable-gpu-process-crash-limit") as browser:
-    tab = browser.open_window()
-    tab.send("Page.enable")
-    tab.send("Page.addScriptToEvaluateOnNewDocument", source=WATCHER.read_text())
-    tab.visit()
+def check_the_dance():
     tab.teach("Drop her flat")
     tab.click(".prop")
     tab.wait_for("document.querySelector('[aria-current=true]')")
@@ -46,7 +55,33 @@ with launch("--disable-gpu-process-crash-limit") as browser:
     mouse("mouseReleased", 0, 450)
     tab.wait_for("document.querySelectorAll('.star').length == 2")
 
-    for width in [900, 1280]:
-        tab.resize(width, 800)
-        tab.wait_for_frames()
+    resize_and_back()
     assert tab.run("fingerprint('scenery')") == scenery, "a resize has lost the grain"
+
+
+def check_every_pixel():
+    """Whatever is wiped and whenever, the whole picture comes back just as it was."""
+    tab.run("isStopped = true")
+    tab.wait_for_frames()
+    look = "Promise.all(['scenery', 'show'].map(fingerprint))"
+    picture = tab.run(look)
+    mishaps = {
+        "a restart": restart_graphics,
+        "a resize while the graphics are away": lambda: restart_graphics(meanwhile=resize_and_back),
+        **{f"wiping canvas {i}": functools.partial(wipe, i) for i in range(-tab.run("pens.size"), 0)},
+    }
+    faults = []
+    for name, mishap in mishaps.items():
+        mishap()
+        if tab.run(look) != picture:
+            faults.append(name)
+    assert not faults, f"the picture isn't as it was after {faults}"
+
+
+with launch("--disable-gpu-process-crash-limit") as browser:
+    tab = browser.open_window()
+    tab.send("Page.enable")
+    tab.send("Page.addScriptToEvaluateOnNewDocument", source=WATCHER.read_text())
+    for check in [check_every_pixel, check_the_dance]:
+        tab.visit()
+        check()

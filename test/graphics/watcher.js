@@ -18,3 +18,22 @@ function isSolid(x, height) {
   const pen = document.getElementById("show").getContext("2d");
   return pen.getImageData(...place(x, height), 1, 1).data[3] === 255;
 }
+
+// Every canvas that the page has drawn on, whether or not it's in the document.
+const pens = new Set();
+const getContext = HTMLCanvasElement.prototype.getContext;
+HTMLCanvasElement.prototype.getContext = function (...options) {
+  const pen = getContext.apply(this, options);
+
+  // Those that were painted last come last.
+  pens.delete(pen);
+  pens.add(pen);
+  return pen;
+};
+
+// While the clock is stopped there are still frames, and each should look just like the last.
+let isStopped = false;
+let now = 0;
+const requestRealFrame = requestAnimationFrame.bind(window);
+window.requestAnimationFrame = (callback) =>
+  requestRealFrame((time) => callback(isStopped ? now : (now = time)));
