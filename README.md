@@ -14,10 +14,10 @@ Stretch and fling a plasticine centipede. She lands a pair of shoes at a time, d
 
 The three gold buttons have a glove throw her for you, and work from the keyboard. Tabbing on from them shows two more in their place, which tug her along and catch the red shoe. The × on a score forgets that lesson, and then every × is dimmed and does nothing for one second. A reload keeps her routine, its stars, the props, and whether the sound is on.
 
-It's written in Stet, whose pages are experimental. It needs Node 22.15 or later, and its tests need Chromium, which is the only browser that it has been tried in. The script in test/ also needs Python 3.10 or later.
+It's written in Stet, whose pages are experimental. It needs Node 22.15 or later, and its tests need Chromium, which is the only browser that it has been tried in. The scripts in test/ also need Python 3.10 or later.
 
     stet run --watch       # serves it at http://127.0.0.1:8080
-    stet test --scripts    # without --scripts, nothing tests what Web Audio plays
+    stet test --scripts    # the scripts test Web Audio, Back, the layout and a graphics restart
     stet prove
 
 ## The rules that it keeps
@@ -76,6 +76,9 @@ She has a head and ten beads, and each bead has a pair of shoes. They rest 46 un
 
 **The page fits any window from 320 by 320 up, with text of 16 to 24 pixels.** Every caption and title can be read whole. They, the stage and the buttons don't overlap, and a finger on a title does nothing. The page never scrolls sideways. It may scroll down, except with 16-pixel text in a window of at least 320 by 568 or 568 by 320.
 - Only tested: test/layout.py measures all that on about a thousand screens, in the one font that its machine has. test/fingers.py taps the titles and the buttons on eleven, with a finger 20 pixels wide.
+
+**If the browser restarts its graphics, the stage comes back within a second,** as it was, and her dance isn't disturbed. The scenery returns a layer to a frame, so that no frame is long.
+- Only tested: test/graphics.py finds the same pixels within twenty frames of a restart, and of any one canvas being wiped. That her taps keep their time was measured by hand, with Chromium drawing in software. No real graphics card has been tried.
 
 ## Stars
 

@@ -1,6 +1,6 @@
 // The canvases, and the loop that draws on them.
 import browser
-import ./paint/clay { grain_tile }
+import ./paint/clay { grain_pixels }
 import ./paint/picture { Canvases, Picture }
 import ./rules/camera { Camera }
 import ./theater
@@ -26,11 +26,20 @@ pub view Stage() {
 
 fn perform(front: HTMLCanvasElement) {
   back = document.element("canvas#scenery")
-  canvases = Canvases { back, front, tile: grain_tile() }
+  canvases = Canvases { back, front, grain: grain_pixels() }
   var picture = set_scene(canvases)
   var last_frame = await Window.next_frame()
   loop {
-    if not picture.fits(camera_for(front), pixel_ratio()) { picture = set_scene(canvases) }
+    if not picture.fits(camera_for(front), pixel_ratio()) {
+      picture = set_scene(canvases)
+    } else if picture.is_spoiled() {
+      picture = Picture(canvases, camera_for(front), pixel_ratio())
+    } else {
+      // A spoiled picture's scenery comes back a layer at a time, since a long frame would be
+      // heard.
+      picture.paint_layer()
+    }
+
     picture.draw(theater.world, theater.pointer, theater.stunt)
     now = await Window.next_frame()
     theater.advance(now - last_frame)
@@ -41,7 +50,9 @@ fn perform(front: HTMLCanvasElement) {
 fn set_scene(canvases: Canvases) -> Picture {
   camera = camera_for(canvases.front)
   theater.look_through(camera)
-  Picture(canvases, camera, pixel_ratio())
+  var picture = Picture(canvases, camera, pixel_ratio())
+  picture.paint_scenery()
+  picture
 }
 
 fn camera_for(canvas: HTMLCanvasElement) -> Camera {

@@ -26,10 +26,17 @@ pub fn prepare(canvas: HTMLCanvasElement, corner: Vector, size: Vector, density:
   pen
 }
 
-pub fn grain_tile() -> HTMLCanvasElement {
+// A browser that restarts its graphics wipes a canvas, and with it all that `prepare` set up. This
+// can be asked at any time afterward, even of a canvas that isn't in the document.
+pub fn is_wiped(pen: Pen) -> Bool { pen.line_cap != :round }
+
+// These are slow to work out, and unlike a canvas they outlast the browser's graphics.
+pub fn grain_pixels() -> ImageData { ImageData(Uint8ClampedArray(texture.pixels()), tile_size) }
+
+pub fn grain_tile(pixels: ImageData) -> HTMLCanvasElement {
   canvas = document.create_element("canvas")
   pen = prepare(canvas, xy(0.0, 0.0), xy(F64(tile_size), F64(tile_size)), 1.0)
-  pen.put_image_data(ImageData(Uint8ClampedArray(texture.pixels()), tile_size), 0, 0)
+  pen.put_image_data(pixels, 0, 0)
   canvas
 }
 

@@ -6,29 +6,54 @@ import ../rules/geometry { Vector, xy }
 import ../rules/stunt { Stunt }
 import ../rules/world { World }
 import ./centipede { draw_centipede }
-import ./clay { Clay, prepare }
+import ./clay { Clay, grain_tile, is_wiped, prepare }
 import ./effects { draw_dents, draw_effects, draw_props }
 import ./face { draw_head }
 import ./pen { Pen, placed }
 import ./sprites { Sprites, Workbench }
-import ./scenery { paint_scenery }
+import ./scenery { Layer }
 
-pub data Canvases { back: HTMLCanvasElement, front: HTMLCanvasElement, tile: HTMLCanvasElement }
+pub data Canvases { back: HTMLCanvasElement, front: HTMLCanvasElement, grain: ImageData }
 
-pub type Picture { camera: Camera, pixel_ratio: F64, pen: Pen, sprites: Sprites }
+pub type Picture {
+  camera: Camera,
+  pixel_ratio: F64,
+  pen: Pen,
+  sprites: Sprites,
+  scenery: Clay,
+  layers_painted: Int = 0,
+  // There's one for every canvas that the picture relies on.
+  pens: List<Pen>,
+}
 
-// Paints the scenery and models the sprites, for one size of window.
+// Models the sprites for one size of window, and leaves the scenery still to be painted.
 pub fn Picture.new(canvases: Canvases, camera: Camera, pixel_ratio: F64) -> Picture {
   density = camera.zoom() * pixel_ratio
   corner = camera.to_stage(0.0, 0.0)
   size = xy(camera.width, camera.height) / camera.zoom()
+  tile = grain_tile(canvases.grain)
   back = prepare(canvases.back, corner, size, density)
-  paint_scenery(Clay(back, density, canvases.tile), camera)
+  scenery = Clay(back, density, tile)
 
   // Sprites get extra pixels, since they're stretched and turned.
-  sprites = Sprites(Workbench { tile: canvases.tile, density: density * 1.5 })
-  Picture { camera, pixel_ratio, pen: prepare(canvases.front, corner, size, density), sprites }
+  var bench = Workbench { tile, density: density * 1.5 }
+  sprites = Sprites(edit bench)
+  pen = prepare(canvases.front, corner, size, density)
+  Picture { camera, pixel_ratio, pen, sprites, scenery, pens: bench.pens + [back, pen] }
 }
+
+// Paints the next layer of the scenery, if there's one left.
+pub fn Picture.paint_layer(edit self) {
+  layer = Layer.all.get(@layers_painted) else return
+  layer.paint(@scenery, @camera)
+  @layers_painted += 1
+}
+
+pub fn Picture.paint_scenery(edit self) {
+  for _ in Layer.all { @paint_layer() }
+}
+
+pub fn Picture.is_spoiled(self) -> Bool { @pens.any(is_wiped) }
 
 pub fn Picture.fits(self, camera: Camera, pixel_ratio: F64) -> Bool {
   @camera == camera and @pixel_ratio == pixel_ratio

@@ -10,16 +10,34 @@ const back_of_floor = -62.0
 const front_of_floor = 62.0
 const night = hsl(200.0, 48.0, 27.0)
 
-pub fn paint_scenery(clay: Clay, camera: Camera) {
+// These go from back to front.
+pub type Layer =
+  | sky
+  | hills
+  | bushes
+  | floor
+  | spotlight
+  | left_curtain
+  | right_curtain
+  | valance
+  | footlights
+
+pub fn Layer.paint(self, clay: Clay, camera: Camera) {
   (right, top) = (camera.right(), camera.top())
-  paint_sky(clay, right, top)
-  paint_hills(clay, right)
-  paint_floor(clay, right)
-  glow(clay.pen, xy(0.0, -130.0), 620.0, 340.0, hsl(60.0, 80.0, 80.0), 0.13)
-  glow(clay.pen, xy(0.0, 4.0), 560.0, 66.0, cream, 0.3)
-  for side in [-1.0, 1.0] { paint_curtain(clay, camera, side) }
-  paint_valance(clay, right, top)
-  paint_footlights(clay, right)
+  match self {
+    :sky => paint_sky(clay, right, top)
+    :hills => paint_hills(clay, right)
+    :bushes => paint_bushes(clay, right)
+    :floor => paint_floor(clay, right)
+    :spotlight => {
+      glow(clay.pen, xy(0.0, -130.0), 620.0, 340.0, hsl(60.0, 80.0, 80.0), 0.13)
+      glow(clay.pen, xy(0.0, 4.0), 560.0, 66.0, cream, 0.3)
+    }
+    :left_curtain => paint_curtain(clay, camera, -1.0)
+    :right_curtain => paint_curtain(clay, camera, 1.0)
+    :valance => paint_valance(clay, right, top)
+    :footlights => paint_footlights(clay, right)
+  }
 }
 
 // Evenly spaced places that cover the stage's width, with one at the center.
@@ -49,7 +67,9 @@ fn paint_hills(clay: Clay, right: F64) {
     hill = lump(xy(x + 110.0, -60.0), 260.0, 125.0 + 30.0 * wobble(x))
     clay.slab(hill, hsl(188.0, 42.0, 25.0), 10.0)
   }
+}
 
+fn paint_bushes(clay: Clay, right: F64) {
   for x in across(right, 210.0) {
     bush = lump(xy(x, -50.0), 135.0, 58.0 + 18.0 * wobble(x + 3.0))
     clay.slab(bush, hsl(174.0, 38.0, 27.0), 9.0)

@@ -23,12 +23,14 @@ pub fn Sprite.stamp(self, pen: Pen) {
   pen.draw_image(@canvas, -@reach, -@reach, 2.0 * @reach, 2.0 * @reach)
 }
 
-pub data Workbench { tile: HTMLCanvasElement, density: F64 }
+// `pens` has the pen of each sprite that's been modeled on it.
+pub data Workbench { tile: HTMLCanvasElement, density: F64, pens: List<Pen> = [] }
 
-fn Workbench.model(self, reach: F64, shape: fn(Clay)) -> Sprite {
+fn Workbench.model(edit self, reach: F64, shape: fn(Clay)) -> Sprite {
   canvas = document.create_element("canvas")
   pen = prepare(canvas, xy(-reach, -reach), xy(reach, reach) * 2.0, @density)
   shape(Clay(pen, @density, @tile))
+  @pens.push(pen)
   Sprite { canvas, reach }
 }
 
@@ -46,7 +48,7 @@ pub data Sprites {
   stairs: Sprite,
 }
 
-pub fn Sprites.new(bench: Workbench) -> Sprites {
+pub fn Sprites.new(edit bench: Workbench) -> Sprites {
   Sprites {
     beads: List.filled_by(pair_count, pair => bench.model(40.0, clay => model_bead(clay, pair))),
     head: bench.model(56.0, model_head),
