@@ -32,7 +32,7 @@ She has a head and ten beads, and each bead has a pair of shoes. They rest 46 un
 - Proved: holding her as she dances, letting go without a throw, and changing the props don't change a tap of her dance.
 - Proved: outside a crash, a press on her that stays less than 5 pixels from where it came down is only a click. However long it lasts, it isn't a throw and doesn't change her routine.
 - Proved: except after a click, letting go is always a throw if a pair is more than 130 units above what it would stand on, or if a crack of her tail has just been noticed.
-- Only tested: that a shoe is drawn landing at its tap, that a higher drop lands harder, and that her pose, the dents and the scores follow the taps. So is the rest of what counts as a throw. On a bare stage, the tests show that a flat drop from 220 units or more gives a stomp if she's clear of the curtains, that a whip of the tail by 180 or more gives a roll if it's within 45 degrees of straight up, that a crack is noticed and gives a roll of all ten pairs, and that each button does what it says whenever it's pressed. Two hundred recorded throws there still teach just what they did before there were props.
+- Only tested: that a shoe is drawn landing at its tap, that a higher drop lands harder, and that her pose, the dents and the scores follow the taps. So is the rest of what counts as a throw, and that the page measures a click in the window's pixels. On a bare stage, the tests show that a flat drop from 220 units or more gives a stomp if she's clear of the curtains, that a whip of the tail by 180 or more gives a roll if it's within 45 degrees of straight up, that a crack is noticed and gives a roll of all ten pairs, and that each button does what it says whenever it's pressed. Two hundred recorded throws there still teach just what they did before there were props.
 
 **The sound keeps her time.** Ticks are run a frame at a time, so each tap is played 70 ms after its tick, or up to 140 ms after if frames have been slow.
 - Proved: no tap is scheduled in the past, or more than 180 ms ahead.
@@ -65,8 +65,8 @@ She has a head and ten beads, and each bead has a pair of shoes. They rest 46 un
 - Proved: no accident pushes out a starred lesson, whether it runs its course or she's caught. A star goes on whenever it's asked for, unless it would be the fourth, and always comes off. That changes no other lesson, no tap, and nothing about her body, the hand or the red shoe. Until her next accident, she dances the same taps at the same ticks as she would have without it. Once a card has made way for a crash, a star on another doesn't change which one goes.
 - Only tested: that the button stars its own lesson by mouse, finger and keyboard, keeps the focus, and gives a screen reader its name and state. So is that a fourth star is marked as unavailable and explained, and that in five windows from 320 to 1,001 pixels wide, each star is clear of its title and at least 7 pixels from every ×. The colors were only looked at.
 
-**She has one routine in a browser.** A page that you come back to, by Back, Forward or from another tab, shows it as it was last kept, and every change builds on that.
-- Proved: a page that takes up another's routine has exactly that routine. A crash that's under way carries on, and won't push out a lesson that's starred there. She carries on with any lesson that's still there, so a star doesn't interrupt her, and otherwise she starts from the top.
+**She has one routine in a browser.** A page that you come back to, by Back, Forward or from another tab, shows it as it was last kept, and every change builds on that. So a starred lesson is lost only by its own ×, in whichever tab, so long as the browser keeps things.
+- Proved: a page that takes up another's routine has exactly that routine. A crash that's under way carries on, and won't push out a lesson that's starred there. A card that has made way is still the one that goes, unless it has been starred, has gone or needn't go. She carries on with any lesson that's still there, so a star doesn't interrupt her, and otherwise she starts from the top.
 - Only tested: that a page finds what another has kept, before each press and each frame. What's proved of that is only that it has looked, earlier in the same handler or task. test/back.py goes Back and Forward to pages that Chromium has frozen.
 - The limit: browsers have no lock on what they keep, so if two pages change her routine within a few milliseconds, one of those changes may be lost, even if it's a star or a new lesson.
 
@@ -132,7 +132,7 @@ She has a head and ten beads, and each bead has a pair of shoes. They rest 46 un
 
 ## The code
 
-In site/src, rules/ has the physics and the show, with no vars or views, and is best read from show.stet and world.stet. There props.stet places the props, and bounce.stet is the drum's spring. paint/ draws on the canvas. theater.stet has the state and the input, memory.stet what's kept, sound.stet and synth.stet the sound, and the other files the views.
+In site/src, rules/ has the physics and the show, with no vars or views, and is best read from show.stet and world.stet. There props.stet places the props, and bounce.stet is the drum's spring. paint/ draws on the canvas. theater.stet has the state and the input, and its `revise` is the way to change her routine. memory.stet has what's kept, sound.stet and synth.stet the sound, and the other files the views.
 
 It uses Stet's look and icons, and leaves out these parts:
 - extra/sortable, since the routine's order is the order of her accidents.

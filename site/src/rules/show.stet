@@ -305,6 +305,13 @@ pub fn Show.adopt(edit self, routine: Routine) {
     }
   }
 
+  // Once a card has made way for a crash, it's still the one that goes, if it still can be.
+  claim if (old self).is_sure_to_learn() and old @leaving is some(was) {
+    every place, lesson in routine.lessons {
+      if routine.can_give_up(place) and lesson == (old @routine).lessons[was] { @leaving == place }
+    }
+  }
+
   if @act == :tumbling {
     place = if @leaving is some(was) { routine.place_of(@routine.lessons[was]) } else { none }
     is_settled = @is_sure_to_learn() and routine.can_give_up(place)

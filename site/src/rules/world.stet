@@ -173,6 +173,7 @@ pub fn World.release(edit self) -> List<Cue> {
 
 pub fn World.forget(edit self, lesson_id: Int) {
   claim @show.has_forgotten(lesson_id, old @show)
+  claim identical(self, World { ..old self, show: @show })
 
   @show.forget(lesson_id)
 }
