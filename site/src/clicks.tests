@@ -6,7 +6,7 @@ import ./lettered { first_visit, gallops, is_lit, playbill, star, teach_lessons,
 with test_tabs
 
 // Where a place is on the canvas, in a window of any size.
-fn spot(tab: BrowserTab, x: F64, height: F64) -> (F64, F64) {
+pub fn spot(tab: BrowserTab, x: F64, height: F64) -> (F64, F64) {
   box = tab.bounding_box(canvas())
   zoom = min(box.width / 780.0, box.height / 660.0)
   (box.width / 2.0 + x * zoom, box.height - (104.0 + height) * zoom)

@@ -1,6 +1,6 @@
 // Helpers for the page tests that follow lessons from card to card.
 import json
-import test_tabs { BrowserTab, css, open_tab }
+import test_tabs { BrowserTab, css, open_tab, wait }
 import ./audience { reload, teach }
 import ./rules/helpers { rhythm_of }
 import ./rules/routine { Routine }
@@ -53,6 +53,18 @@ pub fn playbill(tab: BrowserTab) -> Text {
   }
 
   found.join(" ")
+}
+
+// The next cards that light up, with a dash each time that none is lit, as when she bows.
+pub fn watch(tab: BrowserTab, count: Int) -> Text {
+  var seen = List<Text>()
+  while seen.size < count {
+    lit = letters.first_where(letter => is_lit(tab, letter)) else "-"
+    if seen.last() != lit { seen.push(lit) }
+    wait(300ms)
+  }
+
+  seen.join(" ")
 }
 
 pub fn visit_with(routine: Str) -> BrowserTab {

@@ -3,7 +3,7 @@ import random
 import test_tabs { BrowserTab, css, wait }
 import ./audience { cards, glide, grab, happens_soon, note, reload, shapes, take_seat, teach }
 import ./lettered {
-  cross, first_visit, gallops, letters, playbill, star, teach_lessons, visit_with,
+  cross, first_visit, gallops, letters, playbill, star, teach_lessons, visit_with, watch,
 }
 import ./rules/rhythm { Rhythm, Step, Surface }
 import ./rules/routine { Routine }
@@ -103,6 +103,16 @@ test "floor, drum and stair taps each have their own shape, which lights up as s
   expect cards(tab) == ["Stair Dance", "6 taps at once"] and shapes(tab) == (1, 2, 3)
   expect tab.count(css(".to-come")) == 6
   expect happens_soon(() => tab.count(css(".to-come")) == 0)
+}
+
+test "a lesson that's forgotten as she gets up has no dance and no bow" {
+  set_time_limit(240s)
+  tab = first_visit()
+  teach_lessons(tab, 3)
+  expect tab.is_visible("She has decided that this was choreography.")
+  tab.click(cross("C"))
+  expect tab.is_visible("Tug gently to tow her, yank for a new lesson, or catch that red shoe.")
+  expect watch(tab, 4) == "A B - A"
 }
 
 fn tap_cross(tab: BrowserTab, place: Int) {

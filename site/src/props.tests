@@ -1,9 +1,11 @@
 // The drum and the stairs, as they're seen and handled on the page.
-import test_tabs { css, wait }
+import test_tabs { BrowserTab, css, wait }
 import ./audience {
   canvas, cards, color, drag, grab, happens_soon, has_drum_at, has_stairs_at, is_blue, is_wooden,
-  is_solid, point, shapes, take_seat, teach,
+  is_solid, point, shapes, reload, take_seat, teach,
 }
+import ./clicks { spot }
+import ./lettered { first_visit }
 
 with test_tabs
 
@@ -130,4 +132,99 @@ test "when its prop has gone, a tiny one shows under the shoes that dance its ta
     under = List.filled_by(6, i => color(tab, 3.0 * F64(i) - 14.0, -33.0))
     under.any(it => if button == "Drum" { is_blue(it) } else { is_wooden(it) })
   })
+}
+
+test "a whip onto the props is named for them, and scored with each one's shape" {
+  set_time_limit(120s)
+  (buttons, title, summary, notes) = each(
+    ("Drum", "Drum Solo", "13 taps in 2.1 s", (6, 7, 0)),
+    ("Stairs", "Stair Dance", "11 taps in 1.4 s", (4, 0, 7)),
+    ("Drum Stairs", "Grand Finale", "11 taps in 1.6 s", (2, 4, 5)),
+  )
+  tab = first_visit()
+  for button in buttons.words() { tab.click(button) }
+  wait(3s)
+  teach(tab, "Whip her tail")
+  expect cards(tab) == [title, summary] and shapes(tab) == notes
+}
+
+// This goes by its right edge, so it can tell two places that are an arrow key apart.
+fn has_drum_just_at(tab: BrowserTab, x: F64) -> Bool {
+  [shell, edge, beyond] = [65.0, 92.0, 108.0].map(aside => {
+    (across, down) = spot(tab, x + aside, 2.0)
+    tab.color_at(canvas(), across, down)
+  }) else panic("not three")
+
+  is_blue(shell) and edge.a == 255 and beyond.a < 255
+}
+
+fn resize_to(tab: BrowserTab, width: Int) {
+  tab.resize(width, 800)
+  wait(300ms)
+}
+
+test "a drum that a narrow window pushes in goes back when it grows, unless it has been moved" {
+  set_time_limit(120s)
+  tab = first_visit()
+  for _ in 0..3 { tab.press_in("Drum", "right") }
+  wait(300ms)
+  expect tab.attribute("Drum", "aria-pressed") == "false"
+  expect not has_drum_just_at(tab, 0.0) and not has_drum_just_at(tab, 75.0)
+  tab.press("enter")
+  wait(300ms)
+  expect has_drum_just_at(tab, 0.0)
+  for _ in 0..16 { tab.press("right") }
+  for (width, x) in [(1280, 400.0), (390, 240.0), (1280, 400.0), (390, 240.0)] {
+    resize_to(tab, width)
+    expect has_drum_just_at(tab, x)
+  }
+
+  tab.press("left")
+  resize_to(tab, 1280)
+  expect has_drum_just_at(tab, 215.0)
+}
+
+// The props whose buttons are pressed, which must be those that are drawn at center stage.
+fn props_out(tab: BrowserTab) -> List<Text> {
+  wait(300ms)
+  out = tab.texts(css(".prop[aria-pressed=true]"))
+  (across, down) = spot(tab, 140.0, 2.0)
+  (left, _) = spot(tab, -140.0, 2.0)
+  has_stairs = [left, across].all(x => is_wooden(tab.color_at(canvas(), x, down)))
+  expect has_drum_just_at(tab, 0.0) == out.has("Drum") and has_stairs == out.has("Stairs")
+  out
+}
+
+test "each tab has its own props, and a reload brings those that changed last" {
+  set_time_limit(120s)
+  (first, second) = (first_visit(), first_visit())
+  first.click("Drum")
+  second.click("Stairs")
+  expect props_out(first) == ["Drum"] and props_out(second) == ["Stairs"]
+  reload(first)
+  expect props_out(first) == ["Stairs"]
+}
+
+test "the drum's hint gives way to an accident, and comes back for the rest of its ten seconds" {
+  set_time_limit(120s)
+  hint = "Drag the drum, or press ← or → on its button."
+  tab = first_visit()
+  tab.click("Drum")
+  tab.click("Drop her flat")
+
+  // Each caption, and when it was first seen, in tenths of a second.
+  var seen = List<(Text, Int)>(), first_danced: Int? = none
+  for time in 0..105 {
+    caption = tab.texts(css(".caption"))[0]
+    if seen.last()?.0 != caption { seen.push((caption, time)) }
+    if first_danced is none and tab.count(css("[aria-current=true]")) == 1 { first_danced = time }
+    wait(100ms)
+  }
+
+  expect seen[..4].map(it => it.0)
+    == [hint, "Listen to her land…", "She has decided that this was choreography.", hint]
+
+  // The glove lets go after 2.1 seconds, and either time may show a frame late.
+  expect seen[1].1 is 21..=22 and first_danced == seen[3].1
+  expect seen[4].1 is 100..=101
 }

@@ -1,22 +1,10 @@
 import test_tabs { BoundingBox, BrowserTab, becomes_true, css, open_blank_tab, wait }
 import ./audience { cards, happens_soon, reload, shapes, teach }
 import ./lettered {
-  cross, first_visit, gallops, is_lit, letters, playbill, star, teach_lessons, visit_with,
+  cross, first_visit, gallops, letters, playbill, star, teach_lessons, visit_with, watch,
 }
 
 with test_tabs
-
-// The next cards that light up, with a dash each time that none is lit, as when she bows.
-fn watch(tab: BrowserTab, count: Int) -> Text {
-  var seen = List<Text>()
-  while seen.size < count {
-    lit = letters.first_where(letter => is_lit(tab, letter)) else "-"
-    if seen.last() != lit { seen.push(lit) }
-    wait(300ms)
-  }
-
-  seen.join(" ")
-}
 
 test "the oldest card without a star makes way for a crash, and she loops through the rest" {
   set_time_limit(240s)

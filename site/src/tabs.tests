@@ -44,6 +44,18 @@ test "a crash spares a lesson that another window stars after its card has made 
   for tab in [first, second] { expect playbill(tab) == "A* C D E" }
 }
 
+test "the ×s rest only on the page where one was pressed, and the stars don't rest" {
+  set_time_limit(240s)
+  first = first_visit()
+  teach_lessons(first, 4)
+  second = first_visit()
+  for button in [cross("A"), star("B")] { first.click(button) }
+  first.press_in(cross("C"), "enter")
+  second.click(cross("D"))
+  wait(100ms)
+  for tab in [first, second] { expect playbill(tab) == "B* C" }
+}
+
 // What the cards should be, if every change builds on the one before, whichever page makes it.
 data Card { id: Int, is_starred: Bool = false }
 data Model { cards: List<Card>, taught: Int }

@@ -1,5 +1,6 @@
 import ./geometry { xy }
 import ./spine { Room }
+import ./stunt { Stunt }
 
 test "an accident takes her from alarm to a gracious bow" {
   var world = World(Room { half_width: 640.0, height: 580.0 }), moods = List<Mood>()
@@ -15,4 +16,30 @@ test "an accident takes her from alarm to a gracious bow" {
 
   expect moods.map(mood => mood.name).join(" ")
     == "hopeful strained alarmed dizzy suspicious delighted poised triumphant gracious"
+}
+
+test "she has seven things to say as she gets up, and then starts on them again" {
+  var world = World(Room { half_width: 640.0, height: 580.0 })
+  for line in [
+    "I meant to do that.",
+    "Ooh. Choreography!",
+    "That's going in the act.",
+    "Just as we rehearsed.",
+    "Daring. Modern. Mine.",
+    "One suffers for one's art.",
+    "Five, six, seven, eight!",
+    "I meant to do that.",
+  ] {
+    var stunt = Stunt(:drop, world)
+    while not stunt.is_over() {
+      _ = stunt.tick(edit world)
+      _ = world.tick()
+    }
+
+    while world.show.act != :rising { _ = world.tick() }
+    while world.show.act != :dancing {
+      expect her_line(world) == line
+      _ = world.tick()
+    }
+  }
 }
