@@ -1,8 +1,7 @@
-// A hand that has hold of her. Her shoes stick to the clay floor, so pulling stretches her until
-// they peel off, a pair at a time.
-import ./body { Body, Footing, Stance, gravity, radius_of, rest_height, spacing, standing_height }
+// A hand that has hold of her. Her shoes stick to the floor or a prop, so pulling stretches her
+// until they peel off, a pair at a time. Whether letting go is a throw is decided in throw.stet.
+import ./body { Body, Footing, Stance, radius_of, rest_height, spacing, standing_height }
 import ./geometry { Vector, limited, mix, ramp, xy }
-import ./props { Props }
 import ./red_shoe { red_pair }
 import ./rhythm { pair_count, tick_seconds }
 import ./spine { Room, bead_count }
@@ -10,15 +9,7 @@ import ./stroke { Stroke }
 
 const red_leg_length = 105.0
 const trotting_speed = 260.0
-const hurtling_speed = 570.0
 const longest_tow = 170.0
-
-// Anything less than these is a tug and not a throw, unless she has gone thin.
-const shortest_twang = 130.0
-const slowest_fling = 1300.0
-
-// A cracked whip tosses every bead at least this high, which gives her time to turn head first.
-const crack_height = 450.0
 
 pub type Bead = Int where 0 <= it < bead_count
 pub type Part = bead(Bead) | red_shoe
@@ -90,7 +81,7 @@ pub fn Grip.move_to(edit self, hand: Vector, body: Body, room: Room) {
 
 fn Grip.is_by_the_waist(self) -> Bool { 4 <= @part.index() <= 7 }
 
-fn Grip.is_by_the_tail(self) -> Bool { @part.index() >= pair_count - 1 }
+pub fn Grip.is_by_the_tail(self) -> Bool { @part.index() >= pair_count - 1 }
 
 pub fn Grip.has_cracked_her_tail(self) -> Bool { @is_by_the_tail() and @stroke.is_crack() }
 
@@ -99,17 +90,12 @@ pub fn Grip.stance(self) -> Stance {
   if not @is_stuck() and @is_by_the_waist() { :planking } else { :dangling }
 }
 
-// How she'd fall if she were thrown now. It's a whip if her tail has just been cracked, or is
-// pulled well upward.
-pub fn Grip.fall(self, body: Body) -> Stance {
-  pull = body.bead(@part.index()) - @home
-  is_upward = -pull.y > (0.6 * pull.x.abs()).clamp(spacing, 300.0)
-  if @has_cracked_her_tail() or (@is_by_the_tail() and is_upward) { :whipped } else { :flailing }
-}
+// How far the bead has been taken from its home.
+pub fn Grip.displacement(self, body: Body) -> Vector { body.bead(@part.index()) - @home }
 
 // How far she has been drawn back, like a catapult.
 pub fn Grip.draw(self, body: Body) -> Vector {
-  if @is_stuck() { body.bead(@part.index()) - @home } else { xy(0.0, 0.0) }
+  if @is_stuck() { @displacement(body) } else { xy(0.0, 0.0) }
 }
 
 // Pulls on her for a tick, and returns the pairs that came unstuck.
@@ -203,84 +189,4 @@ pub fn Grip.trot_along(edit self, body: Body, room: Room) {
   if leader_home * stride.sign() + radius_of(leader) >= room.half_width { return }
   @home.x += stride
   @anchors = @anchors.map(anchor => anchor.map(x => x + stride))
-}
-
-// Lets go of her, and returns whether that was a throw.
-pub fn Grip.release(self, edit body: Body, props: Props, is_performing: Bool) -> Bool {
-  claim every bead in 1..bead_count {
-    if (old body).gap(bead) > shortest_twang { result }
-  }
-
-  is_thrown = @let_fly(edit body, props, is_performing)
-  if @has_cracked_her_tail() { toss(edit body) }
-  is_thrown or @has_cracked_her_tail()
-}
-
-// Speeds up each bead that would fall short, even one that's on its way down. They all have to
-// reach the highest of them, or they'd haul it down in a heap.
-fn toss(edit body: Body) {
-  var height = crack_height
-  for bead in body.spine.beads { height = max(height, -bead.y) }
-  for i in 0..bead_count {
-    climb = height + body.bead(i).y
-    shortfall = (2.0 * gravity * climb).sqrt() + body.velocities[i].y
-    if shortfall > 0.0 { body.push(i, xy(0.0, -shortfall)) }
-  }
-}
-
-// Throws her as far as her stretch and her speed call for, and returns whether she's in flight. A
-// tow can pull her thin too, so while she's performing that isn't enough.
-fn Grip.let_fly(self, edit body: Body, props: Props, is_performing: Bool) -> Bool {
-  claim if has_far_to_fall(old body) { result }
-
-  if not @is_stuck() and not body.is_on_her_feet() { return true }
-  draw = @draw(body)
-  fling = body.velocities[@part.index()]
-  is_flung = fling.length() >= slowest_fling and draw.length() >= shortest_twang / 2.0
-  is_twanged = draw.length() >= shortest_twang or (body.is_thin() and not is_performing)
-  if not is_twanged and not is_flung { return is_out_of_control(body, props) }
-
-  // A hand that's still moving fast takes her with it. One that has stopped fires her backward.
-  across = if is_flung { fling.x * 0.6 } else { -draw.x * 4.0 }
-  is_whip = @fall(body) == :whipped
-  for i in 0..bead_count {
-    // The part that was lifted flies highest. But a whip takes all of her up, or her front would
-    // land long before the rest of the roll.
-    nearness = if is_whip { 1.0 } else { 1.0 - F64((i - @part.index()).abs()) / F64(pair_count) }
-    upward = min(400.0 + across.abs() * 0.4, 1000.0) + min(-draw.y * 2.6, 800.0) * nearness
-    body.push(i, xy(across, -upward))
-  }
-
-  true
-}
-
-// She may have been caught in the middle of a crash, or snatched at, and let go with hardly a pull.
-fn is_out_of_control(body: Body, props: Props) -> Bool {
-  if has_far_to_fall(body) or is_taking_off(body, props) { return true }
-  airborne = body.is_down.count(is_down => not is_down)
-  hurtling = body.velocities.count(velocity => velocity.length() > hurtling_speed)
-  max(airborne, hurtling) > pair_count * 2 / 3
-}
-
-fn has_far_to_fall(body: Body) -> Bool {
-  claim every bead in 1..bead_count {
-    if body.gap(bead) > shortest_twang { result }
-  }
-
-  for bead in 1..bead_count {
-    if body.gap(bead) > shortest_twang { return true }
-  }
-
-  false
-}
-
-// A few fast beads can carry off the rest, so this tries the next half second on a copy of her.
-fn is_taking_off(body: Body, props: Props) -> Bool {
-  var understudy = copy body
-  for _ in 0..100 {
-    _ = understudy.tick(body.spine.room, props, :upright)
-    if has_far_to_fall(understudy) { return true }
-  }
-
-  false
 }

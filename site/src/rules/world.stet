@@ -2,21 +2,20 @@
 import ./body { Body, Stance }
 import ./geometry { Vector, xy }
 import ./grip { Grip, Part }
+import ./launch { launch }
 import ./props { Prop, Props }
 import ./red_shoe { RedShoe, has_elbow_room, red_pair }
 import ./rhythm { Step, Tap, pair_count, tick_ms, tick_seconds }
 import ./routine { Routine }
 import ./show { Show }
 import ./spine { Room }
+import ./throw { is_within_a_click, throw_of }
 
 const max_dents = 90
 const max_drumbeats = 10
 
 // A crash is over once she has had every shoe on the floor for this many ticks.
 const settling_time = 50
-
-// A press is only a click until it has moved this many pixels.
-const shortest_drag = 5.0
 
 // Something that can be heard.
 pub type Cue = step(Step) | extra_beat | peel(Int) | twang | whistle | idea | applause
@@ -127,7 +126,7 @@ pub fn World.move_hand(edit self, hand: Vector, pixel: Vector? = none) {
     @click is none
   }
 
-  is_near = @click is some(start) and pixel is some(now) and (now - start).length() < shortest_drag
+  is_near = @click is some(start) and pixel is some(now) and is_within_a_click(start, now)
   if not is_near { @click = none }
   if edit @grip is some(grip) { grip.move_to(hand, @body, @room) }
 }
@@ -135,38 +134,38 @@ pub fn World.move_hand(edit self, hand: Vector, pixel: Vector? = none) {
 pub fn World.release(edit self) -> List<Cue> {
   // Letting go starts a new crash if it's a throw, and otherwise leaves the show alone.
   claim @grip is none and @show.routine == old @show.routine
-  claim if Grip.release returned true {
+  claim if throw_of returned some(_) {
     @show.act == :tumbling and @show.clock == 0 and @show.landing.taps.is_empty()
   } else {
     @show == old @show
   }
 
   // A click is never a throw, whatever her body is doing.
-  spec is_click = old @click is not none
-  claim if is_click {
+  spec was_click = old @click is not none
+  claim if was_click {
     result.is_empty() and identical(self, World { ..old self, grip: none, click: none })
   }
 
   // Otherwise it's a throw if any shoe has more than 130 units to fall, so that its landing is
   // heard.
   claim every bead in 1..=pair_count {
-    if old @grip is not none and not is_click and old @body.gap(bead) > 130.0 {
+    if old @grip is not none and not was_click and old @body.gap(bead) > 130.0 {
       @show.act == :tumbling
     }
   }
 
   // A tail that has just been cracked is whipped, wherever it is now and whatever she's doing.
-  claim if old @grip is some(grip) and not is_click and grip.has_cracked_her_tail() {
+  claim if old @grip is some(grip) and not was_click and grip.has_cracked_her_tail() {
     @show.act == :tumbling and @fall == :whipped
   }
 
   claim every cue in result { cue == :twang }
 
   grip = @grip.take() else return []
-  if @click.take() is not none { return [] }
-  if not grip.release(edit @body, @props(), @show.is_performing()) { return [] }
+  is_click = @click.take() is not none
+  throw = throw_of(grip, @body, @props(), is_click, @show.is_performing()) else return []
+  @fall = launch(edit @body, grip, throw)
   @show.throw()
-  @fall = grip.fall(@body)
   @ticks_on_feet = 0
   if grip.is_stuck() { [:twang] } else { [] }
 }
