@@ -101,13 +101,23 @@ pub fn Show.progress(self) -> F64 { F64(@clock) / F64(@duration()) }
 pub fn Show.throw(edit self) {
   claim @act == :tumbling and @clock == 0 and @landing.taps.is_empty() and @routine == old @routine
 
-  self = Show {
-    ..self,
-    act: :tumbling,
-    clock: 0,
-    landing: Rhythm(),
-    leaving: @routine.next_to_go(),
+  leaving = place_to_give_up(@routine, none)
+  self = Show { ..self, act: :tumbling, clock: 0, landing: Rhythm(), leaving }
+}
+
+// Which of a routine's lessons makes way for a crash, if any has to. A card that has already made
+// way is still the one, so long as it can be. Otherwise it's her oldest without a star.
+fn place_to_give_up(routine: Routine, made_way: Lesson?) -> Int? {
+  if made_way is some(lesson) and routine.place_of(lesson) is some(place) {
+    if routine.can_give_up(place) { return place }
   }
+
+  routine.next_to_go()
+}
+
+// The lesson whose card has made way for this crash. None does until the crash has its own card.
+fn Show.made_way(self) -> read Lesson? {
+  if @is_sure_to_learn() { @routine.lessons[try @leaving] } else { none }
 }
 
 // The most ticks that she can still spend on an accident, which is under 12 seconds' worth.
@@ -230,6 +240,20 @@ pub fn Show.catch_her(edit self) {
   if @is_sure_to_learn() { @end_tumble() } else { @start_from_the_top() }
 }
 
+// Takes up a changed routine without disturbing her crash, or the lesson that she's on. If that
+// lesson isn't in it, or she's only waiting, this changes nothing and returns false.
+fn Show.carry_on_with(edit self, routine: Routine) -> Bool {
+  if @act == :waiting { return false }
+  if @act == :tumbling {
+    self = Show { ..self, routine, leaving: place_to_give_up(routine, @made_way()) }
+  } else {
+    number = routine.place_of(@routine.lessons[@number]) else return false
+    self = Show { ..self, routine, number }
+  }
+
+  true
+}
+
 // Just that lesson has gone, which hasn't disturbed a crash or any other lesson.
 pub spec fn Show.has_forgotten(self, id: Int, before: Show) -> Bool {
   if @routine.lessons != before.routine.lessons.filter(lesson => lesson.id != id) { return false }
@@ -247,17 +271,12 @@ pub fn Show.forget(edit self, id: Int) {
   index = @routine.lessons.find_where(lesson => lesson.id == id) else return
   var routine = copy @routine
   routine.forget(index)
-  if @act == :tumbling {
-    self = Show { ..self, routine, leaving: none }
-  } else if index > @number {
-    @routine = routine
-  } else if index < @number {
-    self = Show { ..self, routine, number: @number - 1 }
-  } else {
-    act: Act = if routine.lessons.is_empty() { :waiting } else { :dancing }
-    number = if index < routine.lessons.size { index } else { 0 }
-    self = Show { ..self, routine, act, number, clock: 0, is_debut: false }
-  }
+  if @carry_on_with(routine) { return }
+
+  // She was on that lesson, so she starts the one that came after it.
+  act: Act = if routine.lessons.is_empty() { :waiting } else { :dancing }
+  number = if index < routine.lessons.size { index } else { 0 }
+  self = Show { ..self, routine, act, number, clock: 0, is_debut: false }
 }
 
 // Just that star has changed, and she's at the same moment of the same act.
@@ -277,8 +296,9 @@ pub fn Show.toggle_star(edit self, id: Int) {
 
   var routine = copy @routine
   routine.toggle_star(id)
-  is_settled = @is_sure_to_learn() and routine.can_give_up(@leaving)
-  self = Show { ..self, routine, leaving: if is_settled { @leaving } else { routine.next_to_go() } }
+
+  // A star removes no lesson, so this is refused only if she has none to star.
+  _ = @carry_on_with(routine)
 }
 
 // She has this routine now. That hasn't disturbed a crash, or a lesson that's still in it.
@@ -312,15 +332,7 @@ pub fn Show.adopt(edit self, routine: Routine) {
     }
   }
 
-  if @act == :tumbling {
-    place = if @leaving is some(was) { routine.place_of(@routine.lessons[was]) } else { none }
-    is_settled = @is_sure_to_learn() and routine.can_give_up(place)
-    self = Show { ..self, routine, leaving: if is_settled { place } else { routine.next_to_go() } }
-  } else if @act != :waiting and routine.place_of(@routine.lessons[@number]) is some(number) {
-    self = Show { ..self, routine, number }
-  } else {
-    self = Show(routine)
-  }
+  if not @carry_on_with(routine) { self = Show(routine) }
 }
 
 fn Show.end_act(edit self) {
