@@ -64,7 +64,7 @@ view PropButton(prop: Prop) {
     class="prop"
     aria-pressed={theater.world.arrangement.has(prop)}
     aria-keyshortcuts="ArrowLeft ArrowRight"
-    on.click={theater.toggle(prop)}
+    on.click={theater.toggle_prop(prop)}
     on.keydown.left={theater.nudge(prop, -1)}
     on.keydown.right={theater.nudge(prop, 1)}
   >

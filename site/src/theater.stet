@@ -108,8 +108,8 @@ pub fn toggle_star(lesson_id: Int) {
   })
 }
 
-pub fn toggle(prop: Prop) {
-  @world.toggle(prop)
+pub fn toggle_prop(prop: Prop) {
+  @world.toggle_prop(prop)
   memory.keep_props(@world.arrangement)
 }
 

@@ -45,10 +45,10 @@ fn draw_drum(pen: Pen, sprites: Sprites, world: World, middle: F64) {
   placed(pen, xy(middle, 0.0), 0.0, () => {
     pen.scale(1, 1.0 - drum_sag(world) / drum_height)
     sprites.drum.stamp(pen)
-    for beat in world.drumbeats {
-      give = give_of(beat, world.now)
+    for dent in world.drum_dents {
+      give = give_of(dent, world.now)
       if give == 0.0 { continue }
-      hollow = xy((beat.x - middle).clamp(-55.0, 55.0), 2.0 - drum_height)
+      hollow = xy((dent.x - middle).clamp(-55.0, 55.0), 2.0 - drum_height)
       glow(pen, hollow, 40.0, 13.0, hsl(28.0, 50.0, 30.0), 0.7 * give)
     }
   })

@@ -21,6 +21,10 @@ const thin_link = 1.7 * spacing
 // A shoe has to rise this far before it can tap again, so a quiver isn't a drum roll.
 const clearance = 12.0
 
+// A pair that leaves a prop has flown clear of it once it's this far above what's under it. That's
+// more than any prop's height, so slipping off an edge doesn't count.
+const prop_clearance = 100.0
+
 // A bead can be flattened against the ground to this much of its radius.
 const splat = 0.8
 
@@ -28,7 +32,10 @@ const splat = 0.8
 const climb_per_tick = 2.5
 
 // How she carries herself. `straighten` is how hard she works to lie level while she's off the
-// floor, `friction` is how well her shoes grip it, and `legs` is how stiff they are.
+// ground, `friction` is how well her shoes grip it, and `legs` is how stiff they are.
+//
+// She's just as limp in both kinds of fall, so their rows are the same. They differ in that she
+// dives head first only when `whipped` (see `posture`), and skips only when `flailing` (`skim`).
 pub table Stance | straighten: F64 | friction: F64 | legs: F64 {
   upright        | 260.0           | 9.0           | 900.0
   flailing       | 9.0             | 5.0           | 300.0
@@ -155,9 +162,9 @@ pub fn Body.tick(edit self, room: Room, props: Props, stance: Stance) -> List<St
   @note_props()
   @spring_back(stance)
   for i, force in @forces(stance) {
-    momentum = @velocities[i]
+    earlier_velocity = @velocities[i]
     @push(i, force * tick_seconds)
-    if stance.is_falling() { @bump(i, momentum, props) }
+    if stance.is_falling() { @bump(i, earlier_velocity, props) }
   }
 
   var proposed = List<Vector>()
@@ -176,7 +183,7 @@ fn Body.note_props(edit self) {
   for pair in 0..pair_count {
     if @is_down[pair] {
       @is_at_a_prop[pair] = @footings[pair + 1].ground.surface != :floor
-    } else if @gap(pair + 1) > 100.0 {
+    } else if @gap(pair + 1) > prop_clearance {
       @is_at_a_prop[pair] = false
     }
   }
@@ -289,10 +296,11 @@ fn Body.travel(edit self, bead: Int, room: Room, stance: Stance) -> Vector {
 }
 
 // A prop's side turns back a bead that runs into it, or is falling past it. One that's only pushed
-// or pulled against it climbs it instead, so she can't be wedged.
-fn Body.bump(edit self, bead: Int, momentum: Vector, props: Props) {
+// or pulled against it climbs it instead, so she can't be wedged. So this goes by the velocity that
+// it had before this tick's forces, since a hard push could otherwise pass for a run.
+fn Body.bump(edit self, bead: Int, earlier_velocity: Vector, props: Props) {
   (x, speed) = (@bead(bead).x, @velocities[bead].x)
-  if max(momentum.x * speed.sign(), momentum.y) < slowest_bump { return }
+  if max(earlier_velocity.x * speed.sign(), earlier_velocity.y) < slowest_bump { return }
   ahead = props.ground_at(x + speed * tick_seconds)
   if ahead.height > max(props.ground_at(x).height, @sole_height(bead)) {
     @velocities[bead].x = -0.4 * speed

@@ -131,15 +131,15 @@ fn pose_segment(world: World, pair: Int) -> Segment {
   }
 }
 
-// How far the drum's skin is pushed in by one beat, from 0 to 1.
-pub fn give_of(beat: Dent, now: Int) -> F64 {
-  age = F64(now - beat.made_at)
-  (0.4 + 0.6 * beat.strength) * ramp(age, 0.0, 4.0) * ramp(age, 50.0, 6.0)
+// How far the drum's skin is pushed in by one dent, from 0 to 1.
+pub fn give_of(dent: Dent, now: Int) -> F64 {
+  age = F64(now - dent.made_at)
+  (0.4 + 0.6 * dent.strength) * ramp(age, 0.0, 4.0) * ramp(age, 50.0, 6.0)
 }
 
 // How far the top of the drum has sunk.
 pub fn drum_sag(world: World) -> F64 {
-  16.0 * (world.drumbeats.map(beat => give_of(beat, world.now)).max() else 0.0)
+  16.0 * (world.drum_dents.map(dent => give_of(dent, world.now)).max() else 0.0)
 }
 
 // How high a pair's shoes are drawn when they're down. They step onto a prop before she has been

@@ -70,7 +70,7 @@ fn top_at(world: World, x: F64) -> F64 {
 test "a prop that's slid under her never has a shoe inside it, or one hovering over it for long" {
   prop = each(Prop.all)
   var world = World(room)
-  world.toggle(prop)
+  world.toggle_prop(prop)
   for x in -400..400 by 7 {
     world.move_prop(prop, x)
     for tick in 0..20 {
@@ -89,7 +89,7 @@ test "a prop that's slid under her never has a shoe inside it, or one hovering o
 
 test "the drum's skin gives under a landing, takes her shoes down with it, and springs back" {
   var world = World(room)
-  world.toggle(:drum)
+  world.toggle_prop(:drum)
   _ = world.grab(:bead(5), world.body.bead(5))
   world.move_hand(xy(0.0, -430.0))
   for _ in 0..400 { _ = world.tick() }
@@ -107,8 +107,8 @@ test "the drum's skin gives under a landing, takes her shoes down with it, and s
 
 test "a press on her grabs her, and one on a prop beneath her grabs that, even with a finger's slack" {
   var world = World(room)
-  world.toggle(:drum)
-  world.toggle(:stairs)
+  world.toggle_prop(:drum)
+  world.toggle_prop(:stairs)
   for _ in 0..100 { _ = world.tick() }
   for pair, segment in Figure(world).segments {
     expect target_at(world, segment.center, 40.0) == Target.her(:bead(pair + 1))

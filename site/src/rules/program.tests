@@ -14,11 +14,11 @@ test "a summary counts the taps, and gives their time if there are several" {
 test "for ten seconds after a prop comes out, the caption says that it can be dragged" {
   var world = World(Room { half_width: 640.0, height: 580.0 })
   usual: Text = caption(world)
-  world.toggle(:stairs)
+  world.toggle_prop(:stairs)
   expect caption(world).starts_with("Drag the stairs")
-  world.toggle(:stairs)
+  world.toggle_prop(:stairs)
   expect caption(world) == usual
-  world.toggle(:drum)
+  world.toggle_prop(:drum)
   for _ in 0..2000 { _ = world.tick() }
   expect caption(world).starts_with("Drag the drum")
   _ = world.tick()

@@ -55,7 +55,7 @@ pub fn RedShoe.is_acting_innocent(self) -> Bool { @innocence > 0 }
 // If she's dancing, she's at least 120 ms from every real tap of the lesson.
 pub spec fn has_elbow_room(show: Show) -> Bool {
   if show.act != :dancing { return true }
-  taps = show.routine.lessons[show.number].rhythm.taps
+  taps = show.routine.lessons[show.lesson_index].rhythm.taps
   every tap in taps { (tap.at - show.beat()).abs() * tick_ms >= 120 }
 }
 
@@ -67,7 +67,8 @@ pub fn RedShoe.countdown(self, show: Show) -> Int? {
   // Left to itself, it strikes at just one tick of each lesson.
   claim if not @is_acting_innocent() and show.act == :dancing {
     (result == 0)
-      == (show.beat() == extra_beat(show.routine.lessons[show.number].rhythm, show.bows_taken))
+      == (show.beat()
+        == extra_beat(show.routine.lessons[show.lesson_index].rhythm, show.bows_taken))
   }
 
   if @is_acting_innocent() { return none }

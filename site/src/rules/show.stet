@@ -25,13 +25,13 @@ pub type Show {
   pub readonly landing: Rhythm = Rhythm(),
   // In a crash, the place in the routine of the lesson that she'll give up for it, if any.
   pub readonly leaving: Int? = none,
-  // The place in the routine of the lesson that she's on.
-  pub readonly number: Size = 0,
+  // The place in the routine of the lesson that she's on. The number on its card is its id.
+  pub readonly lesson_index: Size = 0,
   // A new lesson is danced once by itself, and gets a bow of its own.
   pub readonly is_debut: Bool = false,
   pub readonly bows_taken: Size = 0,
 }
-  claim @act == :waiting or @act == :tumbling or @number < @routine.lessons.size
+  claim @act == :waiting or @act == :tumbling or @lesson_index < @routine.lessons.size
   claim if @act == :waiting { @routine.lessons.is_empty() }
   // The lesson that's leaving never has a star. Until a crash has its card, it's the oldest such.
   claim if @act == :tumbling { @routine.can_give_up(@leaving) }
@@ -51,7 +51,7 @@ pub spec fn Show.is_at_the_top_of(self, routine: Routine) -> Bool {
 
 // The lesson that she's dancing, if she's dancing.
 pub fn Show.lesson(self) -> read Lesson? {
-  if @act == :dancing { @routine.lessons[@number] } else { none }
+  if @act == :dancing { @routine.lessons[@lesson_index] } else { none }
 }
 
 pub fn Show.is_performing(self) -> Bool { @act is :dancing | :bowing }
@@ -63,7 +63,7 @@ pub fn Show.beat(self) -> Int { @clock - lead_in }
 pub fn Show.steps(self) -> List<Step> {
   claim if @act != :dancing { result.is_empty() }
   claim if @act == :dancing {
-    result == @routine.lessons[@number].rhythm.steps_at(@clock - lead_in)
+    result == @routine.lessons[@lesson_index].rhythm.steps_at(@clock - lead_in)
   }
 
   lesson = @lesson() else return []
@@ -90,7 +90,7 @@ pub fn Show.duration(self) -> Int {
     :dazed => daze
     :rising => rise
     :inspired => inspiration
-    :dancing => lead_in + @routine.lessons[@number].rhythm.length() + flourish
+    :dancing => lead_in + @routine.lessons[@lesson_index].rhythm.length() + flourish
     :bowing => bow
   }
 }
@@ -140,8 +140,8 @@ pub spec fn Show.has_learned_her_landing(self, before: Routine) -> Bool {
   @routine.has_added(@landing, before, @leaving)
     and @act == :dazed
     and @is_debut
-    and @number == @routine.lessons.size - 1
-    and @routine.lessons[@number].rhythm == @landing
+    and @lesson_index == @routine.lessons.size - 1
+    and @routine.lessons[@lesson_index].rhythm == @landing
 }
 
 // A tick has passed, and nothing else has changed.
@@ -150,11 +150,11 @@ spec fn Show.carries_on_from(self, before: Show) -> Bool {
 }
 
 // She's at the start of this lesson, in a run through the whole routine.
-spec fn Show.is_starting(self, number: Int) -> Bool {
-  @act == :dancing and @number == number and @clock == 0 and not @is_debut
+spec fn Show.is_starting(self, lesson_index: Int) -> Bool {
+  @act == :dancing and @lesson_index == lesson_index and @clock == 0 and not @is_debut
 }
 
-// Moves on by one tick, in which `footfalls` hit the floor.
+// Moves on by one tick, in which `footfalls` hit the floor or a prop.
 pub fn Show.tick(edit self, footfalls: [Step], has_settled: Bool) {
   // An accident always comes to an end.
   claim @recovery_left() == 0 or @recovery_left() < (old self).recovery_left()
@@ -189,27 +189,30 @@ pub fn Show.tick(edit self, footfalls: [Step], has_settled: Bool) {
 
   // She goes on to dance that same lesson, from its start.
   claim if old @act is :dazed | :rising | :inspired {
-    (@number, @is_debut) == old (@number, @is_debut)
+    (@lesson_index, @is_debut) == old (@lesson_index, @is_debut)
       and (@recovery_left() > 0 or (@act == :dancing and @clock == 0))
   }
 
   // Each time round, a dance begins before its first tap.
-  claim if @act == :dancing and (old @act != :dancing or @number != old @number) { @beat() < 0 }
+  claim if @act == :dancing and (old @act != :dancing or @lesson_index != old @lesson_index) {
+    @beat() < 0
+  }
 
   // A dance never skips a tick or repeats one, and doesn't end while it has a tap to come.
-  claim if old @act == :dancing and old @beat() < old @routine.lessons[@number].rhythm.length() {
-    @act == :dancing and @number == old @number and @clock == old @clock + 1
+  claim if old @act == :dancing
+      and old @beat() < old @routine.lessons[@lesson_index].rhythm.length() {
+    @act == :dancing and @lesson_index == old @lesson_index and @clock == old @clock + 1
   }
 
   // She dances a lesson to its end. Then she bows, if it's new or the last, or else dances the
   // next.
   claim if old @act == :dancing {
-    if old @clock + 1 < lead_in + old @routine.lessons[@number].rhythm.length() + flourish {
+    if old @clock + 1 < lead_in + old @routine.lessons[@lesson_index].rhythm.length() + flourish {
       @carries_on_from(old self)
-    } else if old @is_debut or old @number == @routine.lessons.size - 1 {
+    } else if old @is_debut or old @lesson_index == @routine.lessons.size - 1 {
       @act == :bowing and @clock == 0
     } else {
-      @is_starting(old @number + 1)
+      @is_starting(old @lesson_index + 1)
     }
   }
 
@@ -247,8 +250,8 @@ fn Show.carry_on_with(edit self, routine: Routine) -> Bool {
   if @act == :tumbling {
     self = Show { ..self, routine, leaving: place_to_give_up(routine, @made_way()) }
   } else {
-    number = routine.place_of(@routine.lessons[@number]) else return false
-    self = Show { ..self, routine, number }
+    lesson_index = routine.place_of(@routine.lessons[@lesson_index]) else return false
+    self = Show { ..self, routine, lesson_index }
   }
 
   true
@@ -260,9 +263,9 @@ pub spec fn Show.has_forgotten(self, id: Int, before: Show) -> Bool {
   is_undisturbed = (@act, @clock, @landing) == (before.act, before.clock, before.landing)
     and (@is_debut, @bows_taken) == (before.is_debut, before.bows_taken)
   if before.act is :waiting | :tumbling { return is_undisturbed }
-  current = before.routine.lessons[before.number]
+  current = before.routine.lessons[before.lesson_index]
   if current.id == id { return @act is :waiting | :dancing and @clock == 0 }
-  is_undisturbed and @routine.lessons[@number] == current
+  is_undisturbed and @routine.lessons[@lesson_index] == current
 }
 
 pub fn Show.forget(edit self, id: Int) {
@@ -275,8 +278,8 @@ pub fn Show.forget(edit self, id: Int) {
 
   // She was on that lesson, so she starts the one that came after it.
   act: Act = if routine.lessons.is_empty() { :waiting } else { :dancing }
-  number = if index < routine.lessons.size { index } else { 0 }
-  self = Show { ..self, routine, act, number, clock: 0, is_debut: false }
+  lesson_index = if index < routine.lessons.size { index } else { 0 }
+  self = Show { ..self, routine, act, lesson_index, clock: 0, is_debut: false }
 }
 
 // Just that star has changed, and she's at the same moment of the same act.
@@ -305,10 +308,10 @@ pub fn Show.toggle_star(edit self, id: Int) {
 pub spec fn Show.has_adopted(self, routine: Routine, before: Show) -> Bool {
   if before.act == :waiting { return @is_at_the_top_of(routine) }
   if before.act == :tumbling { return self == Show { ..before, routine, leaving: @leaving } }
-  current = before.routine.lessons[before.number]
+  current = before.routine.lessons[before.lesson_index]
   if routine.lessons.any(lesson => (lesson.id, lesson.rhythm) == (current.id, current.rhythm)) {
-    self == Show { ..before, routine, number: @number }
-      and routine.lessons[@number].id == current.id
+    self == Show { ..before, routine, lesson_index: @lesson_index }
+      and routine.lessons[@lesson_index].id == current.id
   } else {
     @is_at_the_top_of(routine)
   }
@@ -342,9 +345,9 @@ fn Show.end_act(edit self) {
     :dazed => @begin(:rising)
     :rising => @begin(:inspired)
     :inspired => @begin(:dancing)
-    :dancing if @is_debut or @number == @routine.lessons.size - 1 => @begin(:bowing)
+    :dancing if @is_debut or @lesson_index == @routine.lessons.size - 1 => @begin(:bowing)
     :dancing => {
-      @number += 1
+      @lesson_index += 1
       @begin(:dancing)
     }
     :bowing => {
@@ -359,20 +362,20 @@ fn Show.end_tumble(edit self) {
 
   if @landing.taps.is_empty() { return @start_from_the_top() }
   @routine.learn(@landing, @leaving)
-  @number = @routine.lessons.size - 1
+  @lesson_index = @routine.lessons.size - 1
   @is_debut = true
   @act = :dazed
   @clock = 0
 }
 
 fn Show.start_from_the_top(edit self) {
-  @number = 0
+  @lesson_index = 0
   @is_debut = false
   @begin(if @routine.lessons.is_empty() { :waiting } else { :dancing })
 }
 
 fn Show.begin(edit self, act: Act) {
-  proved require act == :waiting or (act != :tumbling and @number < @routine.lessons.size)
+  proved require act == :waiting or (act != :tumbling and @lesson_index < @routine.lessons.size)
   proved require act != :waiting or @routine.lessons.is_empty()
 
   @act = act

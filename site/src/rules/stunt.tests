@@ -17,7 +17,7 @@ fn teach(edit world: World, trick: Trick) -> Lesson {
   perform(edit world, trick, 0)
   expect world.show.act == :tumbling
   while world.show.act != :dancing { _ = world.tick() }
-  world.show.routine.lessons[world.show.number]
+  world.show.routine.lessons[world.show.lesson_index]
 }
 
 const wide = Room { half_width: 590.0, height: 556.0 }
@@ -81,7 +81,7 @@ fn set_stage(room: Room, setting: Setting) -> World {
   var world = World(room)
   for (prop, place) in [(Prop.drum, setting.drum), (Prop.stairs, setting.stairs)] {
     if place is some(tens) {
-      world.toggle(prop)
+      world.toggle_prop(prop)
       world.move_prop(prop, 10 * Int(tens))
     }
   }

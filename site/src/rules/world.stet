@@ -12,9 +12,9 @@ import ./spine { Room }
 import ./throw { is_within_a_click, throw_of }
 
 const max_dents = 90
-const max_drumbeats = 10
+const max_drum_dents = 10
 
-// A crash is over once she has had every shoe on the floor for this many ticks.
+// A crash is over once she has had every shoe down, on the floor or a prop, for this many ticks.
 const settling_time = 50
 
 // Something that can be heard.
@@ -39,8 +39,8 @@ pub type World {
   // When a star was last pressed, if that one was refused.
   pub readonly star_refused_at: Int? = none,
   pub readonly dents: List<Dent> = [],
-  // The drum's skin gives too, but it springs back.
-  pub readonly drumbeats: List<Dent> = [],
+  // The drum's skin is dented as the floor is, but it springs back.
+  pub readonly drum_dents: List<Dent> = [],
   // Where in the window she was pressed, for as long as that's only a click. A catch never is.
   click: Vector? = none,
   ticks_on_feet: Int = 0,
@@ -68,7 +68,7 @@ pub fn World.props(self) -> Props {
 }
 
 // Brings a prop out, or puts it away. Like moving one, that touches neither her nor the show.
-pub fn World.toggle(edit self, prop: Prop) {
+pub fn World.toggle_prop(edit self, prop: Prop) {
   claim identical(self, World {
     ..old self,
     arrangement: @arrangement,
@@ -207,7 +207,7 @@ fn ticked(show: Show, footfalls: [Step], has_settled: Bool) -> Show {
 
 // Two shows that are at the same moment of the same dance, whatever their stars.
 spec fn are_in_step(a: Show, b: Show) -> Bool {
-  (a.act, a.clock, a.number) == (b.act, b.clock, b.number)
+  (a.act, a.clock, a.lesson_index) == (b.act, b.clock, b.lesson_index)
     and (a.is_debut, a.bows_taken) == (b.is_debut, b.bows_taken)
     and a.routine.lessons.size == b.routine.lessons.size
     and every i, lesson in a.routine.lessons { lesson.rhythm == b.routine.lessons[i].rhythm }
@@ -282,8 +282,8 @@ pub fn World.tick(edit self) -> List<Cue> {
   cues
 }
 
-// Moves the show on, and returns its taps. Outside a crash, a shoe that was tugged off the floor is
-// put back quietly, to spare the dance.
+// Moves the show on, and returns its taps. Outside a crash, a shoe that was tugged off the ground
+// is put back quietly, to spare the dance.
 fn World.perform(edit self, footfalls: [Step]) -> List<Step> {
   claim if old @show.act == :tumbling {
     result == footfalls and result == @show.landing.steps_at(old @show.landing.ticks_heard)
@@ -351,7 +351,7 @@ fn World.leave_mark(edit self, pair: Int, strength: F64) {
   dent = Dent { x: @body.bead(pair + 1).x, strength, made_at: @now }
   match @body.footings[pair + 1].ground.surface {
     :floor => add_dent(edit @dents, dent, max_dents)
-    :drum => add_dent(edit @drumbeats, dent, max_drumbeats)
+    :drum => add_dent(edit @drum_dents, dent, max_drum_dents)
     :stairs => {}
   }
 }

@@ -392,7 +392,7 @@ fn expect_a_roll(edit world: World) {
   crash = next_crash(edit world)
   expect Set.of(crash.map(tap => tap.step.pair)).size == 10
   expect world.show.routine.taught == taught + 1
-  lesson = world.show.routine.lessons[world.show.number]
+  lesson = world.show.routine.lessons[world.show.lesson_index]
   expect lesson.style() == :roll and lesson.rhythm.length() * tick_ms >= 500
   expect next_dance(edit world) == crash
 }
@@ -524,8 +524,8 @@ test "on a bare stage, two hundred throws teach just what they always have" {
 // She has had time to climb onto whatever is under her.
 fn stage_with(room: Room, drum: Int?, stairs: Int?) -> World {
   var world = World(room)
-  if drum is not none { world.toggle(:drum) }
-  if stairs is not none { world.toggle(:stairs) }
+  if drum is not none { world.toggle_prop(:drum) }
+  if stairs is not none { world.toggle_prop(:stairs) }
   if drum is some(x) { world.move_prop(:drum, x) }
   if stairs is some(x) { world.move_prop(:stairs, x) }
   idle(edit world, 100)
@@ -595,7 +595,7 @@ test "a prop that comes and goes beneath her lifts and lowers her, with her shoe
   prop = each(Prop.all)
   var world = World(wide)
   for height in [if prop == :drum { 50.0 } else { 90.0 }, 0.0] {
-    world.toggle(prop)
+    world.toggle_prop(prop)
     for _ in 0..60 {
       expect world.tick().is_empty() and world.body.is_on_her_feet()
     }
@@ -611,7 +611,7 @@ test "a prop that's put away under her in mid-crash drops her to the floor" {
   pull(edit world, :bead(5), xy(0.0, -260.0), 800)
   _ = world.release()
   landing = listen(edit world, it => it.body.is_on_her_feet())
-  world.toggle(:stairs)
+  world.toggle_prop(:stairs)
   fall = next_crash(edit world)
   expect fall.size == taps_on(landing, :stairs).size and taps_on(fall, :floor) == fall
 }
@@ -621,14 +621,14 @@ test "a prop that scoops up her falling shoes from the side is silent" {
   pull(edit world, :bead(5), xy(0.0, -300.0), 800)
   _ = world.release()
   while world.body.gap(5) > 25.0 { _ = world.tick() }
-  world.toggle(:drum)
+  world.toggle_prop(:drum)
   expect next_crash(edit world).map(tap => tap.step.pair).sorted() == [0, 1, 7, 8, 9]
 }
 
 // The props may have been pushed anywhere, and one may be put away or moved in mid-crash.
 fn meddle(edit world: World, edit rng: Rng) {
   prop = Prop.all[rng.below(2)]
-  if rng.below(3) == 0 or not world.props().has(prop) { world.toggle(prop) }
+  if rng.below(3) == 0 or not world.props().has(prop) { world.toggle_prop(prop) }
   world.move_prop(prop, rng.below(1400) - 700)
 }
 
@@ -725,10 +725,10 @@ test "a prop that comes or goes while she's held doesn't make a throw of letting
   ticks: u8,
 ) {
   var world = if is_dancing { dancing_in(wide) } else { World(wide) }
-  if was_out { world.toggle(prop) }
+  if was_out { world.toggle_prop(prop) }
   idle(edit world, 100)
   pull(edit world, part, xy(0.0, 0.0), 20)
-  world.toggle(prop)
+  world.toggle_prop(prop)
   idle(edit world, ticks)
   _ = world.release()
   expect world.show.act != :tumbling
