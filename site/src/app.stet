@@ -16,7 +16,7 @@ claim before World.tick(_) { memory.news called }
 claim before World.grab(_, _, _, _) { memory.news called }
 claim before World.forget(_, _) { memory.news called }
 claim before World.toggle_star(_, _) { memory.news called }
-claim before memory.keep(_, _) { memory.news called }
+claim before memory.keep(_) { memory.news called }
 
 view Page() {
   <main

@@ -1,5 +1,4 @@
 // The page's state: the world, the clock that drives it, and whose hand is on her.
-import storage
 import ./memory
 import ./rules/camera { Camera }
 import ./rules/figure { Target, target_at }
@@ -20,9 +19,7 @@ const nudge_length = 25
 
 const first_camera = Camera { width: 1280.0, height: 660.0 }
 
-// Her routine as this tab last read or kept it.
-var kept_routine = memory.recall()
-pub var world = World(first_camera.room(), @kept_routine, memory.recall_props())
+pub var world = World(first_camera.room(), memory.recall(), memory.recall_props())
 var camera = first_camera
 var unspent_ms = 0.0
 
@@ -50,20 +47,15 @@ pub fn look_through(camera: Camera) {
 fn revise(change: fn()) {
   catch_up()
   change()
-
-  // Only a change is kept, so a page that just dances can't undo what another is keeping.
-  if @world.show.routine == @kept_routine { return }
-  memory.keep(@world.show.routine, @kept_routine)
-  @kept_routine = @world.show.routine
+  memory.keep(@world.show.routine)
 }
 
 fn catch_up() {
-  @kept_routine = memory.news() else return
-  @world.adopt(@kept_routine)
+  if memory.news() is some(routine) { @world.adopt(routine) }
 }
 
 // A hidden tab has no frames in which to catch up.
-live _other_tabs = storage.watch(memory.storage_key, on.outside_change: catch_up())
+live _other_pages = memory.watch(on.news: catch_up())
 
 pub fn advance(elapsed_ms: F64) {
   @unspent_ms += elapsed_ms.clamp(0.0, F64(longest_frame))
@@ -177,7 +169,7 @@ fn let_go() {
 
 // She may be dancing before anything is pressed, and some browsers allow sound even so.
 task ask_for_sound {
-  if not @kept_routine.lessons.is_empty() { sound.wake() }
+  if not @world.show.routine.lessons.is_empty() { sound.wake() }
 }
 
 // A button that's released in another window may never be reported.
