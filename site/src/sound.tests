@@ -2,7 +2,8 @@ import test_tabs { BrowserTab, becomes_true, css, wait }
 import ./audience {
   cards, drag, glide, grab, has_drum_at, is_solid, note, point, reload, take_seat, teach,
 }
-import ./rules/rhythm { Surface, Tap }
+import ./rules/helpers { from_the_first, taps_on }
+import ./rules/rhythm { Tap }
 
 // The test's clock stands in for the sound card's. It only moves once a wait is over, so `ahead` is
 // the length of the wait that's under way. `delay` is how long the latest sound was held back.
@@ -29,7 +30,7 @@ fn taps_since(sounds: Int) -> List<Tap> {
     if call.args.cue is :step(step) { taps.push(Tap { at: call.args.at, step }) }
   }
 
-  taps.map(tap => Tap { ..tap, at: tap.at - taps[0].at })
+  from_the_first(taps)
 }
 
 fn times_heard(cue: Cue) -> Int { Speaker.play.calls.count(call => call.args.cue == cue) }
@@ -220,10 +221,6 @@ test "after a reload on a phone, she dances the same taps, and goes on learning 
   }
 }
 
-fn taps_on(taps: [Tap], surface: Surface) -> List<Tap> {
-  taps.filter(tap => tap.step.surface == surface)
-}
-
 // The red shoe may strike in a pause, so this listens up to her bow.
 fn debut() -> List<Tap> { taps_until(:applause) }
 
@@ -293,9 +290,7 @@ test "towed off the stairs and back across them, she misses no step of her Stair
 
   tab.pointer_up()
   listen_until(100ms, () => taps_since(so_far).size == 50)
-  for round in taps_since(so_far).chunks(10) {
-    expect round.map(tap => Tap { ..tap, at: tap.at - round[0].at }) == crash
-  }
+  for round in taps_since(so_far).chunks(10) { expect from_the_first(round) == crash }
 
   expect cards(tab).size == 2
 }

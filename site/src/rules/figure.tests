@@ -1,10 +1,8 @@
+import ./helpers { drag, idle, listen, wide }
 import ./props { Prop }
-import ./spine { Room }
-
-const room = Room { half_width: 640.0, height: 580.0 }
 
 test "she can be grabbed by any bead or shoe, and not by the air" {
-  figure = Figure(World(room))
+  figure = Figure(World(wide))
   expect figure.part_at(xy(230.0, -122.0), 10.0) == Part.bead(0)
   for bead in 1..=10 {
     x = 230.0 - 46.0 * F64(bead)
@@ -17,10 +15,8 @@ test "she can be grabbed by any bead or shoe, and not by the air" {
 }
 
 test "each tap that's heard is seen, in the crash and in the dance" {
-  var world = World(room), taps = 0
-  _ = world.grab(:bead(10), world.body.bead(10))
-  world.move_hand(each(xy(-230.0, -400.0), xy(-600.0, -100.0)))
-  for _ in 0..100 { _ = world.tick() }
+  var world = World(wide), taps = 0
+  drag(edit world, :bead(10), [:jump_to(each(xy(-230.0, -400.0), xy(-600.0, -100.0))), :pause(100)])
   _ = world.release()
   while world.show.act != :bowing {
     before = Figure(world)
@@ -40,19 +36,17 @@ test "each tap that's heard is seen, in the crash and in the dance" {
 }
 
 test "a tap squashes its own bead first" {
-  var world = World(room)
-  _ = world.grab(:bead(10), world.body.bead(10))
-  world.move_hand(xy(0.0, -570.0))
-  for _ in 0..800 { _ = world.tick() }
+  var world = World(wide)
+  drag(edit world, :bead(10), [:jump_to(xy(0.0, -570.0)), :pause(800)])
   _ = world.release()
-  while world.show.landing.ticks_heard < 6 { _ = world.tick() }
+  _ = listen(edit world, it => it.show.landing.ticks_heard >= 6)
   segments = Figure(world).segments
   expect segments[world.show.landing.taps[0].step.pair].squash > 0.4
   expect segments[9].squash == 0.0
 }
 
 test "the red shoe kicks out of line, and comes down at its beat" {
-  var world = World(room), soles = List<F64>()
+  var world = World(wide), soles = List<F64>()
   while world.latest_extra_beat is none {
     _ = world.tick()
     soles.push(Figure(world).segments[red_pair].near.sole.y)
@@ -69,7 +63,7 @@ fn top_at(world: World, x: F64) -> F64 {
 
 test "a prop that's slid under her never has a shoe inside it, or one hovering over it for long" {
   prop = each(Prop.all)
-  var world = World(room)
+  var world = World(wide)
   world.toggle_prop(prop)
   for x in -400..400 by 7 {
     world.move_prop(prop, x)
@@ -88,11 +82,9 @@ test "a prop that's slid under her never has a shoe inside it, or one hovering o
 }
 
 test "the drum's skin gives under a landing, takes her shoes down with it, and springs back" {
-  var world = World(room)
+  var world = World(wide)
   world.toggle_prop(:drum)
-  _ = world.grab(:bead(5), world.body.bead(5))
-  world.move_hand(xy(0.0, -430.0))
-  for _ in 0..400 { _ = world.tick() }
+  drag(edit world, :bead(5), [:jump_to(xy(0.0, -430.0)), :pause(400)])
   _ = world.release()
   while world.show.landing.ticks_heard < 5 {
     expect drum_sag(world) == 0.0 or world.show.landing.ticks_heard > 0
@@ -101,15 +93,15 @@ test "the drum's skin gives under a landing, takes her shoes down with it, and s
 
   expect drum_sag(world) > 12.0
   expect Figure(world).segments[4].near.sole.y > track - 50.0 + 12.0
-  for _ in 0..50 { _ = world.tick() }
+  idle(edit world, 50)
   expect drum_sag(world) == 0.0 and world.dents.is_empty()
 }
 
 test "a press on her grabs her, and one on a prop beneath her grabs that, even with a finger's slack" {
-  var world = World(room)
+  var world = World(wide)
   world.toggle_prop(:drum)
   world.toggle_prop(:stairs)
-  for _ in 0..100 { _ = world.tick() }
+  idle(edit world, 100)
   for pair, segment in Figure(world).segments {
     expect target_at(world, segment.center, 40.0) == Target.her(:bead(pair + 1))
     expect target_at(world, segment.near.sole - xy(0.0, 8.0), 40.0) is some(:her(_))

@@ -1,12 +1,10 @@
 import ./geometry { xy }
-import ./spine { Room }
-import ./stunt { Stunt }
+import ./helpers { drag, listen, perform, wide }
 
 test "an accident takes her from alarm to a gracious bow" {
-  var world = World(Room { half_width: 640.0, height: 580.0 }), moods = List<Mood>()
+  var world = World(wide), moods = List<Mood>()
   expect her_line(world) == "Go on. Pull me!"
-  _ = world.grab(:bead(10), world.body.bead(10))
-  world.move_hand(xy(-550.0, -100.0))
+  drag(edit world, :bead(10), [:jump_to(xy(-550.0, -100.0))])
   while world.show.act != :bowing {
     if world.now == 100 { _ = world.release() }
     _ = world.tick()
@@ -19,7 +17,7 @@ test "an accident takes her from alarm to a gracious bow" {
 }
 
 test "she has seven things to say as she gets up, and then starts on them again" {
-  var world = World(Room { half_width: 640.0, height: 580.0 })
+  var world = World(wide)
   for line in [
     "I meant to do that.",
     "Ooh. Choreography!",
@@ -30,13 +28,8 @@ test "she has seven things to say as she gets up, and then starts on them again"
     "Five, six, seven, eight!",
     "I meant to do that.",
   ] {
-    var stunt = Stunt(:drop, world)
-    while not stunt.is_over() {
-      _ = stunt.tick(edit world)
-      _ = world.tick()
-    }
-
-    while world.show.act != :rising { _ = world.tick() }
+    perform(edit world, :drop)
+    _ = listen(edit world, it => it.show.act == :rising)
     while world.show.act != :dancing {
       expect her_line(world) == line
       _ = world.tick()

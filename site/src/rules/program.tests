@@ -1,5 +1,4 @@
-import ./helpers { rhythm_of }
-import ./spine { Room }
+import ./helpers { idle, rhythm_of, wide }
 
 fn summary_of(taps: [(Int, Int)]) -> Text {
   Score { id: 1, title: "", rhythm: rhythm_of(taps), is_learned: true, is_starred: false }.summary()
@@ -12,14 +11,14 @@ test "a summary counts the taps, and gives their time if there are several" {
 }
 
 test "for ten seconds after a prop comes out, the caption says that it can be dragged" {
-  var world = World(Room { half_width: 640.0, height: 580.0 })
+  var world = World(wide)
   usual: Text = caption(world)
   world.toggle_prop(:stairs)
   expect caption(world).starts_with("Drag the stairs")
   world.toggle_prop(:stairs)
   expect caption(world) == usual
   world.toggle_prop(:drum)
-  for _ in 0..2000 { _ = world.tick() }
+  idle(edit world, 2000)
   expect caption(world).starts_with("Drag the drum")
   _ = world.tick()
   expect caption(world) == usual

@@ -1,5 +1,7 @@
-const wide = Room { half_width: 640.5, height: 580.0 }
-const narrow = Room { half_width: 340.0, height: 1000.0 }
+import ./helpers { phone }
+
+// Its curtains are between two whole units.
+const uneven = Room { half_width: 640.5, height: 580.0 }
 
 test "a prop comes out at center stage, and the two shuffle apart if they'd overlap" {
   expect Props().toggled(:drum) == Props { drum: 0 }
@@ -12,18 +14,18 @@ test "a prop comes out at center stage, and the two shuffle apart if they'd over
 
 test "one prop pushes the other as far as the curtain, and leaves it there" {
   props = Props { drum: -300, stairs: 100 }
-  expect props.moved(:drum, -200, wide) == Props { drum: -200, stairs: 100 }
-  expect props.moved(:drum, 0, wide) == Props { drum: 0, stairs: 250 }
-  expect props.moved(:drum, 5000, wide) == Props { drum: 240, stairs: 490 }
-  expect props.moved(:stairs, -5000, wide) == Props { drum: -540, stairs: -290 }
-  expect props.moved(:drum, 5000, wide).moved(:drum, -5000, wide)
+  expect props.moved(:drum, -200, uneven) == Props { drum: -200, stairs: 100 }
+  expect props.moved(:drum, 0, uneven) == Props { drum: 0, stairs: 250 }
+  expect props.moved(:drum, 5000, uneven) == Props { drum: 240, stairs: 490 }
+  expect props.moved(:stairs, -5000, uneven) == Props { drum: -540, stairs: -290 }
+  expect props.moved(:drum, 5000, uneven).moved(:drum, -5000, uneven)
     == Props { drum: -540, stairs: 490 }
 }
 
 test "the curtains of a narrow stage push the props in" {
-  expect Props { drum: 240, stairs: 490 }.fitted(narrow) == Props { drum: -60, stairs: 190 }
-  expect Props { drum: 900, stairs: -850 }.fitted(narrow) == Props { drum: 240, stairs: -190 }
-  expect Props { drum: -900, stairs: -600 }.fitted(narrow) == Props { drum: -240, stairs: 10 }
+  expect Props { drum: 240, stairs: 490 }.fitted(phone) == Props { drum: -60, stairs: 190 }
+  expect Props { drum: 900, stairs: -850 }.fitted(phone) == Props { drum: 240, stairs: -190 }
+  expect Props { drum: -900, stairs: -600 }.fitted(phone) == Props { drum: -240, stairs: 10 }
 }
 
 test "the drum is 200 by 50, and the stairs go up and down in treads of 60" {

@@ -1,30 +1,16 @@
-import ./props { Prop }
+import ./helpers { idle, laptop, listen, next_crash, perform, phone, stage_with }
 import ./routine { Lesson }
 import ./spine { Room }
 
-// Has the glove do a trick, and then waits for this many ticks.
-fn perform(edit world: World, trick: Trick, ticks_after: Int) {
-  var stunt = Stunt(trick, world)
-  while not stunt.is_over() {
-    _ = stunt.tick(edit world)
-    _ = world.tick()
-  }
-
-  for _ in 0..ticks_after { _ = world.tick() }
-}
-
 fn teach(edit world: World, trick: Trick) -> Lesson {
-  perform(edit world, trick, 0)
+  perform(edit world, trick)
   expect world.show.act == :tumbling
-  while world.show.act != :dancing { _ = world.tick() }
+  _ = listen(edit world, it => it.show.act == :dancing)
   world.show.routine.lessons[world.show.lesson_index]
 }
 
-const wide = Room { half_width: 590.0, height: 556.0 }
-const narrow = Room { half_width: 340.0, height: 1000.0 }
-
 test "a drop teaches a stomp and a whip a roll, whatever came before" {
-  var world = World(each(wide, narrow))
+  var world = World(each(laptop, phone))
   _ = teach(edit world, each(Trick.drop, Trick.whip, Trick.twang))
   _ = teach(edit world, each(Trick.drop, Trick.whip, Trick.twang))
   if each(true, false) {
@@ -38,13 +24,21 @@ test "a drop teaches a stomp and a whip a roll, whatever came before" {
 }
 
 test "the glove twangs her while she's still landing from a whip, or getting up" {
-  var world = World(wide)
-  perform(edit world, :whip, each(180, 490))
+  var world = World(laptop)
+  perform(edit world, :whip)
+  idle(edit world, each(180, 490))
   expect teach(edit world, :twang).rhythm.taps.size >= 10
 }
 
 data Press { trick: Trick, ticks_after: Int } where 0 <= ticks_after <= 1500
 type Presses = List<Press> where it.size <= 4
+
+fn press_all(edit world: World, presses: Presses) {
+  for press in presses {
+    perform(edit world, press.trick)
+    idle(edit world, press.ticks_after)
+  }
+}
 
 test "each button throws her as it says, whenever it's pressed and on any stage" (
   room: Room,
@@ -52,13 +46,13 @@ test "each button throws her as it says, whenever it's pressed and on any stage"
 ) {
   set_time_limit(120s)
   var world = World(room)
-  for press in earlier { perform(edit world, press.trick, press.ticks_after) }
+  press_all(edit world, earlier)
   var dropped = copy world, whipped = copy world
   expect teach(edit dropped, :drop).style() == :stomp
   expect teach(edit whipped, :whip).style() == :roll
-  perform(edit world, :twang, 0)
+  perform(edit world, :twang)
   expect world.show.act == :tumbling
-  while world.show.act == :tumbling { _ = world.tick() }
+  _ = next_crash(edit world)
   expect world.show.landing.taps.size >= 10
 }
 
@@ -69,46 +63,34 @@ test "the glove tugs her and catches the red shoe without throwing her" (
 ) {
   set_time_limit(120s)
   var world = World(room)
-  for press in earlier { perform(edit world, press.trick, press.ticks_after) }
-  perform(edit world, if is_tug { :tug } else { :pinch }, 0)
+  press_all(edit world, earlier)
+  perform(edit world, if is_tug { :tug } else { :pinch })
   expect world.show.act != :tumbling
 }
 
 // Each prop that's out was dragged to this many tens of units from center stage.
-data Setting { drum: i8?, stairs: i8? }
-
-fn set_stage(room: Room, setting: Setting) -> World {
-  var world = World(room)
-  for (prop, place) in [(Prop.drum, setting.drum), (Prop.stairs, setting.stairs)] {
-    if place is some(tens) {
-      world.toggle_prop(prop)
-      world.move_prop(prop, 10 * Int(tens))
-    }
-  }
-
-  world
-}
-
 test "wherever the props are, the glove throws her just when it's meant to" (
   room: Room,
-  setting: Setting,
+  drum: i8?,
+  stairs: i8?,
   earlier: Presses,
   trick: Trick,
 ) {
   set_time_limit(120s)
-  var world = set_stage(room, setting)
-  for press in earlier { perform(edit world, press.trick, press.ticks_after) }
-  perform(edit world, trick, 0)
+  (drum_at, stairs_at) = (drum.map(x => 10 * Int(x)), stairs.map(x => 10 * Int(x)))
+  var world = stage_with(room, drum_at, stairs_at, ticks_to_climb: 0)
+  press_all(edit world, earlier)
+  perform(edit world, trick)
   expect (world.show.act == :tumbling) == trick.is_throw()
 }
 
 test "a flat drop is named for the props that it lands on" {
-  (setting, title) = each(
-    (Setting { drum: 0, stairs: none }, "Drum Solo"),
-    (Setting { drum: none, stairs: 0 }, "Stair Dance"),
-    (Setting { drum: -10, stairs: 15 }, "Grand Finale"),
-    (Setting { drum: 100, stairs: none }, "Huge Stomp"),
+  (drum, stairs, title) = each(
+    (some(0), none, "Drum Solo"),
+    (none, some(0), "Stair Dance"),
+    (some(-175), some(150), "Grand Finale"),
+    (some(1000), none, "Huge Stomp"),
   )
-  var world = set_stage(wide, setting)
+  var world = stage_with(laptop, drum, stairs, ticks_to_climb: 0)
   expect teach(edit world, :drop).style().title == title
 }

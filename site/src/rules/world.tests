@@ -1,77 +1,17 @@
 import random { Rng }
-import ./body { rest_height, spacing, standing_height }
+import ./body { spacing, standing_height }
 import ./figure { Figure }
 import ./geometry { xy }
 import ./grip { Bead }
-import ./rhythm { Surface }
+import ./helpers {
+  Move, Tussle, Yank, dancing, drag, drop_from, from_the_first, idle, is_standing, listen,
+  manhandle, narrow, next_crash, next_dance, random_tussle, stage_with, taps_on, wide, widest,
+}
 import ./spine { bead_count }
 
-const wide = Room { half_width: 640.0, height: 580.0 }
-const narrow = Room { half_width: 340.0, height: 1400.0 }
-
-// Returns the taps of the next ticks, timed from the first tap.
-fn listen(edit world: World, is_over: fn(World) -> Bool) -> List<Tap> {
-  var taps = List<Tap>()
-  while not is_over(world) {
-    for cue in world.tick() {
-      if cue is :step(step) { taps.push(Tap { at: world.now, step }) }
-    }
-  }
-
-  taps.map(tap => Tap { ..tap, at: tap.at - taps[0].at })
-}
-
-fn next_crash(edit world: World) -> List<Tap> { listen(edit world, it => it.show.act != :tumbling) }
-
-fn next_dance(edit world: World) -> List<Tap> { listen(edit world, it => it.show.act == :bowing) }
-
-fn idle(edit world: World, ticks: Int) {
-  for _ in 0..ticks { _ = world.tick() }
-}
-
-fn pull(edit world: World, part: Part, by: Vector, ticks: Int) {
-  start = world.body.bead(part.index())
-  _ = world.grab(part, start)
-  world.move_hand(start + by)
-  idle(edit world, ticks)
-}
-
-// Every shoe is down, and her beads are in order, evenly spaced and at their usual height above
-// whatever is under them.
-fn is_standing(world: World) -> Bool {
-  body = world.body
-  for i in 1..bead_count {
-    if not ((body.bead(i - 1).x - body.bead(i).x) * body.facing).is_near(spacing, 8.0) {
-      return false
-    }
-
-    // A pair that's within a unit of an edge may be on either side of it.
-    grounds = [-1.0, 1.0].map(aside => world.props().ground_at(body.bead(i).x + aside))
-    if not grounds.any(ground => body.bead(i).y.is_near(-rest_height(i) - ground.height, 8.0)) {
-      return false
-    }
-  }
-
-  body.is_on_her_feet() and body.bead(0).y < body.bead(1).y
-}
-
-// The hand jumps to a place, which may be far off the stage, and stays there for a while.
-data Yank { x: i8, y: i8, ticks: u8 }
-data Throw { part: Part, yanks: List<Yank>, ticks_after: u8 }
-
-fn manhandle(edit world: World, throw: Throw) {
-  _ = world.grab(throw.part, world.body.bead(throw.part.index()))
-  for yank in throw.yanks {
-    world.move_hand(xy(F64(yank.x) * 12.0, F64(yank.y) * 12.0 - 300.0))
-    idle(edit world, yank.ticks)
-  }
-
-  _ = world.release()
-}
-
 test "however she's thrown, she finds her feet and dances the crash" (
-  earlier: Throw,
-  last: Throw,
+  earlier: Tussle,
+  last: Tussle,
   is_wide: Bool,
 ) {
   set_time_limit(120s)
@@ -94,7 +34,7 @@ test "however she's thrown, she finds her feet and dances the crash" (
 
 test "a pull stretches her thin, and letting go fires her the other way" {
   var world = World(wide)
-  pull(edit world, :bead(10), xy(-350.0, -60.0), 100)
+  drag(edit world, :bead(10), [:jump(xy(-350.0, -60.0)), :pause(100)])
   expect (world.body.bead(10) - world.body.bead(9)).length() > 1.7 * spacing
   expect world.body.bead(0).x.is_near(230.0, 40.0)
   expect world.release() == [:twang]
@@ -104,7 +44,7 @@ test "a pull stretches her thin, and letting go fires her the other way" {
 
 test "a little tug teaches nothing" {
   var world = World(wide)
-  pull(edit world, :bead(3), xy(40.0, -60.0), 100)
+  drag(edit world, :bead(3), [:jump(xy(40.0, -60.0)), :pause(100)])
   expect world.release().is_empty()
   expect listen(edit world, it => it.now > 600).is_empty()
   expect world.show.act == :waiting
@@ -112,13 +52,13 @@ test "a little tug teaches nothing" {
 
 test "a crash goes on being heard if she's caught for only an instant" {
   var world = World(narrow)
-  manhandle(edit world, Throw {
+  manhandle(edit world, Tussle {
     part: :red_shoe,
     yanks: [Yank { x: 0, y: 0, ticks: 13 }],
     ticks_after: 0,
   })
 
-  manhandle(edit world, Throw {
+  manhandle(edit world, Tussle {
     part: :red_shoe,
     yanks: [Yank { x: 0, y: 0, ticks: 1 }],
     ticks_after: 0,
@@ -129,22 +69,22 @@ test "a crash goes on being heard if she's caught for only an instant" {
 
 test "catching her halfway through a landing teaches that half, and no more" {
   var world = World(wide)
-  sweep(edit world, :bead(10), xy(0.0, -300.0), 100)
+  drag(edit world, :bead(10), [:glide(xy(0.0, -300.0), 100)])
   _ = world.release()
   half = listen(edit world, it => it.show.landing.taps.size >= 5)
   _ = world.grab(:bead(5), world.body.bead(5))
-  expect half.size == 5 and next_dance(edit world) == half
+  expect half.size == 5 and next_dance(edit world) == from_the_first(half)
   expect world.show.routine.lessons.size == 1
 }
 
 test "she keeps the beat while she's towed along or held in the air" {
   by = each(xy(-160.0, 0.0), xy(-250.0, -450.0))
   var world = World(wide)
-  pull(edit world, :bead(10), xy(0.0, -300.0), 100)
+  drag(edit world, :bead(10), [:jump(xy(0.0, -300.0)), :pause(100)])
   _ = world.release()
   crash = next_crash(edit world)
   start = world.body.bead(0).x
-  pull(edit world, :bead(5), by, 0)
+  drag(edit world, :bead(5), [:jump(by)])
   expect next_dance(edit world) == crash
   expect world.body.bead(0).x.is_near(start + by.x, 30.0)
 }
@@ -152,11 +92,10 @@ test "she keeps the beat while she's towed along or held in the air" {
 test "in the middle of a dance, a slow tug tows her and a yank stretches her" {
   (ticks, is_thrown) = each((300, false), (40, true))
   var world = World(wide)
-  pull(edit world, :bead(5), xy(0.0, -450.0), 400)
+  drag(edit world, :bead(5), [:jump(xy(0.0, -450.0)), :pause(400)])
   _ = world.release()
   _ = listen(edit world, it => it.show.act == :dancing)
-  sweep(edit world, :bead(10), xy(-300.0, 0.0), ticks)
-  idle(edit world, 400)
+  drag(edit world, :bead(10), [:glide(xy(-300.0, 0.0), ticks), :pause(400)])
   expect (world.body.bead(0).x > 100.0) == is_thrown
   _ = world.release()
   expect (world.show.act == :tumbling) == is_thrown
@@ -164,7 +103,7 @@ test "in the middle of a dance, a slow tug tows her and a yank stretches her" {
 
 test "she dances her way back to center stage" {
   var world = World(wide)
-  pull(edit world, :bead(5), xy(330.0, -450.0), 400)
+  drag(edit world, :bead(5), [:jump(xy(330.0, -450.0)), :pause(400)])
   _ = world.release()
   idle(edit world, 6000)
   expect world.body.bead(5).x.abs() < 100.0
@@ -172,20 +111,13 @@ test "she dances her way back to center stage" {
 
 test "each tap dents the floor under its own pair" {
   var world = World(wide)
-  pull(edit world, :bead(5), xy(100.0, -450.0), 400)
+  drag(edit world, :bead(5), [:jump(xy(100.0, -450.0)), :pause(400)])
   _ = world.release()
   crash = next_crash(edit world)
   expect world.dents.size == 10
   for i, tap in crash {
     expect world.dents[i].x.is_near(284.0 - 46.0 * F64(tap.step.pair), 5.0)
   }
-}
-
-// Drops her flat from this height, and returns the crash.
-fn drop_from(edit world: World, height: F64) -> List<Tap> {
-  pull(edit world, :bead(5), xy(0.0, -height), 800)
-  _ = world.release()
-  next_crash(edit world)
 }
 
 test "a higher drop lands harder" {
@@ -222,24 +154,9 @@ test "each time round, the red shoe adds just one beat, and not where it did las
   for i in 1..4 { expect beats[i] != beats[i - 1] }
 }
 
-// Sweeps a hand through `by` in `ticks`.
-fn sweep(edit world: World, part: Part, by: Vector, ticks: Int) {
-  start = world.body.bead(part.index())
-  _ = world.grab(part, start)
-  glide(edit world, start, by, ticks)
-}
-
-// The same, for a hand that already has hold of her.
-fn glide(edit world: World, start: Vector, by: Vector, ticks: Int) {
-  for tick in 1..=ticks {
-    world.move_hand(start + by * F64(tick) / F64(ticks))
-    _ = world.tick()
-  }
-}
-
 test "a whip of the tail teaches a long roll, whether it's low or high, quick or slow" {
   var world = World(wide)
-  sweep(edit world, :bead(10), xy(0.0, each(-180.0, -300.0, -450.0)), each(30, 100))
+  drag(edit world, :bead(10), [:glide(xy(0.0, each(-180.0, -300.0, -450.0)), each(30, 100))])
   _ = world.release()
   _ = next_crash(edit world)
   lesson = world.show.routine.lessons[0]
@@ -248,24 +165,16 @@ test "a whip of the tail teaches a long roll, whether it's low or high, quick or
 
 test "lifting her by the waist and dropping her teaches a stomp, even after the briefest pause" {
   var world = World(wide)
-  sweep(edit world, :bead(each(4, 5, 6, 7)), xy(40.0, each(-220.0, -400.0)), each(50, 150))
-  idle(edit world, each(30, 200))
+  lift = Move.glide(xy(40.0, each(-220.0, -400.0)), each(50, 150))
+  drag(edit world, :bead(each(4, 5, 6, 7)), [lift, :pause(each(30, 200))])
   _ = world.release()
   expect next_crash(edit world).size == 10
   expect world.show.routine.lessons[0].style() == :stomp
 }
 
-// She has learned a stomp, and has just begun to dance it.
-fn dancing_in(room: Room) -> World {
-  var world = World(room)
-  _ = drop_from(edit world, 300.0)
-  _ = listen(edit world, it => it.show.act == :dancing)
-  world
-}
-
 test "towed into the curtain, she stops there with her shoes under her" {
-  var world = dancing_in(wide)
-  sweep(edit world, :bead(10), xy(680.0, 0.0), 680)
+  var world = dancing(World(wide))
+  drag(edit world, :bead(10), [:glide(xy(680.0, 0.0), 680)])
   for segment in Figure(world).segments {
     expect segment.near.sole.x < wide.half_width
     expect segment.near.sole.x.is_near(segment.center.x, 100.0)
@@ -274,8 +183,8 @@ test "towed into the curtain, she stops there with her shoes under her" {
 
 test "wherever she's towed, her shoes stay on the stage" (bead: Bead, by: i8, is_wide: Bool) {
   set_time_limit(120s)
-  var world = dancing_in(if is_wide { wide } else { narrow })
-  sweep(edit world, :bead(bead), xy(F64(by) * 6.0, 0.0), Int(by).abs() * 6)
+  var world = dancing(World(if is_wide { wide } else { narrow }))
+  drag(edit world, :bead(bead), [:glide(xy(F64(by) * 6.0, 0.0), Int(by).abs() * 6)])
   shoes = Figure(world).segments.map(segment => segment.far.sole.x)
   expect shoes.all(x => x.abs() <= world.room.half_width)
 }
@@ -287,8 +196,7 @@ test "pulled until she goes thin, by any bead and in any direction, she twangs" 
   is_wide: Bool,
 ) {
   var world = World(if is_wide { wide } else { narrow })
-  sweep(edit world, :bead(bead), xy(F64(x), F64(y)) * 1.5, 60)
-  idle(edit world, 60)
+  drag(edit world, :bead(bead), [:glide(xy(F64(x), F64(y)) * 1.5, 60), :pause(60)])
   gaps = List.filled_by(10, i => (world.body.bead(i) - world.body.bead(i + 1)).length())
   _ = world.release()
   if gaps.all(gap => gap <= 1.7 * spacing) { return }
@@ -309,8 +217,8 @@ data Lift { waist: Int, height: Int, time: Int, pause: Int }
 
 test "a flat drop from any height teaches a stomp" (lift: Lift, is_wide: Bool) {
   var world = World(if is_wide { wide } else { narrow })
-  sweep(edit world, :bead(lift.waist), xy(0.0, -F64(lift.height)), lift.time)
-  idle(edit world, lift.pause)
+  up = xy(0.0, -F64(lift.height))
+  drag(edit world, :bead(lift.waist), [:glide(up, lift.time), :pause(lift.pause)])
   _ = world.release()
   crash = next_crash(edit world)
   expect crash.size == 10 and crash[9].at * tick_ms <= 60
@@ -318,10 +226,10 @@ test "a flat drop from any height teaches a stomp" (lift: Lift, is_wide: Bool) {
 
 test "if her tail is caught high in the air and then dropped, its landing is heard" {
   var world = World(wide)
-  sweep(edit world, :bead(10), xy(0.0, -300.0), 100)
+  drag(edit world, :bead(10), [:glide(xy(0.0, -300.0), 100)])
   _ = world.release()
   _ = listen(edit world, it => it.show.landing.taps.size >= 4)
-  pull(edit world, :bead(10), xy(0.0, 0.0), 1)
+  drag(edit world, :bead(10), [:pause(1)])
   expect world.body.bead(10).y < -230.0
   _ = world.release()
   expect next_crash(edit world).any(tap => tap.step.pair == 9)
@@ -329,7 +237,7 @@ test "if her tail is caught high in the air and then dropped, its landing is hea
 
 test "a hard whip straight up teaches a roll" {
   var world = World(wide)
-  sweep(edit world, :bead(10), xy(0.0, -400.0), 20)
+  drag(edit world, :bead(10), [:glide(xy(0.0, -400.0), 20)])
   _ = world.release()
   _ = next_crash(edit world)
   expect world.show.routine.lessons[0].style() == :roll
@@ -342,7 +250,7 @@ data Whip { height: Int, slant: Int, time: Int }
 test "any whip of the tail teaches a long roll" (whip: Whip, by_the_tip: Bool, is_wide: Bool) {
   var world = World(if is_wide { wide } else { narrow })
   by = xy(F64(whip.slant) / 100.0, -1.0) * F64(whip.height)
-  sweep(edit world, :bead(if by_the_tip { 10 } else { 9 }), by, whip.time)
+  drag(edit world, :bead(if by_the_tip { 10 } else { 9 }), [:glide(by, whip.time)])
   _ = world.release()
   _ = next_crash(edit world)
   lesson = world.show.routine.lessons[0]
@@ -352,9 +260,9 @@ test "any whip of the tail teaches a long roll" (whip: Whip, by_the_tip: Bool, i
 test "a flick that has only got her tail moving is a throw, if it will carry her off" {
   var world = World(wide)
   flick = [Yank { x: 8, y: 0, ticks: 9 }, Yank { x: 7, y: 4, ticks: 11 }]
-  manhandle(edit world, Throw { part: :red_shoe, yanks: flick, ticks_after: 0 })
+  manhandle(edit world, Tussle { part: :red_shoe, yanks: flick, ticks_after: 0 })
   fumble = [Yank { x: 2, y: 12, ticks: 3 }]
-  manhandle(edit world, Throw { part: :bead(7), yanks: fumble, ticks_after: 0 })
+  manhandle(edit world, Tussle { part: :bead(7), yanks: fumble, ticks_after: 0 })
   expect next_crash(edit world).size >= 10
 }
 
@@ -364,7 +272,10 @@ data Snatch { part: Part, x: i8, y: i8, ticks: Int } where 0 <= ticks <= 20
 test "if letting go isn't a throw, she stays near the floor" (first: Snatch, second: Snatch) {
   var world = World(wide)
   for snatch in [first, second] {
-    pull(edit world, snatch.part, xy(F64(snatch.x), F64(snatch.y)) * 4.0, snatch.ticks)
+    drag(edit world, snatch.part, [
+      :jump(xy(F64(snatch.x), F64(snatch.y)) * 4.0),
+      :pause(snatch.ticks),
+    ])
     _ = world.release()
   }
 
@@ -372,16 +283,6 @@ test "if letting go isn't a throw, she stays near the floor" (first: Snatch, sec
   for _ in 0..200 {
     _ = world.tick()
     expect world.body.spine.beads[1..].all(bead => bead.y > -3.0 * standing_height)
-  }
-}
-
-// Takes a bead from its standing height to each of these heights in turn, and keeps hold.
-fn carry(edit world: World, bead: Bead, heights: [F64], milliseconds_each: Int) {
-  var hand = xy(world.body.bead(bead).x, -80.0)
-  _ = world.grab(:bead(bead), hand)
-  for height in heights {
-    glide(edit world, hand, xy(0.0, -height - hand.y), milliseconds_each / tick_ms)
-    hand.y = -height
   }
 }
 
@@ -398,17 +299,21 @@ fn expect_a_roll(edit world: World) {
 }
 
 test "a tail that's cracked like a rope teaches a roll, whether she's waiting or dancing" {
-  (top, end, milliseconds) = each((300.0, 80.0, 150), (400.0, 150.0, 200), (500.0, 100.0, 300))
-  var world = if each(false, true) { dancing_in(wide) } else { World(wide) }
-  carry(edit world, 10, [top, end], milliseconds)
+  (up, down, ticks) = each((220.0, 220.0, 30), (320.0, 250.0, 40), (420.0, 400.0, 60))
+  var world = if each(false, true) { dancing(World(wide)) } else { World(wide) }
+  drag(edit world, :bead(10), [:glide(xy(0.0, -up), ticks), :glide(xy(0.0, down), ticks)])
   expect_a_roll(edit world)
 }
 
 test "a tail that's lifted slowly and set down gently teaches nothing" {
-  var world = if each(false, true) { dancing_in(wide) } else { World(wide) }
+  var world = if each(false, true) { dancing(World(wide)) } else { World(wide) }
   routine = copy world.show.routine
-  carry(edit world, each(9, 10), [300.0, 80.0], 2000)
-  idle(edit world, each(0, 200))
+  drag(edit world, :bead(each(9, 10)), [
+    :glide(xy(0.0, -220.0), 400),
+    :glide(xy(0.0, 220.0), 400),
+    :pause(each(0, 200)),
+  ])
+
   _ = world.release()
   idle(edit world, 2000)
   expect world.show.routine == routine
@@ -416,10 +321,12 @@ test "a tail that's lifted slowly and set down gently teaches nothing" {
 
 test "a tail that's cracked to the floor while her head is still high teaches a roll" {
   var world = World(Room { half_width: 340.0, height: 1000.0 })
-  x = world.body.bead(9).x
-  sweep(edit world, :bead(9), xy(0.0, -200.0), 400)
-  glide(edit world, xy(x, -280.0), xy(0.0, -900.0), 45)
-  glide(edit world, xy(x, -1180.0), xy(0.0, 1200.0), 80)
+  drag(edit world, :bead(9), [
+    :glide(xy(0.0, -200.0), 400),
+    :glide(xy(0.0, -900.0), 45),
+    :glide(xy(0.0, 1200.0), 80),
+  ])
+
   expect_a_roll(edit world)
 }
 
@@ -428,10 +335,12 @@ test "a crack from the top of any stage to its floor teaches a roll, even if she
   for height in 600..=1400 by 100 {
     for fall in 50..=80 by 5 {
       var world = World(Room { half_width: 340.0, height: F64(height) })
-      x = world.body.bead(9).x
-      carry(edit world, 9, [280.0], 2000)
-      glide(edit world, xy(x, -280.0), xy(0.0, 280.0 - F64(height)), 45)
-      glide(edit world, xy(x, -F64(height)), xy(0.0, F64(height)), fall)
+      drag(edit world, :bead(9), [
+        :glide(xy(0.0, -200.0), 400),
+        :glide(xy(0.0, 280.0 - F64(height)), 45),
+        :glide(xy(0.0, F64(height)), fall),
+      ])
+
       expect_a_roll(edit world)
     }
   }
@@ -453,23 +362,28 @@ test "any quick rise of the tail teaches a roll, however far the hand comes back
   ticks_danced: u8?,
 ) {
   set_time_limit(120s)
-  var world = if ticks_danced is none { World(room) } else { dancing_in(room) }
+  var world = if ticks_danced is none { World(room) } else { dancing(World(room)) }
   idle(edit world, 2 * Int(ticks_danced else 0))
   bead: Bead = if by_the_tip { 10 } else { 9 }
-  start = world.body.bead(bead)
   up = xy(F64(crack.slant) / 100.0, -1.0) * F64(crack.height)
   down = xy(F64(crack.drift) * 3.0, F64(crack.height * crack.back) / 100.0)
-  pull(edit world, :bead(bead), xy(0.0, 0.0), crack.pause)
-  glide(edit world, start, up, crack.rise)
-  glide(edit world, start + up, down, crack.fall)
+  drag(edit world, :bead(bead), [
+    :pause(crack.pause),
+    :glide(up, crack.rise),
+    :glide(down, crack.fall),
+  ])
   expect_a_roll(edit world)
 }
 
 // Lifts her flat, lowers her until her shoes are this far above the floor, pauses and lets go.
 fn title_of_drop(waist: Bead, height: Int, room: Room) -> Str {
   var world = World(room)
-  carry(edit world, waist, [450.0, 80.0 + F64(height)], 1500)
-  idle(edit world, 60)
+  drag(edit world, :bead(waist), [
+    :glide(xy(0.0, -370.0), 300),
+    :glide(xy(0.0, 370.0 - F64(height)), 300),
+    :pause(60),
+  ])
+
   _ = world.release()
   _ = next_crash(edit world)
   world.show.routine.lessons[0].style().title
@@ -491,49 +405,23 @@ test "the line between them is a drop of about 75" {
   expect title_of_drop(5, 80, wide) == "Huge Stomp"
 }
 
-// A few jumps of the hand, which may be far off the stage.
-fn random_throw(edit rng: Rng) -> Throw {
-  bead = rng.below(bead_count + 1)
-  yanks = List.filled_by(1 + rng.below(3), _ => {
-    Yank { x: i8(rng.below(256) - 128), y: i8(rng.below(160) - 128), ticks: u8(rng.below(120)) }
-  })
-
-  part: Part = if bead == bead_count { :red_shoe } else { :bead(bead) }
-  Throw { part, yanks, ticks_after: u8(rng.below(256)) }
-}
-
 // The numbers were recorded before there were any props.
 test "on a bare stage, two hundred throws teach just what they always have" {
   set_time_limit(120s)
   (room, expected) = each((wide, (988, 202415)), (narrow, (966, 188277)))
   var rng = random.new(14), world = World(room), taps = 0, checksum = 0
   for _ in 0..100 {
-    throw = random_throw(edit rng)
-    manhandle(edit world, throw)
+    tussle = random_tussle(edit rng)
+    manhandle(edit world, tussle)
     for tap in next_crash(edit world) {
       taps += 1
       checksum = (checksum * 31 + tap.at * 1000 + tap.step.force * 10 + tap.step.pair) % 1_000_003
     }
 
-    idle(edit world, 3 * Int(throw.ticks_after))
+    idle(edit world, 3 * Int(tussle.ticks_after))
   }
 
   expect (taps, checksum) == expected
-}
-
-// She has had time to climb onto whatever is under her.
-fn stage_with(room: Room, drum: Int?, stairs: Int?) -> World {
-  var world = World(room)
-  if drum is not none { world.toggle_prop(:drum) }
-  if stairs is not none { world.toggle_prop(:stairs) }
-  if drum is some(x) { world.move_prop(:drum, x) }
-  if stairs is some(x) { world.move_prop(:stairs, x) }
-  idle(edit world, 100)
-  world
-}
-
-fn taps_on(taps: [Tap], surface: Surface) -> List<Tap> {
-  taps.filter(tap => tap.step.surface == surface)
 }
 
 test "dropped flat on the stairs, she lands from the top tread down, once on each pair" {
@@ -550,9 +438,14 @@ test "dropped flat on the stairs, she lands from the top tread down, once on eac
 // Drops her flat on the drum, from this far above its skin.
 fn drum_solo(height: Int) -> List<Tap> {
   var world = stage_with(narrow, 0, none)
-  pull(edit world, :bead(5), xy(0.0, -450.0), 400)
-  glide(edit world, xy(0.0, -580.0), xy(0.0, 450.0 - F64(height)), 300)
-  idle(edit world, 300)
+  drag(edit world, :bead(5), [
+    :jump(xy(0.0, -450.0)),
+    :pause(400),
+    :jump_to(xy(0.0, -580.0)),
+    :glide(xy(0.0, 450.0 - F64(height)), 300),
+    :pause(300),
+  ])
+
   _ = world.release()
   next_crash(edit world)
 }
@@ -608,7 +501,7 @@ test "a prop that comes and goes beneath her lifts and lowers her, with her shoe
 
 test "a prop that's put away under her in mid-crash drops her to the floor" {
   var world = stage_with(wide, none, 0)
-  pull(edit world, :bead(5), xy(0.0, -260.0), 800)
+  drag(edit world, :bead(5), [:jump(xy(0.0, -260.0)), :pause(800)])
   _ = world.release()
   landing = listen(edit world, it => it.body.is_on_her_feet())
   world.toggle_prop(:stairs)
@@ -618,7 +511,7 @@ test "a prop that's put away under her in mid-crash drops her to the floor" {
 
 test "a prop that scoops up her falling shoes from the side is silent" {
   var world = World(wide)
-  pull(edit world, :bead(5), xy(0.0, -300.0), 800)
+  drag(edit world, :bead(5), [:jump(xy(0.0, -300.0)), :pause(800)])
   _ = world.release()
   while world.body.gap(5) > 25.0 { _ = world.tick() }
   world.toggle_prop(:drum)
@@ -635,15 +528,10 @@ fn meddle(edit world: World, edit rng: Rng) {
 // Lets her land, and returns the crash. The props are meddled with once, if it lasts long enough.
 fn meddled_crash(edit world: World, edit rng: Rng) -> List<Tap> {
   meddling = rng.below(800)
-  var crash = List<Tap>()
-  while world.show.act == :tumbling {
-    if world.show.clock == meddling { meddle(edit world, edit rng) }
-    for cue in world.tick() {
-      if cue is :step(step) { crash.push(Tap { at: world.now, step }) }
-    }
-  }
-
-  crash.map(tap => Tap { ..tap, at: tap.at - crash[0].at })
+  before = listen(edit world, it => it.show.act != :tumbling or it.show.clock == meddling)
+  if world.show.act == :tumbling { meddle(edit world, edit rng) }
+  after = listen(edit world, it => it.show.act != :tumbling)
+  from_the_first(before + after)
 }
 
 test "thrown hard at the props, she's standing within ten seconds, and dances what was heard" {
@@ -653,7 +541,7 @@ test "thrown hard at the props, she's standing within ten seconds, and dances wh
   for _ in 0..400 {
     var world = World(Room { half_width: F64(half_width), height: F64(500 + rng.below(901)) })
     for _ in 0..1 + rng.below(4) { meddle(edit world, edit rng) }
-    manhandle(edit world, random_throw(edit rng))
+    manhandle(edit world, random_tussle(edit rng))
     deadline = world.now + 10_000 / tick_ms
     crash = meddled_crash(edit world, edit rng)
     _ = listen(edit world, it => is_standing(it) or it.now > deadline)
@@ -665,14 +553,6 @@ test "thrown hard at the props, she's standing within ten seconds, and dances wh
   }
 
   expect prop_taps > 500
-}
-
-// She has been dropped on these props, and has just begun to dance that.
-fn dancing_on(drum: Int?, stairs: Int?) -> World {
-  var world = stage_with(Room { half_width: 1000.0, height: 580.0 }, drum, stairs)
-  _ = drop_from(edit world, 300.0)
-  _ = listen(edit world, it => it.show.act == :dancing)
-  world
 }
 
 // Tows her by a bead, and lets go. The hand stays level, or else goes up and down with the props.
@@ -702,7 +582,7 @@ test "towed off the props and back across them, she climbs, keeps dancing and le
   (drum, stairs, top) =
     each((none, some(0), 90.0), (some(0), none, 50.0), (some(-100), some(150), 90.0))
   (bead, is_level) = (each(0, 1, 5, 7, 10), each(true, false))
-  var world = dancing_on(drum, stairs)
+  var world = dancing(stage_with(widest, drum, stairs))
   _ = tow(edit world, bead, -480, is_level)
   expect tow(edit world, bead, 1100, is_level) >= top + 70.0
 }
@@ -713,7 +593,7 @@ test "a tow across the props teaches nothing, wherever it's let go" (
   is_level: Bool,
 ) {
   set_time_limit(120s)
-  var world = dancing_on(-100, 150)
+  var world = dancing(stage_with(widest, -100, 150))
   _ = tow(edit world, bead, 4 * Int(by), is_level)
 }
 
@@ -724,10 +604,10 @@ test "a prop that comes or goes while she's held doesn't make a throw of letting
   is_dancing: Bool,
   ticks: u8,
 ) {
-  var world = if is_dancing { dancing_in(wide) } else { World(wide) }
+  var world = if is_dancing { dancing(World(wide)) } else { World(wide) }
   if was_out { world.toggle_prop(prop) }
   idle(edit world, 100)
-  pull(edit world, part, xy(0.0, 0.0), 20)
+  drag(edit world, part, [:pause(20)])
   world.toggle_prop(prop)
   idle(edit world, ticks)
   _ = world.release()
@@ -736,7 +616,7 @@ test "a prop that comes or goes while she's held doesn't make a throw of letting
 
 test "a little tug on top of the stairs teaches nothing" {
   var world = stage_with(wide, none, 0)
-  pull(edit world, :bead(each(3, 5)), xy(40.0, -60.0), 100)
+  drag(edit world, :bead(each(3, 5)), [:jump(xy(40.0, -60.0)), :pause(100)])
   _ = world.release()
   expect world.show.act == :waiting
 }
@@ -760,7 +640,7 @@ fn expect_no_effect(edit world: World, click: Click) {
 }
 
 test "after any crash, a click changes nothing in the show, wherever and whenever it comes" (
-  throw: Throw,
+  tussle: Tussle,
   click: Click,
   drum: i8?,
   stairs: i8?,
@@ -768,7 +648,7 @@ test "after any crash, a click changes nothing in the show, wherever and wheneve
 ) {
   set_time_limit(120s)
   var world = stage_with(room, drum.map(x => 3 * Int(x)), stairs.map(x => 3 * Int(x)))
-  manhandle(edit world, throw)
+  manhandle(edit world, tussle)
   _ = next_crash(edit world)
   for _ in 0..16 {
     for ticks in [0, click.ticks] {
@@ -783,7 +663,7 @@ test "after any crash, a click changes nothing in the show, wherever and wheneve
 test "a click on any part of her, at every 50 ms as she gets up, changes nothing in the show" {
   set_time_limit(120s)
   var world = World(wide)
-  pull(edit world, :bead(each(5, 10)), xy(0.0, -300.0), 100)
+  drag(edit world, :bead(each(5, 10)), [:jump(xy(0.0, -300.0)), :pause(100)])
   _ = world.release()
   _ = listen(edit world, it => it.show.act == :rising)
   for _ in 0..=600 by 50 {
@@ -804,7 +684,10 @@ test "a click that takes her from another hand in midair teaches nothing, and sh
   ticks_lifted: u8,
 ) {
   var world = World(wide)
-  pull(edit world, :bead(if by_the_tail { 10 } else { 5 }), xy(0.0, -350.0), ticks_lifted)
+  drag(edit world, :bead(if by_the_tail { 10 } else { 5 }), [
+    :jump(xy(0.0, -350.0)),
+    :pause(ticks_lifted),
+  ])
   expect_no_effect(edit world, click)
   idle(edit world, 600)
   expect is_standing(world)
@@ -813,7 +696,7 @@ test "a click that takes her from another hand in midair teaches nothing, and sh
 test "a press that has gone 5 pixels and come back, or that caught her in a crash, can throw her" {
   (is_a_catch, slip, is_thrown) = each((false, 4.9, false), (false, 5.0, true), (true, 0.0, true))
   var world = World(wide)
-  pull(edit world, :bead(5), xy(0.0, -350.0), 200)
+  drag(edit world, :bead(5), [:jump(xy(0.0, -350.0)), :pause(200)])
   if is_a_catch { _ = world.release() }
   hand = world.body.bead(5)
   _ = world.grab(:bead(5), hand, xy(0.0, 0.0))
