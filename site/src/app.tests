@@ -1,18 +1,21 @@
 import test_tabs { BrowserTab, css, wait }
-import ./audience { canvas, color, grab, is_solid, point, happens_soon, take_seat, teach }
+import ./audience {
+  Screen, canvas, color, grab, happens_soon, is_solid, life_size, open_page, phone, point, resize,
+  slide, teach, titles, touch,
+}
 
 with test_tabs
 
 test "she starts on a stage with a blue sky and a tan floor" {
-  tab = take_seat()
-  sky = tab.color_at(css("#scenery"), 640.0, 330.0)
-  floor = tab.color_at(css("#scenery"), 640.0, 550.0)
+  tab = open_page(life_size)
+  sky = color(tab, 0.0, 226.0, layer: "#scenery")
+  floor = color(tab, 0.0, 6.0, layer: "#scenery")
   expect sky.b > sky.r and floor.r > floor.b
   expect is_solid(tab, 0.0, 80.0) and not is_solid(tab, -400.0, 80.0)
 }
 
 test "a pulled tail follows the pointer, and she stays in one piece" {
-  tab = take_seat()
+  tab = open_page(life_size)
   grab(tab, -230.0, 80.0)
   point(tab, -560.0, 80.0)
   wait(1s)
@@ -23,11 +26,11 @@ test "a pulled tail follows the pointer, and she stays in one piece" {
 }
 
 test "a second finger can't steal her, and an interrupted touch lets go" {
-  tab = take_seat()
-  tab.finger_down(canvas(), 410.0, 476.0)
-  tab.finger_move(canvas(), 140.0, 476.0)
-  tab.finger_down(canvas(), 870.0, 434.0, finger: 2)
-  tab.finger_move(canvas(), 900.0, 200.0, finger: 2)
+  tab = open_page(life_size)
+  touch(tab, -230.0, 80.0)
+  slide(tab, -500.0, 80.0)
+  touch(tab, 230.0, 122.0, finger: 2)
+  slide(tab, 260.0, 356.0, finger: 2)
   tab.finger_up(finger: 2)
   wait(1s)
   expect is_solid(tab, -500.0, 78.0) and tab.count(css(".held")) == 1
@@ -37,7 +40,7 @@ test "a second finger can't steal her, and an interrupted touch lets go" {
 }
 
 test "leaving the window lets go of her, every time" {
-  tab = take_seat()
+  tab = open_page(life_size)
   for _ in 0..2 {
     grab(tab, -230.0, 80.0)
     point(tab, -280.0, 80.0)
@@ -52,7 +55,7 @@ test "leaving the window lets go of her, every time" {
 }
 
 test "leaving the window doesn't make the glove let go" {
-  tab = take_seat()
+  tab = open_page(life_size)
   tab.click("Drop her flat")
   wait(700ms)
   tab.hide()
@@ -62,7 +65,7 @@ test "leaving the window doesn't make the glove let go" {
 }
 
 test "the glove lifts her, and gives way to a real hand" {
-  tab = take_seat()
+  tab = open_page(life_size)
   tab.click("Drop her flat")
   wait(1800ms)
   expect is_solid(tab, -184.0, 430.0) and not is_solid(tab, 0.0, 80.0)
@@ -73,7 +76,7 @@ test "the glove lifts her, and gives way to a real hand" {
 }
 
 test "the one red shoe is near the back" {
-  tab = take_seat()
+  tab = open_page(life_size)
   for pair in 0..10 {
     heel = color(tab, 167.0 - 46.0 * F64(pair), 2.0)
     expect (heel.r > 150 and heel.g < 70) == (pair == 8)
@@ -81,7 +84,7 @@ test "the one red shoe is near the back" {
 }
 
 test "she leaps for a stomp, which shakes the stage and leaves dents" {
-  tab = take_seat()
+  tab = open_page(life_size)
   teach(tab, "Drop her flat")
   expect tab.count(css(".shaking")) == 0 and not is_solid(tab, -184.0, 170.0)
   expect happens_soon(() => is_solid(tab, -184.0, 170.0) and is_solid(tab, 92.0, 170.0))
@@ -92,7 +95,7 @@ test "she leaps for a stomp, which shakes the stage and leaves dents" {
 }
 
 test "a button that's pressed twice, or while she's held, doesn't throw her again" {
-  tab = take_seat()
+  tab = open_page(life_size)
   grab(tab, 0.0, 80.0)
   tab.press_in("Twang her", "enter")
   wait(2s)
@@ -102,23 +105,23 @@ test "a button that's pressed twice, or while she's held, doesn't throw her agai
   wait(1s)
   tab.press_in("Whip her tail", "enter")
   wait(6s)
-  expect tab.texts(css("h2")) == ["Huge Stomp"]
+  expect titles(tab) == ["Huge Stomp"]
 }
 
 test "she can be tugged along from the keyboard as she dances" {
   set_time_limit(120s)
-  tab = take_seat()
+  tab = open_page(life_size)
   teach(tab, "Drop her flat")
   wait(2s)
   expect is_solid(tab, -235.0, 70.0) and not is_solid(tab, 270.0, 65.0)
   tab.press_in("Tug her along", "enter")
   expect happens_soon(() => is_solid(tab, 270.0, 65.0) and not is_solid(tab, -235.0, 70.0))
   wait(2s)
-  expect tab.texts(css("h2")) == ["Huge Stomp"]
+  expect titles(tab) == ["Huge Stomp"]
 }
 
 test "a crash waits while the tab is hidden" {
-  tab = take_seat()
+  tab = open_page(life_size)
   tab.click("Drop her flat")
   wait(2300ms)
   tab.hide()
@@ -127,12 +130,12 @@ test "a crash waits while the tab is hidden" {
   wait(100ms)
   expect tab.is_visible("Listen to her land…")
   wait(2s)
-  expect tab.texts(css("h2")) == ["Huge Stomp"]
+  expect titles(tab) == ["Huge Stomp"]
 }
 
 test "the page fits a small phone, either way up, and the stage keeps its size" {
   set_time_limit(120s)
-  tab = take_seat()
+  tab = open_page(life_size)
   (width, height) = each((320, 568), (667, 375))
   tab.resize(width, height)
   stage = tab.bounding_box(canvas())
@@ -143,60 +146,48 @@ test "the page fits a small phone, either way up, and the stage keeps its size" 
 }
 
 test "on a phone, she can't be dragged out of sight" {
-  tab = take_seat()
-  tab.resize(390, 800)
-  wait(300ms)
-
-  // A stage unit is now half a pixel, so the curtain is 365 pixels from the left.
-  floor = tab.bounding_box(canvas()).height - 52.0
-  tab.point_at(canvas(), 310.0, floor - 61.0)
-  tab.pointer_down()
-  tab.point_at(canvas(), 389.0, floor - 61.0)
+  tab = open_page(phone)
+  grab(tab, 230.0, 122.0)
+  point(tab, 388.0, 122.0)
   wait(1s)
-  expect tab.color_at(canvas(), 350.0, floor - 61.0).a == 255
-  expect tab.color_at(canvas(), 385.0, floor - 61.0).a == 0
+  expect is_solid(tab, 310.0, 122.0) and color(tab, 380.0, 122.0).a == 0
 }
 
 test "on a phone, pulling her tail to the edge of the screen twangs her" {
-  tab = take_seat()
-  tab.resize(390, 800)
-  wait(300ms)
-  floor = tab.bounding_box(canvas()).height - 52.0
-  tab.finger_down(canvas(), 80.0, floor - 40.0)
-  tab.finger_move(canvas(), 1.0, floor - 40.0)
+  tab = open_page(phone)
+  touch(tab, -230.0, 80.0)
+  slide(tab, -388.0, 80.0)
   wait(500ms)
   tab.finger_up()
   expect happens_soon(() => tab.count(css(".lesson")) == 1)
 }
 
 // A stage unit is two pixels here, so a press has only ten units of slack.
-fn take_front_seat() -> BrowserTab {
-  tab = take_seat()
-  tab.resize(1560, 1320 + tab.bounding_box(css("footer")).height.round().to_int_clamped())
-  wait(300ms)
-  tab
-}
+const double_size = Screen.stage(1560, 1320)
 
 test "in a tall window, she can be grabbed by the tip of an antenna" {
   set_time_limit(120s)
-  tab = take_front_seat()
-  expect tab.color_at(canvas(), 1360.0, 706.0).a == 255
-  tab.point_at(canvas(), 1360.0, 706.0)
-  tab.pointer_down()
+  tab = open_page(double_size)
+
+  // Her antennae sway, and this is when a tip is there.
+  wait(300ms)
+  expect is_solid(tab, 290.0, 203.0)
+  grab(tab, 290.0, 203.0)
   expect tab.count(css(".held")) == 1
 }
 
 test "her front end is within reach wherever it's drawn" {
   set_time_limit(120s)
-  tab = take_front_seat()
+  tab = open_page(double_size)
+  wait(300ms)
   tab.set_frame_rate(1)
   var tried = 0
 
   // This covers her head and her first pair. Her speech bubble is just to the left.
-  for x in 1136..1400 by 28 {
-    for y in 678..1150 by 28 {
-      if tab.color_at(canvas(), F64(x), F64(y)).a < 255 { continue }
-      tab.point_at(canvas(), F64(x), F64(y))
+  for x in 178..310 by 14 {
+    for height in -7..=217 by 14 {
+      if not is_solid(tab, F64(x), F64(height)) { continue }
+      point(tab, F64(x), F64(height))
       expect tab.count(css(".within-reach")) == 1
       tried += 1
     }
@@ -207,5 +198,5 @@ test "her front end is within reach wherever it's drawn" {
 
 test "random use doesn't break the page" {
   set_time_limit(120s)
-  take_seat().run_random_steps(25)
+  open_page(life_size).run_random_steps(25)
 }

@@ -1,21 +1,11 @@
 // A press on her that goes nowhere.
 import test_tabs { BrowserTab, becomes_true, css, wait }
-import ./audience { canvas, cards, happens_soon, reload, teach }
-import ./lettered { first_visit, gallops, is_lit, playbill, star, teach_lessons, visit_with }
+import ./audience {
+  canvas, cards, gallops, grab, happens_soon, is_lit, open_page, pixel_of, playbill, point, reload,
+  star, teach_lessons, visit_with,
+}
 
 with test_tabs
-
-// Where a place is on the canvas, in a window of any size.
-pub fn spot(tab: BrowserTab, x: F64, height: F64) -> (F64, F64) {
-  box = tab.bounding_box(canvas())
-  zoom = min(box.width / 780.0, box.height / 660.0)
-  (box.width / 2.0 + x * zoom, box.height - (104.0 + height) * zoom)
-}
-
-fn point_at(tab: BrowserTab, x: F64, height: F64) {
-  (across, down) = spot(tab, x, height)
-  tab.point_at(canvas(), across, down)
-}
 
 // Stars three of her four lessons, and teaches E. It returns 250 ms after she begins to get up.
 fn catch_her_getting_up(tab: BrowserTab, button: Str) {
@@ -35,12 +25,11 @@ fn expect_the_same_cards(tab: BrowserTab, before: [Text]) {
 
 test "a click as she gets up teaches nothing, and she dances her new roll" {
   set_time_limit(240s)
-  tab = first_visit()
+  tab = open_page()
   teach_lessons(tab, 4)
   catch_her_getting_up(tab, "Whip her tail")
   before = cards(tab)
-  point_at(tab, 0.0, 80.0)
-  tab.pointer_down()
+  grab(tab, 0.0, 80.0)
   expect tab.count(css(".held")) == 1 and before[6] == "Rattling Roll"
   tab.pointer_up()
   expect happens_soon(() => is_lit(tab, "E"))
@@ -53,7 +42,7 @@ test "nor does a finger on a phone, even if it slips by 4 pixels or stays for tw
   tab.resize(390, 800)
   catch_her_getting_up(tab, "Drop her flat")
   before = cards(tab)
-  (x, y) = spot(tab, 0.0, 80.0)
+  (x, y) = pixel_of(tab, 0.0, 80.0)
   tab.finger_down(canvas(), x, y)
   expect tab.count(css(".held")) == 1
   is_held = each(false, true)
@@ -73,11 +62,10 @@ test "grabbed as she gets up, lifted and dropped, she learns a stomp" {
   set_time_limit(240s)
   tab = visit_with(gallops())
   catch_her_getting_up(tab, "Whip her tail")
-  point_at(tab, 0.0, 80.0)
-  tab.pointer_down()
+  grab(tab, 0.0, 80.0)
   for height in 130..=450 by 40 {
     wait(50ms)
-    point_at(tab, 0.0, F64(height))
+    point(tab, 0.0, F64(height))
   }
 
   wait(1s)

@@ -1,15 +1,13 @@
 import test_tabs { BrowserTab, css, wait }
 import ./audience {
-  canvas, cards, drag, grab, happens_soon, has_drum_at, has_stairs_at, is_blue, is_solid, reload,
-  shapes, take_seat, teach,
+  cards, drag, grab, happens_soon, has_drum_at, has_stairs_at, is_solid, life_size, open_page,
+  reload, reload_with, resize, shapes, teach, titles,
 }
 
 with test_tabs
 
 const stomp = "Huge Stomp"
 const roll = "Rattling Roll"
-
-fn titles(tab: BrowserTab) -> List<Text> { tab.texts(css(".lesson h2")) }
 
 fn is_waiting(tab: BrowserTab) -> Bool {
   titles(tab).is_empty()
@@ -24,7 +22,7 @@ fn start_a_roll(tab: BrowserTab) {
 
 test "a reload loses a landing that's under way, and a forgotten lesson stays forgotten" {
   set_time_limit(120s)
-  tab = take_seat()
+  tab = open_page(life_size)
   teach(tab, "Drop her flat")
   start_a_roll(tab)
   reload(tab)
@@ -36,7 +34,7 @@ test "a reload loses a landing that's under way, and a forgotten lesson stays fo
 
 test "a lesson that a catch teaches is kept at once, and she comes back at center stage" {
   set_time_limit(120s)
-  tab = take_seat()
+  tab = open_page(life_size)
   start_a_roll(tab)
   grab(tab, 130.0, 80.0)
   before = cards(tab)
@@ -48,12 +46,11 @@ test "a lesson that a catch teaches is kept at once, and she comes back at cente
 
 test "if what was kept is damaged, she starts with no lessons, and keeps the next" {
   set_time_limit(120s)
-  tab = take_seat()
+  tab = open_page(life_size)
   teach(tab, "Whip her tail")
   text = tab.stored(:local, storage_key) else panic("nothing was kept")
   for damaged in ["nonsense", text.replace(`"pair":9`, `"pair":10`)] {
-    tab.store(:local, storage_key, damaged)
-    reload(tab)
+    reload_with(tab, damaged)
     expect is_waiting(tab)
     teach(tab, "Drop her flat")
     reload(tab)
@@ -63,7 +60,7 @@ test "if what was kept is damaged, she starts with no lessons, and keeps the nex
 
 test "if the browser keeps nothing, she learns as usual and says nothing of it" {
   set_time_limit(120s)
-  tab = take_seat()
+  tab = open_page(life_size)
   tab.set_storage_full(true)
   teach(tab, "Drop her flat")
   expect titles(tab) == [stomp] and not tab.screen().contains("saved")
@@ -73,7 +70,7 @@ test "if the browser keeps nothing, she learns as usual and says nothing of it" 
 
 test "if the browser fills up, what it has is still kept, but a forgotten lesson isn't" {
   set_time_limit(120s)
-  tab = take_seat()
+  tab = open_page(life_size)
   teach(tab, "Drop her flat")
   tab.set_storage_full(true)
   teach(tab, "Whip her tail")
@@ -87,7 +84,7 @@ test "if the browser fills up, what it has is still kept, but a forgotten lesson
 
 test "a tab whose save has failed still builds on what another keeps" {
   set_time_limit(120s)
-  (first, second) = (take_seat(), take_seat())
+  (first, second) = (open_page(life_size), open_page(life_size))
   first.set_storage_full(true)
   teach(first, "Drop her flat")
   first.set_storage_full(false)
@@ -95,12 +92,12 @@ test "a tab whose save has failed still builds on what another keeps" {
   second.click("Star {roll}, lesson 1")
   teach(first, "Drop her flat")
   reload(second)
-  expect titles(second) == [roll, stomp] and second.texts(css(".starred h2")) == [roll]
+  expect titles(second) == [roll, stomp] and titles(second, among: ".starred") == [roll]
 }
 
 test "an open page keeps its lessons if what was kept is damaged or erased" {
   set_time_limit(120s)
-  tab = take_seat()
+  tab = open_page(life_size)
   teach(tab, "Drop her flat")
   for text in [some("nonsense"), none] {
     tab.store(:local, storage_key, text)
@@ -115,7 +112,7 @@ fn is_bare(tab: BrowserTab) -> Bool {
 
 test "a reload keeps the props and the taps on them, and damaged places cost only the props" {
   set_time_limit(240s)
-  tab = take_seat()
+  tab = open_page(life_size)
   tab.click("Drum")
   teach(tab, "Drop her flat")
   drag(tab, 0.0, -420.0)
@@ -141,32 +138,30 @@ test "a reload keeps the props and the taps on them, and damaged places cost onl
 
 test "a prop that's put away stays away, and damage to her routine spares the props" {
   set_time_limit(120s)
-  tab = take_seat()
+  tab = open_page(life_size)
   for _ in 0..2 { tab.click("Drum") }
   reload(tab)
   expect is_bare(tab)
   tab.click("Drum")
-  tab.store(:local, storage_key, "nonsense")
-  reload(tab)
+  reload_with(tab, "nonsense")
   expect has_drum_at(tab, 0.0)
 }
 
 test "a prop comes back as far out as the window allows" {
   set_time_limit(120s)
-  tab = take_seat()
+  tab = open_page(life_size)
   tab.store(:local, "props", `{"drum":800}`)
   reload(tab)
   expect has_drum_at(tab, 490.0)
-  tab.resize(2000, 660 + tab.bounding_box(css("footer")).height.round().to_int_clamped())
+  resize(tab, :stage(2000, 660))
   reload(tab)
-  expect [1735.0, 1865.0].all(x => is_blue(tab.color_at(canvas(), x, 554.0)))
+  expect has_drum_at(tab, 800.0)
 }
 
 test "a routine from before there were props comes back whole, as floor taps" {
-  tab = take_seat()
+  tab = open_page(life_size)
   taps = List.filled_by(10, pair => `{"at":0,"step":{"pair":` + "{pair}" + `,"force":98}}`)
   rhythm = `{"taps":[` + taps.join(",") + `],"ticks_heard":50}`
-  tab.store(:local, storage_key, `{"lessons":[{"id":1,"rhythm":` + rhythm + `}],"taught":1}`)
-  reload(tab)
+  reload_with(tab, `{"lessons":[{"id":1,"rhythm":` + rhythm + `}],"taught":1}`)
   expect cards(tab) == [stomp, "10 taps at once"] and shapes(tab) == (10, 0, 0) and is_bare(tab)
 }

@@ -1,9 +1,9 @@
 import json
 import random
 import test_tabs { BrowserTab, css, wait }
-import ./audience { cards, glide, grab, happens_soon, note, reload, shapes, take_seat, teach }
-import ./lettered {
-  cross, first_visit, gallops, letters, playbill, star, teach_lessons, visit_with, watch,
+import ./audience {
+  cards, cross, gallops, glide, grab, happens_soon, letters, life_size, note, open_page, phone,
+  playbill, reload_with, shapes, star, teach, teach_lessons, titles, visit_with, watch,
 }
 import ./rules/rhythm { Rhythm, Step, Surface }
 import ./rules/routine { Routine }
@@ -11,7 +11,7 @@ import ./rules/routine { Routine }
 with test_tabs
 
 test "a flat drop is scored as one column of ten taps" {
-  tab = take_seat()
+  tab = open_page(life_size)
   expect tab.count(css(".lesson")) == 0
   teach(tab, "Drop her flat")
   expect cards(tab) == ["Huge Stomp", "10 taps at once"]
@@ -20,7 +20,7 @@ test "a flat drop is scored as one column of ten taps" {
 
 test "a tiny pat is a Little Stamp, and a drop from the top a Huge Stomp" {
   set_time_limit(120s)
-  tab = take_seat()
+  tab = open_page(life_size)
   grab(tab, 0.0, 80.0)
   glide(tab, 0.0, 80.0, 450.0, 500ms)
   glide(tab, 0.0, 450.0, 100.0, 2s)
@@ -34,9 +34,9 @@ test "a tiny pat is a Little Stamp, and a drop from the top a Huge Stomp" {
 }
 
 test "a whip is scored as a slope, which lights up as she dances it" {
-  tab = take_seat()
+  tab = open_page(life_size)
   teach(tab, "Whip her tail")
-  expect tab.texts(css("h2")) == ["Rattling Roll"]
+  expect titles(tab) == ["Rattling Roll"]
   for i in 1..10 {
     expect note(tab, i, "cx") > note(tab, i - 1, "cx")
     expect note(tab, i, "cy") == note(tab, i - 1, "cy") + 5.0
@@ -50,30 +50,30 @@ test "a whip is scored as a slope, which lights up as she dances it" {
 }
 
 test "cracking her tail like a rope teaches a Rattling Roll" {
-  tab = take_seat()
+  tab = open_page(life_size)
   grab(tab, -230.0, 80.0)
   glide(tab, -230.0, 80.0, 300.0, 150ms)
   glide(tab, -230.0, 300.0, 80.0, 150ms)
   tab.pointer_up()
   wait(4s)
-  expect tab.texts(css("h2")) == ["Rattling Roll"]
+  expect titles(tab) == ["Rattling Roll"]
   expect Set.of(List.filled_by(10, i => note(tab, i, "cy").to_int())).size == 10
 }
 
 test "she keeps four lessons, and any of them can be forgotten" {
   set_time_limit(120s)
-  tab = take_seat()
+  tab = open_page(life_size)
   teach(tab, "Whip her tail")
   for _ in 0..3 { teach(tab, "Drop her flat") }
   teach(tab, "Whip her tail")
   stomp = "Huge Stomp"
-  expect tab.texts(css("h2")) == [stomp, stomp, stomp, "Rattling Roll"]
+  expect titles(tab) == [stomp, stomp, stomp, "Rattling Roll"]
   for id in [3, 2, 4] {
     tab.click("Forget {stomp}, lesson {id}")
     wait(1s)
   }
 
-  expect tab.texts(css("h2")) == ["Rattling Roll"]
+  expect titles(tab) == ["Rattling Roll"]
   tab.click("Forget Rattling Roll, lesson 5")
   wait(300ms)
   expect tab.is_visible("Grab her anywhere, pull until she goes thin, and let fly.")
@@ -81,12 +81,12 @@ test "she keeps four lessons, and any of them can be forgotten" {
 
 test "the card that's lit is the one that she's dancing" {
   set_time_limit(120s)
-  tab = take_seat()
+  tab = open_page(life_size)
   teach(tab, "Drop her flat")
   teach(tab, "Whip her tail")
   for title in ["Rattling Roll", "Huge Stomp", "Rattling Roll"] {
-    expect happens_soon(() => tab.texts(css("[aria-current=true] h2")) == [title])
-    expect happens_soon(() => tab.texts(css("[aria-current=true] h2")) != [title])
+    expect happens_soon(() => titles(tab, among: "[aria-current=true]") == [title])
+    expect happens_soon(() => titles(tab, among: "[aria-current=true]") != [title])
   }
 }
 
@@ -97,9 +97,8 @@ test "floor, drum and stair taps each have their own shape, which lights up as s
   }
 
   routine.learn(rhythm, none)
-  tab = take_seat()
-  tab.store(:local, "routine", json.encode(routine))
-  reload(tab)
+  tab = open_page(life_size)
+  reload_with(tab, json.encode(routine))
   expect cards(tab) == ["Stair Dance", "6 taps at once"] and shapes(tab) == (1, 2, 3)
   expect tab.count(css(".to-come")) == 6
   expect happens_soon(() => tab.count(css(".to-come")) == 0)
@@ -107,7 +106,7 @@ test "floor, drum and stair taps each have their own shape, which lights up as s
 
 test "a lesson that's forgotten as she gets up has no dance and no bow" {
   set_time_limit(240s)
-  tab = first_visit()
+  tab = open_page()
   teach_lessons(tab, 3)
   expect tab.is_visible("She has decided that this was choreography.")
   tab.click(cross("C"))
@@ -122,8 +121,7 @@ fn tap_cross(tab: BrowserTab, place: Int) {
 
 test "a slow double tap on an × forgets one lesson, and spares the one that slides under it" {
   set_time_limit(240s)
-  tab = first_visit()
-  tab.resize(390, 800)
+  tab = open_page(phone)
   teach_lessons(tab, 4)
   tab.click(star("B"))
   for expected in ["B* C D", "B* C D", "B* C D", "C D"] {

@@ -1,17 +1,15 @@
 // The drum and the stairs, as they're seen and handled on the page.
 import test_tabs { BrowserTab, css, wait }
 import ./audience {
-  canvas, cards, color, drag, grab, happens_soon, has_drum_at, has_stairs_at, is_blue, is_wooden,
-  is_solid, point, shapes, reload, take_seat, teach,
+  cards, color, drag, grab, happens_soon, has_drum_at, has_stairs_at, is_blue, is_solid, is_wooden,
+  life_size, open_page, phone, point, reload, resize, shapes, slide, teach, touch,
 }
-import ./clicks { spot }
-import ./lettered { first_visit }
 
 with test_tabs
 
 test "each button brings its prop out beneath her, shows that it's out, and puts it away" {
   set_time_limit(120s)
-  tab = take_seat()
+  tab = open_page(life_size)
   (button, x) = each(("Drum", 70.0), ("Stairs", 120.0))
   for is_out in [false, true, false] {
     expect tab.attribute(button, "aria-pressed") == "{is_out}"
@@ -26,7 +24,7 @@ test "each button brings its prop out beneath her, shows that it's out, and puts
 
 test "props that meet at center stage teach a Grand Finale, and push each other to the curtain" {
   set_time_limit(120s)
-  tab = take_seat()
+  tab = open_page(life_size)
   tab.click("Drum")
   tab.click("Stairs")
   wait(300ms)
@@ -39,34 +37,32 @@ test "props that meet at center stage teach a Grand Finale, and push each other 
   drag(tab, -100.0, 630.0)
   expect has_drum_at(tab, 190.0) and has_stairs_at(tab, 440.0)
 
-  // A stage unit is now half a pixel, so the curtain is at 365, and the props meet at 215.
-  tab.resize(390, 800)
-  wait(300ms)
-  y = tab.bounding_box(canvas()).height - 53.0
-  expect [133.0, 197.0].all(x => is_blue(tab.color_at(canvas(), x, y)))
-  expect [220.0, 360.0].all(x => is_wooden(tab.color_at(canvas(), x, y)))
-  expect tab.color_at(canvas(), 368.0, y).a < 255 and cards(tab).size == 2
+  // The curtain is now at 340, and the props meet at 40.
+  resize(tab, phone)
+  expect [-124.0, 4.0].all(x => is_blue(color(tab, x, 2.0)))
+  expect [50.0, 330.0].all(x => is_wooden(color(tab, x, 2.0)))
+  expect not is_solid(tab, 346.0, 2.0) and cards(tab).size == 2
 }
 
 test "a press on her grabs her, while a second finger drags the drum from under her" {
-  tab = take_seat()
+  tab = open_page(life_size)
   tab.click("Drum")
   wait(500ms)
   expect tab.is_visible("Drag the drum, or press ← or → on its button.")
-  tab.finger_down(canvas(), 633.0, 556.0 - 50.0)
+  touch(tab, -7.0, 50.0)
   expect tab.count(css(".held")) == 1
-  tab.finger_down(canvas(), 640.0, 556.0, finger: 2)
-  tab.finger_move(canvas(), 1040.0, 500.0, finger: 2)
+  touch(tab, 0.0, 0.0, finger: 2)
+  slide(tab, 400.0, 56.0, finger: 2)
   wait(500ms)
   expect has_drum_at(tab, 400.0) and tab.count(css(".held")) == 1
   tab.finger_up()
-  tab.finger_move(canvas(), 1100.0, 500.0, finger: 2)
+  slide(tab, 460.0, 56.0, finger: 2)
   wait(2s)
   expect has_drum_at(tab, 460.0) and is_solid(tab, 0.0, 80.0) and cards(tab).is_empty()
 }
 
 test "leaving the window lets go of a prop" {
-  tab = take_seat()
+  tab = open_page(life_size)
   tab.click("Drum")
   wait(300ms)
   grab(tab, 0.0, -10.0)
@@ -80,7 +76,7 @@ test "leaving the window lets go of a prop" {
 
 test "the keyboard brings out each prop, moves it to either curtain, and puts it away" {
   set_time_limit(120s)
-  tab = take_seat()
+  tab = open_page(life_size)
   (button, limit) = each(("Drum", 490.0), ("Stairs", 440.0))
   tab.press_in(button, "enter")
   for (key, presses, x) in [("left", 21, -limit), ("right", 41, limit)] {
@@ -96,8 +92,7 @@ test "the keyboard brings out each prop, moves it to either curtain, and puts it
 
 test "on a phone, every button and card fits, and a finger drags the drum from under her" {
   set_time_limit(120s)
-  tab = take_seat()
-  tab.resize(390, 800)
+  tab = open_page(phone)
   tab.click("Drum")
   for _ in 0..4 { teach(tab, "Drop her flat") }
   expect tab.count(css(".lesson")) == 4
@@ -110,18 +105,16 @@ test "on a phone, every button and card fits, and a finger drags the drum from u
   last = tab.bounding_box(css(".lesson:last-child"))
   expect last.y + last.height <= 800.0
   wait(1s)
-  floor = tab.bounding_box(canvas()).height - 52.0
-  tab.finger_down(canvas(), 195.0, floor - 12.0)
-  tab.finger_move(canvas(), 389.0, floor - 12.0)
+  touch(tab, 0.0, 24.0)
+  slide(tab, 388.0, 24.0)
   tab.finger_up()
   wait(300ms)
-  expect is_blue(tab.color_at(canvas(), 347.0, floor - 1.0))
-  expect not is_blue(tab.color_at(canvas(), 163.0, floor - 1.0))
+  expect is_blue(color(tab, 304.0, 2.0)) and not is_blue(color(tab, -64.0, 2.0))
 }
 
 test "when its prop has gone, a tiny one shows under the shoes that dance its taps" {
   set_time_limit(120s)
-  tab = take_seat()
+  tab = open_page(life_size)
   button = each("Drum", "Stairs")
   tab.click(button)
   teach(tab, "Drop her flat")
@@ -141,31 +134,21 @@ test "a whip onto the props is named for them, and scored with each one's shape"
     ("Stairs", "Stair Dance", "11 taps in 1.4 s", (4, 0, 7)),
     ("Drum Stairs", "Grand Finale", "11 taps in 1.6 s", (2, 4, 5)),
   )
-  tab = first_visit()
+  tab = open_page()
   for button in buttons.words() { tab.click(button) }
   wait(3s)
   teach(tab, "Whip her tail")
   expect cards(tab) == [title, summary] and shapes(tab) == notes
 }
 
-// This goes by its right edge, so it can tell two places that are an arrow key apart.
+// This finds its right edge too, so it can tell two places that are an arrow key apart.
 fn has_drum_just_at(tab: BrowserTab, x: F64) -> Bool {
-  [shell, edge, beyond] = [65.0, 92.0, 108.0].map(aside => {
-    (across, down) = spot(tab, x + aside, 2.0)
-    tab.color_at(canvas(), across, down)
-  }) else panic("not three")
-
-  is_blue(shell) and edge.a == 255 and beyond.a < 255
-}
-
-fn resize_to(tab: BrowserTab, width: Int) {
-  tab.resize(width, 800)
-  wait(300ms)
+  has_drum_at(tab, x) and is_solid(tab, x + 92.0, 2.0) and not is_solid(tab, x + 108.0, 2.0)
 }
 
 test "a drum that a narrow window pushes in goes back when it grows, unless it has been moved" {
   set_time_limit(120s)
-  tab = first_visit()
+  tab = open_page()
   for _ in 0..3 { tab.press_in("Drum", "right") }
   wait(300ms)
   expect tab.attribute("Drum", "aria-pressed") == "false"
@@ -175,12 +158,12 @@ test "a drum that a narrow window pushes in goes back when it grows, unless it h
   expect has_drum_just_at(tab, 0.0)
   for _ in 0..16 { tab.press("right") }
   for (width, x) in [(1280, 400.0), (390, 240.0), (1280, 400.0), (390, 240.0)] {
-    resize_to(tab, width)
+    resize(tab, :window(width, 800))
     expect has_drum_just_at(tab, x)
   }
 
   tab.press("left")
-  resize_to(tab, 1280)
+  resize(tab, :window(1280, 800))
   expect has_drum_just_at(tab, 215.0)
 }
 
@@ -188,16 +171,14 @@ test "a drum that a narrow window pushes in goes back when it grows, unless it h
 fn props_out(tab: BrowserTab) -> List<Text> {
   wait(300ms)
   out = tab.texts(css(".prop[aria-pressed=true]"))
-  (across, down) = spot(tab, 140.0, 2.0)
-  (left, _) = spot(tab, -140.0, 2.0)
-  has_stairs = [left, across].all(x => is_wooden(tab.color_at(canvas(), x, down)))
-  expect has_drum_just_at(tab, 0.0) == out.has("Drum") and has_stairs == out.has("Stairs")
+  expect has_drum_just_at(tab, 0.0) == out.has("Drum")
+  expect has_stairs_at(tab, 0.0) == out.has("Stairs")
   out
 }
 
 test "each tab has its own props, and a reload brings those that changed last" {
   set_time_limit(120s)
-  (first, second) = (first_visit(), first_visit())
+  (first, second) = (open_page(), open_page())
   first.click("Drum")
   second.click("Stairs")
   expect props_out(first) == ["Drum"] and props_out(second) == ["Stairs"]
@@ -208,7 +189,7 @@ test "each tab has its own props, and a reload brings those that changed last" {
 test "the drum's hint gives way to an accident, and comes back for the rest of its ten seconds" {
   set_time_limit(120s)
   hint = "Drag the drum, or press ← or → on its button."
-  tab = first_visit()
+  tab = open_page()
   tab.click("Drum")
   tab.click("Drop her flat")
 

@@ -1,6 +1,7 @@
 import test_tabs { BrowserTab, becomes_true, css, wait }
 import ./audience {
-  cards, drag, glide, grab, has_drum_at, is_solid, note, point, reload, take_seat, teach,
+  cards, drag, glide, grab, has_drum_at, is_solid, life_size, note, open_page, point, reload, teach,
+  titles,
 }
 import ./rules/helpers { from_the_first, taps_on }
 import ./rules/rhythm { Tap }
@@ -52,7 +53,7 @@ fn listen_to_the_crash() { listen_until(100ms, () => times_heard(:idea) == 1) }
 
 test "the dance sounds just like the crash, with one beat more from the red shoe" {
   set_time_limit(120s)
-  tab = take_seat()
+  tab = open_page(life_size)
   grab(tab, 230.0, 122.0)
   point(tab, 560.0, 200.0)
   wait(500ms)
@@ -73,7 +74,7 @@ test "the dance sounds just like the crash, with one beat more from the red shoe
 
 test "a roll keeps its time when frames lengthen from 20 ms to 50 ms halfway through it" {
   set_time_limit(120s)
-  tab = take_seat()
+  tab = open_page(life_size)
 
   // A small window makes so many frames quicker to draw.
   tab.resize(320, 400)
@@ -102,7 +103,7 @@ test "a roll keeps its time when frames lengthen from 20 ms to 50 ms halfway thr
 
 test "a score shows what was heard" {
   set_time_limit(120s)
-  tab = take_seat()
+  tab = open_page(life_size)
   tab.click("Twang her")
   listen_to_the_crash()
   crash = taps_since(0)
@@ -120,7 +121,7 @@ test "a score shows what was heard" {
 // The first two taps have no card, so this counts them by ear.
 test "caught after two taps she keeps her four cards, and after three the oldest goes" {
   set_time_limit(120s)
-  tab = take_seat()
+  tab = open_page(life_size)
   for button in ["Whip her tail", "Drop her flat", "Drop her flat", "Drop her flat"] {
     teach(tab, button)
   }
@@ -146,7 +147,7 @@ test "caught after two taps she keeps her four cards, and after three the oldest
 }
 
 test "the red shoe whistles and behaves while it's held, and then starts again" {
-  tab = take_seat()
+  tab = open_page(life_size)
   grab(tab, -191.0, 2.0)
   wait(3s)
   expect tab.is_visible("The red shoe has no idea what you mean.")
@@ -157,7 +158,7 @@ test "the red shoe whistles and behaves while it's held, and then starts again" 
 }
 
 test "the red shoe can be caught from the keyboard" {
-  tab = take_seat()
+  tab = open_page(life_size)
   tab.press_in("Catch the red shoe", "enter")
   wait(2200ms)
   expect tab.is_visible("The red shoe has no idea what you mean.")
@@ -165,7 +166,7 @@ test "the red shoe can be caught from the keyboard" {
 }
 
 test "the sound can be turned off, and stays off after a reload" {
-  tab = take_seat()
+  tab = open_page(life_size)
   tab.click("Sound")
   teach(tab, "Twang her")
   expect Speaker.play.calls.is_empty()
@@ -174,7 +175,7 @@ test "the sound can be turned off, and stays off after a reload" {
 }
 
 test "a sound setting from before routines were kept still holds" {
-  tab = take_seat()
+  tab = open_page(life_size)
   tab.store(:local, "sound", "false")
   reload(tab)
   expect tab.attribute("Sound", "aria-pressed") == "false"
@@ -196,7 +197,7 @@ fn crash_after(tab: BrowserTab, button: Str) -> List<Tap> {
 
 test "after a reload on a phone, she dances the same taps, and goes on learning and forgetting" {
   set_time_limit(240s)
-  tab = take_seat()
+  tab = open_page(life_size)
   stomp = crash_after(tab, "Drop her flat")
   _ = crash_after(tab, "Whip her tail")
   twang = crash_after(tab, "Twang her")
@@ -226,7 +227,7 @@ fn debut() -> List<Tap> { taps_until(:applause) }
 
 test "she dances a Drum Solo's booms on the bare floor, and a roll's taps on the drum" {
   set_time_limit(240s)
-  tab = take_seat()
+  tab = open_page(life_size)
   tab.click("Drum")
   solo = crash_after(tab, "Drop her flat")
   expect cards(tab) == ["Drum Solo", "25 taps in 1.7 s"] and solo.size == 25
@@ -246,12 +247,12 @@ test "she dances a Drum Solo's booms on the bare floor, and a roll's taps on the
   tab.click("Drum")
   _ = debut()
   expect taps_since(so_far) == roll and taps_on(roll, :floor).size == 10
-  expect is_solid(tab, 0.0, 135.0) and tab.texts(css("h2")) == ["Drum Solo", "Rattling Roll"]
+  expect is_solid(tab, 0.0, 135.0) and titles(tab) == ["Drum Solo", "Rattling Roll"]
 }
 
 test "a star that goes on, off and on in the middle of a Drum Solo changes no tap of it" {
   set_time_limit(240s)
-  tab = take_seat()
+  tab = open_page(life_size)
   tab.click("Drum")
   solo = crash_after(tab, "Drop her flat")
   (so_far, extra_beats) = (Speaker.play.calls.size, times_heard(:extra_beat))
@@ -268,7 +269,7 @@ test "a star that goes on, off and on in the middle of a Drum Solo changes no ta
 
 test "towed off the stairs and back across them, she misses no step of her Stair Dance" {
   set_time_limit(240s)
-  tab = take_seat()
+  tab = open_page(life_size)
   tab.click("Stairs")
   crash = crash_after(tab, "Drop her flat")
   expect cards(tab) == ["Stair Dance", "10 taps in 0.3 s"]
@@ -297,7 +298,7 @@ test "towed off the stairs and back across them, she misses no step of her Stair
 
 test "a drum at the curtain is missed, and one that's dragged under her in midair is heard" {
   set_time_limit(240s)
-  tab = take_seat()
+  tab = open_page(life_size)
   tab.click("Drum")
   wait(300ms)
   drag(tab, 0.0, 630.0)
@@ -316,7 +317,7 @@ test "a drum at the curtain is missed, and one that's dragged under her in midai
 
 test "after a reload, every tap of a Drum Solo and a Stair Dance sounds as it did" {
   set_time_limit(240s)
-  tab = take_seat()
+  tab = open_page(life_size)
   tab.click("Drum")
   solo = crash_after(tab, "Drop her flat")
   drag(tab, 0.0, -420.0)

@@ -1,14 +1,14 @@
 import test_tabs { BoundingBox, BrowserTab, becomes_true, css, open_blank_tab, wait }
-import ./audience { cards, happens_soon, reload, shapes, teach }
-import ./lettered {
-  cross, first_visit, gallops, letters, playbill, star, teach_lessons, visit_with, watch,
+import ./audience {
+  cards, cross, gallops, happens_soon, letters, open_page, playbill, reload, reload_with, shapes,
+  star, teach_lessons, visit_with, watch,
 }
 
 with test_tabs
 
 test "the oldest card without a star makes way for a crash, and she loops through the rest" {
   set_time_limit(240s)
-  tab = first_visit()
+  tab = open_page()
   teach_lessons(tab, 4)
   tab.click(star("A"))
   expect playbill(tab) == "A* B C D"
@@ -22,7 +22,7 @@ test "the oldest card without a star makes way for a crash, and she loops throug
 
 test "two stars outlast two accidents, and a lesson whose star is taken off goes next" {
   set_time_limit(240s)
-  tab = first_visit()
+  tab = open_page()
   teach_lessons(tab, 4)
   for letter in ["A", "C"] { tab.click(star(letter)) }
   teach_lessons(tab, 1)
@@ -36,7 +36,7 @@ test "two stars outlast two accidents, and a lesson whose star is taken off goes
 
 test "a starred lesson is forgotten at once, and its star goes with it" {
   set_time_limit(240s)
-  tab = first_visit()
+  tab = open_page()
   teach_lessons(tab, 2)
   tab.click(star("A"))
   teach_lessons(tab, 2)
@@ -49,7 +49,7 @@ test "a starred lesson is forgotten at once, and its star goes with it" {
 
 test "taking a star off during a crash moves no card" {
   set_time_limit(240s)
-  tab = first_visit()
+  tab = open_page()
   teach_lessons(tab, 4)
   tab.click(star("A"))
   tab.click("Whip her tail")
@@ -62,7 +62,7 @@ test "taking a star off during a crash moves no card" {
 
 test "a reload keeps a star, which still saves its lesson" {
   set_time_limit(240s)
-  tab = first_visit()
+  tab = open_page()
   teach_lessons(tab, 4)
   before = cards(tab)
   tab.click(star("A"))
@@ -101,7 +101,7 @@ test "a star that's put back as it was when the page opened is kept that way" {
 test "a fourth star is refused, the caption says why, and she goes on learning" {
   set_time_limit(240s)
   refusal = "Three stars at most: she needs one card for her next accident."
-  tab = first_visit()
+  tab = open_page()
   teach_lessons(tab, 4)
   for letter in ["A", "B", "D"] { tab.click(star(letter)) }
   expect tab.is_disabled(star("C")) and tab.is_enabled(star("D")) and not tab.is_visible(refusal)
@@ -135,8 +135,7 @@ test "on a touch screen, each star is clear of its title and its ×, and takes a
   tab = open_blank_tab()
   tab.add_touch_screen()
   tab.visit("/")
-  tab.store(:local, "routine", gallops())
-  reload(tab)
+  reload_with(tab, gallops())
   tab.set_frame_rate(2)
   for (width, height) in [(390, 800), (320, 568), (667, 375), (721, 900), (1001, 700)] {
     tab.resize(width, height)

@@ -2,9 +2,9 @@
 import json
 import random { Rng }
 import test_tabs { BrowserTab, becomes_true, wait }
-import ./audience { happens_soon, reload, teach }
-import ./lettered {
-  cross, first_visit, gallops, letters, playbill, star, teach_lessons, visit_with,
+import ./audience {
+  cards, cross, gallops, happens_soon, letters, open_page, playbill, reload, star, teach,
+  teach_lessons, visit_with,
 }
 import ./rules/helpers { rhythm_of }
 import ./rules/routine { read_routine }
@@ -13,9 +13,9 @@ with test_tabs
 
 test "what's starred, taught or forgotten in one tab is so in the other, and after a reload" {
   set_time_limit(240s)
-  first = first_visit()
+  first = open_page()
   teach_lessons(first, 4)
-  second = first_visit()
+  second = open_page()
   second.hide()
   first.click(star("A"))
   first.hide()
@@ -33,7 +33,7 @@ test "what's starred, taught or forgotten in one tab is so in the other, and aft
 
 test "a crash spares a lesson that another window stars after its card has made way" {
   set_time_limit(240s)
-  (first, second) = (visit_with(gallops()), first_visit())
+  (first, second) = (visit_with(gallops()), open_page())
   second.click("Whip her tail")
   expect happens_soon(() => second.is_visible("Crash!"))
   expect playbill(second) == "B C D Crash!"
@@ -46,9 +46,9 @@ test "a crash spares a lesson that another window stars after its card has made 
 
 test "the ×s rest only on the page where one was pressed, and the stars don't rest" {
   set_time_limit(240s)
-  first = first_visit()
+  first = open_page()
   teach_lessons(first, 4)
-  second = first_visit()
+  second = open_page()
   for button in [cross("A"), star("B")] { first.click(button) }
   first.press_in(cross("C"), "enter")
   second.click(cross("D"))
@@ -104,7 +104,7 @@ fn change_unheard(tab: BrowserTab, edit model: Model, edit rng: Rng) {
 
 test "however three pages take turns, each change builds on the last, and both tabs show it" {
   set_time_limit(300s)
-  tabs = [visit_with(gallops()), first_visit()]
+  tabs = [visit_with(gallops()), open_page()]
   for tab in tabs {
     tab.resize(390, 600)
     tab.set_frame_rate(8)
