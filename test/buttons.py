@@ -7,26 +7,21 @@ sys.dont_write_bytecode = True
 from devtools.chromium import launch
 
 
-def mouse(event, button, height):
-    """The pointer is at center stage, this far above the floor."""
-    x, y = tab.run(f"""{{
-      const {{ clientWidth, clientHeight }} = document.getElementById("show");
-      [clientWidth / 2, clientHeight - (104 + {height}) * clientHeight / 660]
-    }}""")
-    tab.send("Input.dispatchMouseEvent", type=event, x=x, y=y, button=button, clickCount=1)
-    tab.wait_for_frames()
-
-
 def lift_and_drop(button):
     """Returns whether she was held, after the press, the move and the pause."""
-    is_held = "document.querySelector('.held') != null"
-    mouse("mousePressed", button, 80)
-    held = [tab.run(is_held)]
-    mouse("mouseMoved", button, 450)
-    held.append(tab.run(is_held))
+
+    def is_held():
+        tab.wait_for_frames()
+        return tab.run("document.querySelector('.held') != null")
+
+    tab.mouse("mousePressed", 0, 80, button)
+    held = [is_held()]
+    tab.mouse("mouseMoved", 0, 450, button)
+    held.append(is_held())
     time.sleep(1)
-    held.append(tab.run(is_held))
-    mouse("mouseReleased", button, 450)
+    held.append(is_held())
+    tab.mouse("mouseReleased", 0, 450, button)
+    tab.wait_for_frames()
     return held
 
 

@@ -31,9 +31,9 @@ def resize_and_back():
         tab.wait_for_frames(20)
 
 
-def mouse(event, x, height):
-    x, y = tab.run(f"place({x}, {height})")
-    tab.send("Input.dispatchMouseEvent", type=event, x=x, y=y, button="left", clickCount=1)
+def is_solid(x, height):
+    """A condition for the page, that something is drawn at this place on the stage."""
+    return "isSolid({}, {})".format(*tab.pixel_of(x, height))
 
 
 def check_the_dance():
@@ -45,14 +45,14 @@ def check_the_dance():
     restart_graphics()
     assert tab.run("fingerprint('scenery')") == scenery, "the scenery isn't as it was"
     for what, x, height in [("a dent", 184, -12), ("the drum", 65, 2)]:
-        assert tab.run(f"isSolid({x}, {height})"), f"{what} is missing"
+        assert tab.run(is_solid(x, height)), f"{what} is missing"
 
     # She's drawn, and can be grabbed and thrown.
-    tab.wait_for("isSolid(0, 130)")
-    mouse("mousePressed", 0, 130)
-    mouse("mouseMoved", 0, 450)
-    tab.wait_for("isSolid(-184, 450)")
-    mouse("mouseReleased", 0, 450)
+    tab.wait_for(is_solid(0, 130))
+    tab.mouse("mousePressed", 0, 130)
+    tab.mouse("mouseMoved", 0, 450)
+    tab.wait_for(is_solid(-184, 450))
+    tab.mouse("mouseReleased", 0, 450)
     tab.wait_for("document.querySelectorAll('.star').length == 2")
 
     resize_and_back()
@@ -79,9 +79,7 @@ def check_every_pixel():
 
 
 with launch("--disable-gpu-process-crash-limit") as browser:
-    tab = browser.open_window()
-    tab.send("Page.enable")
-    tab.send("Page.addScriptToEvaluateOnNewDocument", source=WATCHER.read_text())
+    tab = browser.open_window(script=WATCHER.read_text())
     for check in [check_every_pixel, check_the_dance]:
         tab.visit()
         check()

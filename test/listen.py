@@ -4,82 +4,30 @@
 A page test can't see past the Speaker port, so this is what covers Web Audio itself.
 """
 import array
+import base64
 import cmath
-import http.server
-import os
+import json
 import pathlib
-import queue
-import shutil
-import signal
-import subprocess
-import tempfile
-import threading
+import sys
+
+sys.dont_write_bytecode = True
+from devtools.chromium import launch
 
 SAMPLES_PER_MS = 48
-SITE = pathlib.Path(os.environ["SITE"])
 RECORDER = pathlib.Path(__file__).parent / "listen" / "recorder.js"
-reports = queue.Queue()
 
 
-class SiteWithRecorder(http.server.SimpleHTTPRequestHandler):
-    def __init__(self, *args):
-        super().__init__(*args, directory=SITE)
-
-    def do_GET(self):
-        if self.path == "/":
-            page = (SITE / "index.html").read_bytes()
-            tag = b'<script src="/recorder.js"></script>'
-            self.reply("text/html", page.replace(b"<head>", b"<head>" + tag))
-        elif self.path == "/recorder.js":
-            self.reply("text/javascript", RECORDER.read_bytes())
-        else:
-            super().do_GET()
-
-    def do_POST(self):
-        body = self.rfile.read(int(self.headers["Content-Length"]))
-        self.reply("text/plain", b"")
-        reports.put((self.path, body))
-
-    def reply(self, content_type, body):
-        self.send_response(200)
-        self.send_header("Content-Type", content_type)
-        self.end_headers()
-        self.wfile.write(body)
-
-    def log_message(self, *_):
-        pass
-
-
-def find_chromium():
-    names = [os.getenv("CHROME"), os.getenv("CHROME_PATH"), "chromium", "google-chrome"]
-    found = [name for name in names if name and shutil.which(name)]
-    assert found, "Chromium isn't on PATH, and CHROME_PATH doesn't name it"
-    return found[0]
-
-
-def record(trick):
-    """Records the page from when the button that starts with this word is pressed."""
-    server = http.server.ThreadingHTTPServer(("127.0.0.1", 0), SiteWithRecorder)
-    threading.Thread(target=server.serve_forever, daemon=True).start()
-    with tempfile.TemporaryDirectory(ignore_cleanup_errors=True) as profile:
-        # Chromium's sandbox can't start in a container, and it only loads our own page.
-        flags = ["--headless", "--no-sandbox", "--disable-gpu", "--disable-background-networking"]
-        flags += ["--window-size=500,700", f"--user-data-dir={profile}"]
-        browser = subprocess.Popen(
-            [find_chromium(), *flags, f"http://127.0.0.1:{server.server_port}/#{trick}"],
-            stdout=subprocess.DEVNULL,
-            stderr=subprocess.DEVNULL,
-            start_new_session=True,
-        )
-        try:
-            path, body = reports.get(timeout=240)
-        finally:
-            os.killpg(browser.pid, signal.SIGKILL)
-            browser.wait()
-    assert path == "/samples", body.decode()
-    samples = array.array("f", body)
+def record(trick, prop=None):
+    """Records a first visit, from when the button that starts with this word is pressed."""
+    with launch() as browser:
+        script = f"const [trick, prop] = {json.dumps([trick, prop])};\n{RECORDER.read_text()}"
+        tab = browser.open_window(500, 557, script)
+        tab.wait_for("window.report", seconds=240)
+        report = tab.run("report")
+    assert "samples" in report, report
+    samples = array.array("f", base64.b64decode(report["samples"]))
     peak = max(map(abs, samples))
-    assert 0.1 < peak < 1.0, f"{trick} is too faint, or it clips: its peak is {peak:.2f}"
+    assert 0.1 < peak < 1.0, f"{trick} with {prop or 'no prop'} is too faint, or it clips: its peak is {peak:.2f}"
     return samples
 
 
@@ -125,8 +73,8 @@ def taps(phrase):
 record("Drop")
 
 # The drum rings for longer and the stairs knock harder, and neither may clip.
-record("Drop,Drum")
-record("Drop,Stairs")
+record("Drop", "Drum")
+record("Drop", "Stairs")
 
 *_pulling, crash, _idea, dance, _applause = phrases(record("Whip"))
 

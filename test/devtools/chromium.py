@@ -47,10 +47,14 @@ class Browser:
                 assert "error" not in reply, (method, reply["error"])
                 return reply["result"]
 
-    def open_window(self, width=1280, height=800):
+    def open_window(self, width=1280, height=800, script=None):
+        """Opens the page. The script, if any, runs before the page's own, on every visit."""
         target = self.send("Target.createTarget", url="about:blank", newWindow=True)["targetId"]
         tab = Tab(self, self.send("Target.attachToTarget", targetId=target, flatten=True)["sessionId"])
         tab.resize(width, height)
+        if script:
+            tab.send("Page.enable")
+            tab.send("Page.addScriptToEvaluateOnNewDocument", source=script)
         tab.visit()
         return tab
 
@@ -83,6 +87,16 @@ class Tab:
 
     def click(self, selector):
         self.run(f"document.querySelector({json.dumps(selector)}).click()")
+
+    def pixel_of(self, x, height):
+        """A place is given by how far it's to the right of center stage, and how far above the floor."""
+        right, bottom = self.run("{ const it = document.getElementById('show'); [it.clientWidth, it.clientHeight] }")
+        zoom = min(right / 780, bottom / 660)
+        return right / 2 + x * zoom, bottom - (104 + height) * zoom
+
+    def mouse(self, event, x, height, button="left"):
+        across, down = self.pixel_of(x, height)
+        self.send("Input.dispatchMouseEvent", type=event, x=across, y=down, button=button, clickCount=1)
 
     def teach(self, trick):
         """Presses one of the glove's buttons, and waits for the crash to be over."""

@@ -7,16 +7,9 @@ async function fingerprint(id) {
   return new Uint32Array(await crypto.subtle.digest("SHA-1", picture)).join();
 }
 
-// A place is given by how far it's to the right of center stage, and how far above the floor.
-function place(x, height) {
-  const { clientWidth, clientHeight } = document.getElementById("show");
-  const zoom = Math.min(clientWidth / 780, clientHeight / 660);
-  return [clientWidth / 2 + x * zoom, clientHeight - (104 + height) * zoom];
-}
-
-function isSolid(x, height) {
+function isSolid(x, y) {
   const pen = document.getElementById("show").getContext("2d");
-  return pen.getImageData(...place(x, height), 1, 1).data[3] === 255;
+  return pen.getImageData(x, y, 1, 1).data[3] === 255;
 }
 
 // Every canvas that the page has drawn on, whether or not it's in the document.

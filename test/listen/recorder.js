@@ -1,8 +1,7 @@
-// Runs before the page's own script. It presses the button that the address names, and sends
-// listen.py what Web Audio makes of that. Time is counted in frames, so a slow machine records the
-// same samples. A prop's name may follow, as in "#Drop,Drum", and that's brought out first. If the
-// address names "Reload", the page finds a routine, and no button is pressed.
-const [trick, prop] = location.hash.slice(1).split(",");
+// Runs before the page's own script, once listen.py has defined `trick` and `prop`. It brings out
+// that prop, if any, presses that trick's button, and leaves what Web Audio makes of it in `report`.
+// Time is counted in frames, so a slow machine records the same samples. If the trick is "Reload",
+// the page finds a routine, and no button is pressed.
 const sampleRate = 48000;
 const seconds = 10;
 const tape = new OfflineAudioContext(1, seconds * sampleRate, sampleRate);
@@ -86,7 +85,11 @@ async function record() {
   return (await tape.startRendering()).getChannelData(0);
 }
 
+function base64(samples) {
+  return btoa(Array.from(new Uint8Array(samples.buffer), (byte) => String.fromCharCode(byte)).join(""));
+}
+
 record().then(
-  (samples) => fetch("/samples", { method: "POST", body: samples }),
-  (error) => fetch("/error", { method: "POST", body: String(error) }),
+  (samples) => (window.report = { samples: base64(samples) }),
+  (error) => (window.report = { error: String(error) }),
 );
