@@ -8,9 +8,9 @@ import ./rules/routine { Routine, read_routine }
 
 const storage_key = "routine"
 
-// These two are only for noticing changes, and are as of this page's last read or save. The text
-// shows whether another page has kept anything since, and the routine what this page has changed.
-// Neither can stand in for the other, since the text may be damaged, or a save refused.
+// These two are as of this page's last read or save. Once it has opened, they're only for noticing
+// changes: the text shows another page's, and the routine this page's own. Neither can stand in for
+// the other, since the text may be damaged, or a save refused.
 var last_text = stored_text()
 var last_routine = routine_in(@last_text) else Routine()
 
